@@ -1,0 +1,121 @@
+// The fastest route from one room to every other.
+import ./corridors { Corridor, CorridorId, Hundredths, RoomId, Step, is_legal }
+
+pub data Route { steps: List<Step>, time: Hundredths }
+
+// Whether `path` leads from `start` to `end` without a gap, using only `allowed` steps.
+pub spec fn leads(allowed: [Step], path: [Step], start: RoomId, end: RoomId) -> Bool {
+  last = path.last() else return start == end
+  last.to == end and allowed.has(last) and leads(allowed, path[..path.size - 1], start, last.from)
+}
+
+pub spec fn duration(path: [Step]) -> Int { path.sum(step => step.time) }
+
+pub spec fn is_route(allowed: [Step], route: Route, start: RoomId, end: RoomId) -> Bool {
+  leads(allowed, route.steps, start, end) and route.time == duration(route.steps)
+}
+
+// A route to each room that can be reached.
+pub data Spread { routes: Map<RoomId, Route> = Map() }
+
+pub fn Spread.time_to(self, room: RoomId) -> Hundredths? { @routes.get(room)?.time }
+
+pub spec fn arrives_by(spread: Spread, room: RoomId, deadline: Int) -> Bool {
+  spread.routes.get(room) is some(route) and route.time <= deadline
+}
+
+// Each route in the spread can really be walked, in just the time that it says.
+pub spec fn is_walkable(allowed: [Step], start: RoomId, spread: Spread) -> Bool {
+  every room, route in spread.routes { is_route(allowed, route, start, room) }
+}
+
+// Wherever any path leads, the spread gets there too, and no later.
+pub spec fn is_unbeaten(allowed: [Step], start: RoomId, spread: Spread) -> Bool {
+  every path: List<Step> {
+    every room: RoomId {
+      if leads(allowed, path, start, room) { arrives_by(spread, room, duration(path)) }
+    }
+  }
+}
+
+// The step isn't a shortcut to the room that it leads to.
+pub spec fn is_settled(spread: Spread, step: Step) -> Bool {
+  if spread.routes.get(step.from) is some(route) {
+    arrives_by(spread, step.to, route.time + step.time)
+  }
+}
+
+// This is the Bellman-Ford search: it takes shortcuts until there are none left.
+pub fn spread_from(allowed: [Step], start: RoomId) -> Spread {
+  claim is_walkable(allowed, start, result)
+  claim is_unbeaten(allowed, start, result)
+
+  var spread = Spread {}
+  spread.routes[start] = Route { steps: [], time: 0 }
+  loop {
+    var has_improved = false
+    for at, step in allowed {
+      invariant if not has_improved {
+        every done in allowed[..at] { is_settled(spread, done) }
+      }
+
+      if spread.take_shortcut(step) { has_improved = true }
+    }
+
+    if not has_improved {
+      proof settled_is_unbeaten(allowed, start, spread)
+      return spread
+    }
+  }
+}
+
+// Returns false, and changes nothing, if the step doesn't get anywhere sooner.
+fn Spread.take_shortcut(edit self, step: Step) -> Bool {
+  before = @routes.get(step.from) else return false
+  time = before.time + step.time
+  if @time_to(step.to) is some(best) and best <= time { return false }
+  @routes[step.to] = Route { steps: before.steps + [step], time }
+  true
+}
+
+proof fn settled_is_unbeaten(allowed: [Step], start: RoomId, spread: Spread) {
+  require arrives_by(spread, start, 0)
+  require every step in allowed { is_settled(spread, step) }
+  claim is_unbeaten(allowed, start, spread)
+
+  prove every path: List<Step> {
+    every room: RoomId {
+      if leads(allowed, path, start, room) { arrives_by(spread, room, duration(path)) }
+    }
+  } by {
+    keeps_pace(allowed, start, spread, path, room)
+  }
+}
+
+proof fn keeps_pace(allowed: [Step], start: RoomId, spread: Spread, path: [Step], end: RoomId) {
+  require arrives_by(spread, start, 0)
+  require every step in allowed { is_settled(spread, step) }
+  claim if leads(allowed, path, start, end) { arrives_by(spread, end, duration(path)) }
+
+  if path.last() is some(last) {
+    keeps_pace(allowed, start, spread, path[..path.size - 1], last.from)
+  }
+}
+
+// However a path was found, if its steps are legal then it never climbs a drop, and never passes
+// through a closed corridor.
+pub proof fn never_climbs_a_drop(
+  by_id: Map<CorridorId, Corridor>,
+  allowed: [Step],
+  path: [Step],
+  start: RoomId,
+  end: RoomId,
+) {
+  require every step in allowed { is_legal(by_id, step) }
+  require leads(allowed, path, start, end)
+  claim every step in path {
+    by_id.get(step.corridor) is some(used)
+      and not used.is_closed
+      and (used.kind != :drop or (step.from == used.from and step.to == used.to))
+  }
+}
