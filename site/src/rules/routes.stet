@@ -9,6 +9,10 @@ pub spec fn leads(allowed: [Step], path: [Step], start: RoomId, end: RoomId) -> 
   last.to == end and allowed.has(last) and leads(allowed, path[..path.size - 1], start, last.from)
 }
 
+pub spec fn is_reachable(allowed: [Step], start: RoomId, end: RoomId) -> Bool {
+  any path: List<Step> { leads(allowed, path, start, end) }
+}
+
 pub spec fn duration(path: [Step]) -> Int { path.sum(step => step.time) }
 
 pub spec fn is_route(allowed: [Step], route: Route, start: RoomId, end: RoomId) -> Bool {
@@ -67,6 +71,13 @@ pub fn spread_from(allowed: [Step], start: RoomId) -> Spread {
       return spread
     }
   }
+}
+
+pub fn fastest(allowed: [Step], start: RoomId, end: RoomId) -> Route? {
+  claim (result is not none) == is_reachable(allowed, start, end)
+  claim if result is some(route) { is_route(allowed, route, start, end) }
+
+  spread_from(allowed, start).routes.get(end)
 }
 
 // Returns false, and changes nothing, if the step doesn't get anywhere sooner.
