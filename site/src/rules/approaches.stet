@@ -1,0 +1,126 @@
+// The separate approaches to an objective, which are routes that share no corridor.
+import ./corridors { CorridorId, RoomId, Step }
+import ./flow
+import ./routes { Route, is_route, leads }
+
+// Every way in passes through one of the `gates`, and there are as many of those as routes.
+pub data Approaches { routes: List<Route> = [], gates: List<Step> = [] }
+
+pub spec fn share_no_corridor(first: [Step], second: [Step]) -> Bool {
+  every a in first {
+    every b in second { a.corridor != b.corridor }
+  }
+}
+
+pub spec fn are_separate(allowed: [Step], list: [Route], start: RoomId, end: RoomId) -> Bool {
+  (every route in list { is_route(allowed, route, start, end) }) and every later in 0..list.size {
+    every earlier in 0..later { share_no_corridor(list[earlier].steps, list[later].steps) }
+  }
+}
+
+pub spec fn seals(allowed: [Step], gates: [Step], start: RoomId, end: RoomId) -> Bool {
+  every path: List<Step> {
+    if leads(allowed, path, start, end) {
+      any gate in gates { path.has(gate) }
+    }
+  }
+}
+
+// As many separate approaches as there can be, with the quickest first.
+pub fn separate_approaches(allowed: [Step], start: RoomId, end: RoomId) -> Approaches {
+  require start != end
+  claim are_separate(allowed, result.routes, start, end)
+  claim seals(allowed, result.gates, start, end) and result.gates.size == result.routes.size
+  claim every rival: List<Route> {
+    if are_separate(allowed, rival, start, end) { rival.size <= result.routes.size }
+  }
+
+  proposal = flow.best_flow(allowed, start, end)
+  found = split_into_routes(allowed, proposal.steps, start, end)
+  gates = allowed.filter(step => enters(step, proposal.far_side))
+
+  // Each route needs a gate to itself, so equal counts show that there can be no more routes.
+  is_fenced = proposal.far_side.has(end) and not proposal.far_side.has(start)
+  if not is_fenced or gates.size != found.size { panic("the flow missed an approach") }
+
+  prove every path: List<Step> {
+    if leads(allowed, path, start, end) {
+      any gate in gates { path.has(gate) }
+    }
+  } by {
+    crosses_the_fence(allowed, proposal.far_side, path, start, end)
+  }
+
+  prove every rival: List<Route> {
+    if are_separate(allowed, rival, start, end) { rival.size <= gates.size }
+  } by {
+    one_gate_each(allowed, gates, rival, start, end)
+  }
+
+  Approaches { routes: found, gates }
+}
+
+fn enters(step: Step, rooms: Set<RoomId>) -> Bool {
+  rooms.has(step.to) and not rooms.has(step.from)
+}
+
+// Takes out one route after another, along with its corridors.
+fn split_into_routes(allowed: [Step], proposed: [Step], start: RoomId, end: RoomId) -> List<Route> {
+  claim are_separate(allowed, result, start, end)
+
+  var found = List<Route>(), unused = proposed.filter(step => allowed.has(step))
+  while routes.fastest(unused, start, end) is some(route) {
+    invariant are_separate(allowed, found, start, end)
+    invariant every step in unused { allowed.has(step) }
+    invariant every earlier in found { share_no_corridor(earlier.steps, unused) }
+
+    proof still_leads(unused, allowed, route.steps, start, end)
+    unused.retain(step => route.steps.all(used => used.corridor != step.corridor))
+    found.push(route)
+  }
+
+  found
+}
+
+proof fn still_leads(fewer: [Step], more: [Step], path: [Step], start: RoomId, end: RoomId) {
+  require leads(fewer, path, start, end)
+  require every step in fewer { more.has(step) }
+  claim leads(more, path, start, end)
+  claim every step in path { fewer.has(step) }
+
+  if path.last() is some(last) {
+    still_leads(fewer, more, path[..path.size - 1], start, last.from)
+  }
+}
+
+proof fn crosses_the_fence(
+  allowed: [Step],
+  inside: Set<RoomId>,
+  path: [Step],
+  start: RoomId,
+  end: RoomId,
+) {
+  require leads(allowed, path, start, end) and not inside.has(start)
+  claim if inside.has(end) {
+    any step in path { allowed.has(step) and enters(step, inside) }
+  }
+
+  if path.last() is some(last) {
+    crosses_the_fence(allowed, inside, path[..path.size - 1], start, last.from)
+  }
+}
+
+spec fn gate_of(gates: [Step], route: Route) -> Int {
+  gates.find_where(gate => route.steps.has(gate)) else gates.size
+}
+
+proof fn one_gate_each(allowed: [Step], gates: [Step], list: [Route], start: RoomId, end: RoomId) {
+  require seals(allowed, gates, start, end) and are_separate(allowed, list, start, end)
+  claim list.size <= gates.size
+
+  prove every route in list {
+    0 <= gate_of(gates, route) < gates.size and route.steps.has(gates[gate_of(gates, route)])
+  }
+
+  pigeonhole_in_range(list, route => gate_of(gates, route), 0, gates.size)
+}
