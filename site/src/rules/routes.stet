@@ -49,10 +49,24 @@ pub spec fn is_settled(spread: Spread, step: Step) -> Bool {
   }
 }
 
+// A route is either empty, or goes one step further than another.
+pub spec fn extends_another(allowed: [Step], spread: Spread, room: RoomId, route: Route) -> Bool {
+  last = route.steps.last() else return route.time == 0
+  allowed.has(last) and last.to == room and arrives_by(spread, last.from, route.time - last.time)
+}
+
+// The times of neighboring rooms agree with the steps between them.
+pub spec fn is_consistent(allowed: [Step], spread: Spread) -> Bool {
+  (every step in allowed { is_settled(spread, step) }) and every room, route in spread.routes {
+    route.time >= 0 and extends_another(allowed, spread, room, route)
+  }
+}
+
 // This is the Bellman-Ford search: it takes shortcuts until there are none left.
 pub fn spread_from(allowed: [Step], start: RoomId) -> Spread {
   claim is_walkable(allowed, start, result)
   claim is_unbeaten(allowed, start, result)
+  claim is_consistent(allowed, result)
 
   var spread = Spread {}
   spread.routes[start] = Route { steps: [], time: 0 }

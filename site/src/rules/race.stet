@@ -1,0 +1,54 @@
+// Both teams spreading out from their starting rooms at the same moment.
+import ./corridors { Hundredths, RoomId, Step }
+import ./routes { Spread, is_consistent, is_unbeaten, is_walkable, spread_from }
+
+pub table Team | label: Str {
+  attackers    | "Attackers"
+  defenders    | "Defenders"
+}
+
+// Who gets to a room first, and when. The team is none if they get there together.
+pub data Arrival { team: Team?, time: Hundredths }
+
+pub type Race {
+  pub readonly steps: List<Step>,
+  pub readonly attackers: Spread,
+  pub readonly defenders: Spread,
+}
+  claim is_consistent(@steps, @attackers) and is_consistent(@steps, @defenders)
+
+// A team that has no starting room yet gets nowhere.
+pub spec fn is_fastest(steps: [Step], start: RoomId?, spread: Spread) -> Bool {
+  room = start else return spread.routes.size == 0
+  is_walkable(steps, room, spread) and is_unbeaten(steps, room, spread)
+}
+
+pub fn Race.new(steps: List<Step>, attackers: RoomId?, defenders: RoomId?) -> Race {
+  claim result.steps == steps
+  claim is_fastest(steps, attackers, result.attackers)
+  claim is_fastest(steps, defenders, result.defenders)
+
+  Race {
+    steps,
+    attackers: if attackers is some(start) { spread_from(steps, start) } else { Spread {} },
+    defenders: if defenders is some(start) { spread_from(steps, start) } else { Spread {} },
+  }
+}
+
+pub fn Race.time_to(self, team: Team, room: RoomId) -> Hundredths? {
+  match team {
+    :attackers => @attackers.time_to(room)
+    :defenders => @defenders.time_to(room)
+  }
+}
+
+pub fn Race.first_arrival(self, room: RoomId) -> Arrival? {
+  match (@attackers.time_to(room), @defenders.time_to(room)) {
+    (none, none) => none
+    (some(time), none) => Arrival { team: :attackers, time }
+    (none, some(time)) => Arrival { team: :defenders, time }
+    (some(time), some(other)) if time < other => Arrival { team: :attackers, time }
+    (some(other), some(time)) if time < other => Arrival { team: :defenders, time }
+    (some(time), some(_)) => Arrival { team: none, time }
+  }
+}
