@@ -1,0 +1,165 @@
+// A designer's map, and the edits that she can make to it.
+import json { Json }
+import ./corridors { Corridor, CorridorId, RoomId }
+import ./race { Team }
+
+// These limits keep each edit quick, and stop a file or a link from hanging the page.
+pub const max_rooms = 120
+pub const max_corridors = 300
+pub const max_objectives = 6
+pub const max_coordinate = 10_000
+
+pub type Coordinate = Int where -max_coordinate <= it <= max_coordinate
+pub data Spot is Json { x: Coordinate, y: Coordinate }
+pub data Room is Json { name: Text = "", spot: Spot }
+
+pub table Refusal     | message: Str {
+  too_many_rooms      | "A map can have up to {max_rooms} rooms."
+  too_many_corridors  | "A map can have up to {max_corridors} corridors."
+  too_many_objectives | "A map can have up to {max_objectives} objectives."
+  no_such_room        | "That room is no longer on the map."
+  bad_corridor        | "A corridor has to join two different rooms."
+}
+
+// All that the predictions depend on. Names and positions make no difference to them.
+pub data Layout {
+  corridors: Map<CorridorId, Corridor>,
+  attackers: RoomId?,
+  defenders: RoomId?,
+  objectives: List<RoomId>,
+}
+
+pub type Level {
+  pub readonly name: Text,
+  pub readonly rooms: Map<RoomId, Room>,
+  pub readonly corridors: Map<CorridorId, Corridor>,
+  pub readonly attackers: RoomId? = none,
+  pub readonly defenders: RoomId? = none,
+  pub readonly objectives: List<RoomId> = [],
+}
+  // Nothing refers to a room that's gone.
+  claim every _, corridor in @corridors { joins_two_rooms(corridor, @rooms) }
+  claim if @attackers is some(room) { @rooms.has(room) }
+  claim if @defenders is some(room) { @rooms.has(room) }
+  claim every room in @objectives { @rooms.has(room) }
+  claim every later in 0..@objectives.size {
+    every earlier in 0..later { @objectives[earlier] != @objectives[later] }
+  }
+  claim @rooms.size <= max_rooms and @corridors.size <= max_corridors
+  claim @objectives.size <= max_objectives
+
+pub Level is Json
+
+fn joins_two_rooms(corridor: Corridor, rooms: Map<RoomId, Room>) -> Bool {
+  corridor.from != corridor.to and rooms.has(corridor.from) and rooms.has(corridor.to)
+}
+
+fn unused_id<T>(taken: Map<Int, T>) -> Int {
+  claim not taken.has(result)
+
+  var id = 1
+  while taken.has(id) { id += 1 }
+  id
+}
+
+pub fn Level.new(name: Str) -> Level { Level { name, rooms: Map(), corridors: Map() } }
+
+pub fn Level.layout(self) -> Layout {
+  Layout {
+    corridors: @corridors,
+    attackers: @attackers,
+    defenders: @defenders,
+    objectives: @objectives,
+  }
+}
+
+pub fn Level.title(self) -> Text {
+  if @name.is_blank() { "Untitled map" } else { @name.trim() }
+}
+
+pub fn Level.room_name(self, id: RoomId) -> Text {
+  if @rooms.get(id) is some(room) and not room.name.is_blank() {
+    room.name.trim()
+  } else {
+    "Room {id}"
+  }
+}
+
+pub fn Level.start(self, team: Team) -> RoomId? {
+  match team {
+    :attackers => @attackers
+    :defenders => @defenders
+  }
+}
+
+// Objectives are lettered in the order that they were placed.
+pub fn Level.objective_letter(self, room: RoomId) -> Text? {
+  "{Char(u8('A' + (try @objectives.find(room))))}"
+}
+
+pub fn Level.rename(edit self, name: Str) { @name = name }
+
+pub fn Level.add_room(edit self, spot: Spot, name: Str = "") -> RoomId {
+  if @rooms.size >= max_rooms { fail Refusal.too_many_rooms }
+  id = unused_id(@rooms)
+  @rooms[id] = Room { name, spot }
+  id
+}
+
+pub fn Level.move_room(edit self, id: RoomId, spot: Spot) {
+  if not @rooms.has(id) { fail Refusal.no_such_room }
+  @rooms[id].spot = spot
+}
+
+pub fn Level.rename_room(edit self, id: RoomId, name: Str) {
+  if not @rooms.has(id) { fail Refusal.no_such_room }
+  @rooms[id].name = name
+}
+
+// The room takes its own corridors with it, and no others.
+pub fn Level.remove_room(edit self, id: RoomId) {
+  claim not @rooms.has(id)
+  claim every key, corridor in old @corridors {
+    corridor.touches(id) or @corridors.get(key) == corridor
+  }
+
+  @corridors.retain((_, corridor) => not corridor.touches(id))
+  @objectives.retain(room => room != id)
+  if @attackers == id { @attackers = none }
+  if @defenders == id { @defenders = none }
+  @rooms.retain((key, _) => key != id)
+}
+
+pub fn Level.add_corridor(edit self, corridor: Corridor) -> ignorable CorridorId {
+  if @corridors.size >= max_corridors { fail Refusal.too_many_corridors }
+  if not joins_two_rooms(corridor, @rooms) { fail Refusal.bad_corridor }
+  id = unused_id(@corridors)
+  @corridors[id] = corridor
+  id
+}
+
+pub fn Level.change_corridor(edit self, id: CorridorId, change: fn(edit Corridor)) {
+  var corridor = @corridors.get(id) else fail Refusal.bad_corridor
+  change(edit corridor)
+  if not joins_two_rooms(corridor, @rooms) { fail Refusal.bad_corridor }
+  @corridors[id] = corridor
+}
+
+pub fn Level.remove_corridor(edit self, id: CorridorId) { @corridors.retain((key, _) => key != id) }
+
+// Moves the team's start to this room, or takes it away if it's already there.
+pub fn Level.toggle_start(edit self, team: Team, room: RoomId) {
+  if not @rooms.has(room) { fail Refusal.no_such_room }
+  start: RoomId? = if @start(team) == room { none } else { room }
+  match team {
+    :attackers => @attackers = start
+    :defenders => @defenders = start
+  }
+}
+
+pub fn Level.toggle_objective(edit self, room: RoomId) {
+  if not @rooms.has(room) { fail Refusal.no_such_room }
+  if @objectives.has(room) { return @objectives.retain(other => other != room) }
+  if @objectives.size >= max_objectives { fail Refusal.too_many_objectives }
+  @objectives.push(room)
+}
