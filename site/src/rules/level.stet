@@ -42,11 +42,12 @@ pub type Level {
   claim if @attackers is some(room) { @rooms.has(room) }
   claim if @defenders is some(room) { @rooms.has(room) }
   claim every room in @objectives { @rooms.has(room) }
+  claim @rooms.size <= max_rooms and @corridors.size <= max_corridors
+  claim @objectives.size <= max_objectives
+  // allow(slow-guard): The claim above keeps this list short.
   claim every later in 0..@objectives.size {
     every earlier in 0..later { @objectives[earlier] != @objectives[later] }
   }
-  claim @rooms.size <= max_rooms and @corridors.size <= max_corridors
-  claim @objectives.size <= max_objectives
 
 pub Level is Json
 

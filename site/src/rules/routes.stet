@@ -87,9 +87,16 @@ pub fn spread_from(allowed: [Step], start: RoomId) -> Spread {
   }
 }
 
+// No path is quicker than the route, and if there's no route then there's no path at all.
+pub spec fn is_best(allowed: [Step], found: Route?, start: RoomId, end: RoomId) -> Bool {
+  route = found else return not is_reachable(allowed, start, end)
+  is_route(allowed, route, start, end) and every path: List<Step> {
+    if leads(allowed, path, start, end) { route.time <= duration(path) }
+  }
+}
+
 pub fn fastest(allowed: [Step], start: RoomId, end: RoomId) -> Route? {
-  claim (result is not none) == is_reachable(allowed, start, end)
-  claim if result is some(route) { is_route(allowed, route, start, end) }
+  claim is_best(allowed, result, start, end)
 
   spread_from(allowed, start).routes.get(end)
 }

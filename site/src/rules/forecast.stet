@@ -1,0 +1,129 @@
+// Everything that the page predicts about a map. The views read their figures from here.
+import ./approaches { Approaches, are_separate, separate_approaches }
+import ./chokepoints { is_chokepoint }
+import ./corridors { Hundredths, RoomId, Step, is_legal, legal_steps }
+import ./level { Layout }
+import ./meetings { Meeting }
+import ./race { Race, Team, is_fastest }
+import ./routes { Route, is_best }
+
+// How one team can get to one objective.
+pub data Access {
+  route: Route? = none,
+  approaches: Approaches = Approaches {},
+  chokepoints: List<RoomId> = [],
+}
+
+pub data Objective { key room: RoomId, attackers: Access, defenders: Access }
+
+// The fastest way from one objective to another, which may not be the way back.
+pub data Rotation { from: RoomId, to: RoomId, route: Route? }
+
+pub data Forecast {
+  race: Race,
+  meetings: List<Meeting>,
+  objectives: List<Objective>,
+  rotations: List<Rotation>,
+}
+
+pub spec fn keeps_the_rules(steps: [Step], start: RoomId?, end: RoomId, access: Access) -> Bool {
+  from = start else return access == Access {}
+  is_best(steps, access.route, from, end)
+    and are_separate(steps, access.approaches.routes, from, end)
+    and every room: RoomId {
+      access.chokepoints.has(room) == is_chokepoint(steps, from, end, room)
+    }
+}
+
+pub fn Forecast.new(layout: Layout) -> Forecast {
+  claim every step: Step {
+    result.race.steps.has(step) == is_legal(layout.corridors, step)
+  }
+
+  claim is_fastest(result.race.steps, layout.attackers, result.race.attackers)
+  claim is_fastest(result.race.steps, layout.defenders, result.race.defenders)
+  claim result.objectives.map(it => it.room) == layout.objectives
+  claim every it in result.objectives {
+    keeps_the_rules(result.race.steps, layout.attackers, it.room, it.attackers)
+      and keeps_the_rules(result.race.steps, layout.defenders, it.room, it.defenders)
+  }
+
+  claim every it in result.rotations { is_best(result.race.steps, it.route, it.from, it.to) }
+
+  both = Race(legal_steps(layout.corridors), layout.attackers, layout.defenders)
+  objectives = layout.objectives.map(room => Objective {
+    room,
+    attackers: access_to(both.steps, layout.attackers, room),
+    defenders: access_to(both.steps, layout.defenders, room),
+  })
+
+  Forecast {
+    meetings: meetings.meetings(both),
+    rotations: rotations_among(both.steps, layout.objectives),
+    objectives,
+    race: both,
+  }
+}
+
+fn access_to(steps: [Step], start: RoomId?, end: RoomId) -> Access {
+  claim keeps_the_rules(steps, start, end, result)
+
+  from = start else return Access {}
+  Access {
+    route: routes.fastest(steps, from, end),
+    approaches: if from == end { Approaches {} } else { separate_approaches(steps, from, end) },
+    chokepoints: chokepoints.chokepoints(steps, from, end),
+  }
+}
+
+fn rotations_among(steps: [Step], rooms: [RoomId]) -> List<Rotation> {
+  claim every it in result { is_best(steps, it.route, it.from, it.to) }
+
+  var rotations = List<Rotation>()
+  for from in rooms {
+    for to in rooms {
+      if from != to {
+        rotations.push(Rotation { from, to, route: routes.fastest(steps, from, to) })
+      }
+    }
+  }
+
+  rotations
+}
+
+pub fn Objective.access(self, team: Team) -> read Access {
+  match team {
+    :attackers => @attackers
+    :defenders => @defenders
+  }
+}
+
+pub type HeadStart = ahead(team: Team, margin: Hundredths) | tied | only(Team) | nobody
+
+pub fn Objective.head_start(self) -> HeadStart {
+  match (@attackers.route?.time, @defenders.route?.time) {
+    (none, none) => :nobody
+    (some(_), none) => :only(:attackers)
+    (none, some(_)) => :only(:defenders)
+    (some(attack), some(defense)) if attack < defense => :ahead(:attackers, defense - attack)
+    (some(attack), some(defense)) if defense < attack => :ahead(:defenders, attack - defense)
+    (some(_), some(_)) => :tied
+  }
+}
+
+// A team, and an objective that it can't reach without some room.
+pub data CutOff { team: Team, objective: RoomId }
+
+// Each chokepoint, with what removing it would do.
+pub fn Forecast.chokepoints(self) -> Map<RoomId, List<CutOff>> {
+  var found = Map<RoomId, List<CutOff>>()
+  for objective in @objectives {
+    for team in Team.all {
+      for room in objective.access(team).chokepoints {
+        found.get_or_insert(room, []).push(CutOff { team, objective: objective.room })
+      }
+    }
+  }
+
+  found
+}
