@@ -1,0 +1,15 @@
+.board { position: relative; flex: 1; min-height: 0; background: var(--ground) }
+
+#map {
+  position: absolute;
+  inset: 0;
+  width: 100%;
+  height: 100%;
+  touch-action: none;
+  user-select: none;
+  text-anchor: middle;
+}
+
+#map :global(text) { dominant-baseline: central }
+
+.grid-lines { fill: none; stroke: #1a2534 }

@@ -1,0 +1,25 @@
+// The board on which the map is drawn.
+import ../state/sketch
+import ./framing { frame_height, frame_width }
+import ./pieces { CorridorPiece, RoomPiece }
+
+pub view Board() {
+  live place = framing.fitted(sketch.shapes)
+
+  <div class="board">
+    <svg id="map" viewBox="0 0 {frame_width} {frame_height}" role="group" aria-label="The map">
+      <g transform="translate({@place.x} {@place.y}) scale({@place.scale})">
+        <Grid/>
+        for id, shape in sketch.shapes.corridors key id { <CorridorPiece shape={shape}/> }
+        for id, shape in sketch.shapes.rooms key id { <RoomPiece shape={shape}/> }
+      </g>
+    </svg>
+  </div>
+}
+
+view Grid() {
+  <pattern id="grid" width="40" height="40" patternUnits="userSpaceOnUse">
+    <path class="grid-lines" d="M 40 0 H 0 V 40"/>
+  </pattern>
+  <rect x="-10200" y="-10200" width="20400" height="20400" fill="url(#grid)"/>
+}

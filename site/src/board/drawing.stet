@@ -1,0 +1,111 @@
+// Where each room and corridor of a map is drawn.
+import ../rules/corridors { Corridor, CorridorId, RoomId }
+import ../rules/level { Level, Spot }
+import ./curves { Curve, Point }
+
+pub const room_height = 52.0
+const least_room_width = 108.0
+const letter_width = 8.4
+const most_letters = 22
+
+pub data RoomShape { key id: RoomId, label: Text, center: Point, width: F64 }
+
+// The curve runs from wall to wall. Its time is written on the side that `label_side` points to.
+pub data CorridorShape { key id: CorridorId, corridor: Corridor, curve: Curve, label_side: Point }
+
+pub data Drawing { rooms: Map<RoomId, RoomShape>, corridors: Map<CorridorId, CorridorShape> }
+
+pub fn point_of(spot: Spot) -> Point { Point { x: F64(spot.x), y: F64(spot.y) } }
+
+pub fn Drawing.new(map: Level) -> Drawing {
+  rooms =
+    Map.of_pairs(map.rooms.map((id, room) => (id, room_shape(id, map.room_name(id), room.spot))))
+  var drawing = Drawing { rooms, corridors: Map() }
+  for _, bundle in bundles(map) {
+    for place, id in bundle {
+      lane = F64(place) - F64(bundle.size - 1) / 2.0
+      drawing.corridors[id] = drawing.corridor_shape(id, map.corridors[id], lane)
+    }
+  }
+
+  drawing
+}
+
+fn room_shape(id: RoomId, name: Str, spot: Spot) -> RoomShape {
+  label: Text = if name.char_count() > most_letters {
+    "{name.first_chars(most_letters - 1)}…"
+  } else {
+    name
+  }
+
+  width = max(least_room_width, F64(label.char_count()) * letter_width + 24.0)
+  RoomShape { id, label, center: point_of(spot), width }
+}
+
+// Groups the corridors that join the same two rooms, so that they can be drawn side by side.
+fn bundles(map: Level) -> Map<(RoomId, RoomId), List<CorridorId>> {
+  var found = Map<(RoomId, RoomId), List<CorridorId>>()
+  for id, it in map.corridors {
+    found.get_or_insert((min(it.from, it.to), max(it.from, it.to)), []).push(id)
+  }
+
+  found
+}
+
+// Lane 0 is straight, and the others bow out to either side of it.
+fn Drawing.corridor_shape(self, id: CorridorId, corridor: Corridor, lane: F64) -> CorridorShape {
+  (from, to) = (@rooms[corridor.from], @rooms[corridor.to])
+
+  // The corridors in a bundle have to agree on which side is which, whichever way each one runs.
+  (first, second) = if from.id < to.id {
+    (from.center, to.center)
+  } else {
+    (to.center, from.center)
+  }
+
+  along = if lane < 0.0 { second.direction_to(first) } else { first.direction_to(second) }
+  side = along.turned_left()
+  bend = first.toward(second, 0.5).moved(side, lane.abs() * 100.0)
+  whole = Curve { start: from.center, bend, end: to.center }
+  curve = whole.between(from.share_inside(whole), 1.0 - to.share_inside(whole.reversed()))
+  CorridorShape { id, corridor, curve, label_side: side }
+}
+
+pub fn RoomShape.contains(self, point: Point) -> Bool {
+  (point.x - @center.x).abs() <= @width / 2.0 and (point.y - @center.y).abs() <= room_height / 2.0
+}
+
+// How much of a curve that starts in this room lies inside it, up to a half.
+fn RoomShape.share_inside(self, curve: Curve) -> F64 {
+  var inside = 0.0, outside = 0.5
+  for _ in 0..20 {
+    middle = (inside + outside) / 2.0
+    if @contains(curve.at(middle)) { inside = middle } else { outside = middle }
+  }
+
+  inside
+}
+
+// The middle of some text that stands `gap` away from a point on the corridor. A negative gap puts
+// it on the other side.
+pub fn CorridorShape.beside(self, point: Point, text: Str, gap: F64) -> Point {
+  reach = @label_side.x.abs() * F64(text.char_count()) * 3.6 + @label_side.y.abs() * 7.0
+  point.moved(@label_side, if gap < 0.0 { gap - reach } else { gap + reach })
+}
+
+// A drop has arrowheads, and a ladder has rungs that get narrower toward its top.
+pub fn CorridorShape.markings(self) -> Text {
+  match @corridor.kind {
+    :corridor => ""
+    :drop => @curve.shares(26.0).map(share => stroke_across(@curve, share, 8.0, 9.0)).join(" ")
+    :ladder => @curve.shares(11.0)
+      .map(share => stroke_across(@curve, share, 13.0 - 7.0 * share, 0.0))
+      .join(" ")
+  }
+}
+
+fn stroke_across(curve: Curve, share: F64, half_width: F64, sweep: F64) -> Text {
+  (middle, ahead) = (curve.at(share), curve.direction_at(share))
+  (tail, left) = (middle.moved(ahead, -sweep), ahead.turned_left())
+  "M {tail.moved(left, half_width).svg()} L {middle.svg()} L {tail.moved(left, -half_width).svg()}"
+}

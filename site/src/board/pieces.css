@@ -1,0 +1,23 @@
+.way path { fill: none }
+.way .floor { stroke: #2c3b50; stroke-width: 13; stroke-linecap: round }
+.way-drop .floor, .way-ladder .floor { stroke-width: 4 }
+.way .markings { stroke: #b4c3d8; stroke-width: 2.2; stroke-linecap: round; stroke-linejoin: round }
+.way text { fill: var(--quiet); font-size: 14px; stroke: var(--ground); stroke-width: 4; paint-order: stroke }
+.way.closed .floor { stroke-dasharray: 5 7 }
+.way.closed .markings { opacity: 0.25 }
+
+.walls {
+  fill: color-mix(in oklab, var(--team, var(--raised)) 16%, var(--panel));
+  stroke: var(--team, #4a5d78);
+  stroke-width: 2;
+  transition: fill 0.25s, stroke 0.25s;
+}
+
+.name { fill: var(--ink); font-size: 15px; font-weight: 600 }
+.arrival { fill: var(--team); font-size: 14px; font-weight: 600 }
+
+.tag rect { fill: var(--team) }
+.tag text { fill: var(--ground); font-size: 12.5px; font-weight: 700 }
+
+.objective-pin circle { fill: var(--objective); stroke: var(--ground); stroke-width: 3 }
+.objective-pin text { fill: var(--ground); font-size: 16px; font-weight: 800 }

@@ -1,0 +1,67 @@
+// The rooms and corridors on the board.
+import ../rules/race { Team }
+import ../state/sketch
+import ../wording
+import ./drawing { CorridorShape, RoomShape, room_height }
+
+pub view CorridorPiece(shape: CorridorShape) {
+  times = wording.corridor_times(shape.corridor)
+  label = shape.beside(shape.curve.at(0.5), times, 14.0)
+
+  <g
+    class="way way-{shape.corridor.kind.name}"
+    class.closed={shape.corridor.is_closed}
+    aria-label={wording.corridor_name(sketch.map, shape.corridor)}
+  >
+    <path class="floor" d={shape.curve.svg()}/>
+    <path class="markings" d={shape.markings()}/>
+    <text x={label.x} y={label.y}>
+      if shape.corridor.is_closed { "closed" } else { {times} }
+    </text>
+  </g>
+}
+
+pub view RoomPiece(shape: RoomShape) {
+  <g
+    class="room"
+    transform="translate({shape.center.svg()})"
+    aria-label={sketch.map.room_name(shape.id)}
+  >
+    <Outline class="walls" shape={shape} padding={0.0}/>
+    <text class="name" y="-9">{shape.label}</text>
+    for team in Team.all {
+      <text class="arrival {team.name}" x={if team == :attackers { -24.0 } else { 24.0 }} y="12">
+        if sketch.outlook.race.time_to(team, shape.id) is some(time) {
+          {wording.figure(time)}
+        } else {
+          "–"
+        }
+      </text>
+      if sketch.map.start(team) == shape.id { <StartTag team={team}/> }
+    }
+    if sketch.map.objective_letter(shape.id) is some(letter) {
+      <g
+        class="objective-pin"
+        transform="translate({shape.width / 2.0 - 2.0} {2.0 - room_height / 2.0})"
+      >
+        <circle r="14"/>
+        <text>{letter}</text>
+      </g>
+    }
+  </g>
+}
+
+view Outline(shape: RoomShape, padding: F64, ...rect) {
+  (width, height) = (shape.width + 2.0 * padding, room_height + 2.0 * padding)
+  <rect ... x={-width / 2.0} y={-height / 2.0} width={width} height={height} rx={8.0 + padding}/>
+}
+
+// If both teams start in one room, the defenders' tag stands on the attackers'.
+view StartTag(team: Team) {
+  is_stacked = team == :defenders and sketch.map.attackers == sketch.map.defenders
+
+  <g class="tag {team.name}" transform="translate(0 {if is_stacked { -51 } else { -32 }})">
+    <rect x="-42" y="-9" width="84" height="18" rx="4"/>
+    <text>{team.label}</text>
+  </g>
+}
