@@ -1,6 +1,7 @@
 // The board on which the map is drawn.
 import ../state/sketch
 import ./framing { frame_height, frame_width }
+import ./front { MeetingMarks }
 import ./pieces { CorridorPiece, RoomPiece }
 
 pub view Board() {
@@ -12,6 +13,7 @@ pub view Board() {
         <Grid/>
         for id, shape in sketch.shapes.corridors key id { <CorridorPiece shape={shape}/> }
         for id, shape in sketch.shapes.rooms key id { <RoomPiece shape={shape}/> }
+        <MeetingMarks/>
       </g>
     </svg>
   </div>

@@ -1,5 +1,5 @@
 // Where each room and corridor of a map is drawn.
-import ../rules/corridors { Corridor, CorridorId, RoomId }
+import ../rules/corridors { Corridor, CorridorId, RoomId, Step }
 import ../rules/level { Level, Spot }
 import ./curves { Curve, Point }
 
@@ -84,6 +84,11 @@ fn RoomShape.share_inside(self, curve: Curve) -> F64 {
   }
 
   inside
+}
+
+// The curve, turned to run the way that the step goes.
+pub fn CorridorShape.along(self, step: Step) -> Curve {
+  if step.from == @corridor.from { @curve } else { @curve.reversed() }
 }
 
 // The middle of some text that stands `gap` away from a point on the corridor. A negative gap puts

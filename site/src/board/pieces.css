@@ -1,6 +1,7 @@
 .way path { fill: none }
 .way .floor { stroke: #2c3b50; stroke-width: 13; stroke-linecap: round }
 .way-drop .floor, .way-ladder .floor { stroke-width: 4 }
+.way-drop, .way-ladder { --paint-width: 4 }
 .way .markings { stroke: #b4c3d8; stroke-width: 2.2; stroke-linecap: round; stroke-linejoin: round }
 .way text { fill: var(--quiet); font-size: 14px; stroke: var(--ground); stroke-width: 4; paint-order: stroke }
 .way.closed .floor { stroke-dasharray: 5 7 }
@@ -21,3 +22,6 @@
 
 .objective-pin circle { fill: var(--objective); stroke: var(--ground); stroke-width: 3 }
 .objective-pin text { fill: var(--ground); font-size: 16px; font-weight: 800 }
+
+.chokepoint { --team: var(--chokepoint) }
+.cordon { fill: none; stroke: var(--chokepoint); stroke-width: 2.5; stroke-dasharray: 7 5 }

@@ -3,6 +3,7 @@ import ../rules/race { Team }
 import ../state/sketch
 import ../wording
 import ./drawing { CorridorShape, RoomShape, room_height }
+import ./front { Paint, color_class }
 
 pub view CorridorPiece(shape: CorridorShape) {
   times = wording.corridor_times(shape.corridor)
@@ -14,6 +15,7 @@ pub view CorridorPiece(shape: CorridorShape) {
     aria-label={wording.corridor_name(sketch.map, shape.corridor)}
   >
     <path class="floor" d={shape.curve.svg()}/>
+    <Paint shape={shape}/>
     <path class="markings" d={shape.markings()}/>
     <text x={label.x} y={label.y}>
       if shape.corridor.is_closed { "closed" } else { {times} }
@@ -22,11 +24,21 @@ pub view CorridorPiece(shape: CorridorShape) {
 }
 
 pub view RoomPiece(shape: RoomShape) {
+  live color: Literal = match sketch.outlook.race.first_arrival(shape.id) {
+    some(arrival) => color_class(arrival.team)
+    else => "unreached"
+  }
+
   <g
-    class="room"
+    class="room {@color}"
     transform="translate({shape.center.svg()})"
     aria-label={sketch.map.room_name(shape.id)}
   >
+    if sketch.chokepoints.has(shape.id) {
+      <Outline class="cordon" shape={shape} padding={6.0}/>
+      // A tied room may have a meeting's mark below it.
+      <Tag color="chokepoint" label="Chokepoint" y={if @color == "both" { -38 } else { 38 }}/>
+    }
     <Outline class="walls" shape={shape} padding={0.0}/>
     <text class="name" y="-9">{shape.label}</text>
     for team in Team.all {
@@ -60,8 +72,12 @@ view Outline(shape: RoomShape, padding: F64, ...rect) {
 view StartTag(team: Team) {
   is_stacked = team == :defenders and sketch.map.attackers == sketch.map.defenders
 
-  <g class="tag {team.name}" transform="translate(0 {if is_stacked { -51 } else { -32 }})">
+  <Tag color={team.name} label={team.label} y={if is_stacked { -51 } else { -32 }}/>
+}
+
+view Tag(color: Literal, label: Str, y: Int) {
+  <g class="tag {color}" transform="translate(0 {y})">
     <rect x="-42" y="-9" width="84" height="18" rx="4"/>
-    <text>{team.label}</text>
+    <text>{label}</text>
   </g>
 }

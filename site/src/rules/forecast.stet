@@ -91,6 +91,8 @@ fn rotations_among(steps: [Step], rooms: [RoomId]) -> List<Rotation> {
   rotations
 }
 
+pub fn Forecast.first_contact(self) -> Hundredths? { @meetings.first()?.time }
+
 pub fn Objective.access(self, team: Team) -> read Access {
   match team {
     :attackers => @attackers
