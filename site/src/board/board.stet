@@ -1,7 +1,7 @@
 // The board on which the map is drawn.
 import ../state/sketch
 import ./framing { frame_height, frame_width }
-import ./front { MeetingMarks }
+import ./front { MeetingMarks, Runners }
 import ./pieces { CorridorPiece, RoomPiece }
 
 pub view Board() {
@@ -14,6 +14,7 @@ pub view Board() {
         for id, shape in sketch.shapes.corridors key id { <CorridorPiece shape={shape}/> }
         for id, shape in sketch.shapes.rooms key id { <RoomPiece shape={shape}/> }
         <MeetingMarks/>
+        <Runners/>
       </g>
     </svg>
   </div>

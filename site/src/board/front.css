@@ -1,5 +1,7 @@
 .paint { fill: none; stroke: var(--team); stroke-width: var(--paint-width, 7); stroke-linecap: round }
 
+.runner { fill: var(--team); stroke: var(--ink); stroke-width: 3; pointer-events: none }
+
 .meeting { pointer-events: none; --mark: var(--ink) }
 .meeting.first { --mark: var(--contact) }
 .mark path { fill: var(--mark); stroke: var(--ground); stroke-width: 3; stroke-linejoin: round }

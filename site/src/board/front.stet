@@ -1,6 +1,8 @@
 // The teams' colors spreading through the corridors, and the marks where they meet.
 import ../rules/meetings { Meeting, Place }
 import ../rules/race { Team }
+import ../rules/territory
+import ../state/playback
 import ../state/sketch
 import ../wording
 import ./curves { Point }
@@ -17,16 +19,31 @@ pub view Paint(shape: CorridorShape) {
   list = sketch.advances.get(shape.id) else return
 
   for advance in list key advance.step.from {
+    share = advance.share_at(playback.now)
+    if share == 0.0 { continue }
     <path
       class="paint {color_class(advance.arrival.team)}"
-      d={shape.along(advance.step).between(0.0, advance.limit).svg()}
+      d={shape.along(advance.step).between(0.0, share).svg()}
     />
+  }
+}
+
+// Each team has a runner on its fastest route to each objective.
+pub view Runners() {
+  for objective in sketch.outlook.objectives {
+    for team in Team.all {
+      route = objective.access(team).route else continue
+      (step, share) = territory.progress_along(route, playback.now) else continue
+      shape = sketch.shapes.corridors.get(step.corridor) else continue
+      point = shape.along(step).at(share)
+      <circle class="runner {team.name}" cx={point.x.to_fixed(1)} cy={point.y.to_fixed(1)} r="9"/>
+    }
   }
 }
 
 pub view MeetingMarks() {
   for index, meeting in sketch.outlook.meetings key index {
-    <MeetingMark meeting={meeting} number={index + 1}/>
+    if meeting.time <= playback.now { <MeetingMark meeting={meeting} number={index + 1}/> }
   }
 }
 

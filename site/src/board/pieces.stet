@@ -1,5 +1,6 @@
 // The rooms and corridors on the board.
 import ../rules/race { Team }
+import ../state/playback
 import ../state/sketch
 import ../wording
 import ./drawing { CorridorShape, RoomShape, room_height }
@@ -25,7 +26,7 @@ pub view CorridorPiece(shape: CorridorShape) {
 
 pub view RoomPiece(shape: RoomShape) {
   live color: Literal = match sketch.outlook.race.first_arrival(shape.id) {
-    some(arrival) => color_class(arrival.team)
+    some(arrival) if arrival.time <= playback.now => color_class(arrival.team)
     else => "unreached"
   }
 

@@ -1,7 +1,9 @@
 // How much of each corridor a team has covered at any moment.
 import ./corridors { CorridorId, Hundredths, Step }
+import ./forecast { Forecast }
 import ./meetings { is_reverse }
-import ./race { Arrival, Race }
+import ./race { Arrival, Race, Team }
+import ./routes { Route }
 
 // Whoever gets to a room first goes on along each step out of it. `limit` is the share of the step
 // that they cover before they come to ground that was covered from the other end.
@@ -28,4 +30,30 @@ fn limit_of(both: Race, step: Step, entered: Hundredths) -> F64 {
 
 pub fn Advance.share_at(self, now: Hundredths) -> F64 {
   (F64(now - @arrival.time) / F64(@step.time)).clamp(0.0, @limit)
+}
+
+fn Advance.end_time(self) -> Hundredths {
+  @arrival.time + (@limit * F64(@step.time)).round().to_int_clamped(0, @step.time)
+}
+
+// The moment when the last ground is covered, and the last team gets to the last objective.
+pub fn end_of_spread(outlook: Forecast) -> Hundredths {
+  var ends = advances(outlook.race).values().flat_map(list => list.map(it => it.end_time()))
+  for objective in outlook.objectives {
+    ends += Team.all.filter_map(team => objective.access(team).route?.time)
+  }
+
+  ends.max() else 0
+}
+
+// The step that someone on this route is taking, and the share of it that's behind them. It's none
+// once they've arrived.
+pub fn progress_along(route: Route, now: Hundredths) -> (Step, F64)? {
+  var left = now
+  for step in route.steps {
+    if left < step.time { return (step, F64(left) / F64(step.time)) }
+    left -= step.time
+  }
+
+  none
 }
