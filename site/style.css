@@ -44,3 +44,21 @@
 .top-bar h1 { margin: 0; font-size: 17px; white-space: nowrap }
 
 .workbench { display: flex; flex-direction: column; min-width: 0 }
+
+/* These are shared by the panels. */
+.caption { margin: 4px 0; color: var(--quiet); font-size: 13px; font-weight: 600; letter-spacing: 0 }
+.note { margin: 0; color: var(--quiet); font-size: 13px }
+.rows { margin: 4px -8px 0; padding: 0; list-style: none }
+.grows { flex: 1; min-width: 0 }
+
+.finding {
+  display: flex;
+  align-items: center;
+  gap: 10px;
+  width: 100%;
+  padding: 6px 8px;
+  border-radius: 6px;
+  text-align: start;
+}
+
+.finding b { white-space: nowrap }

@@ -1,4 +1,5 @@
 import ./board/board { Board }
+import ./panels/report { Report }
 import ./panels/timeline { Timeline }
 
 view Page() {
@@ -8,5 +9,6 @@ view Page() {
       <Board/>
       <Timeline/>
     </main>
+    <Report/>
   </div>
 }

@@ -1,6 +1,9 @@
 // How the page words its figures.
 import ./rules/corridors { Corridor, Hundredths }
+import ./rules/forecast { CutOff, HeadStart }
 import ./rules/level { Level }
+import ./rules/meetings { Fraction, Place }
+import ./rules/race { Team }
 
 // A time in seconds, with no more decimals than it needs.
 pub fn figure(time: Hundredths) -> Text {
@@ -25,4 +28,44 @@ pub fn corridor_name(map: Level, corridor: Corridor) -> Text {
 pub fn corridor_times(corridor: Corridor) -> Text {
   if corridor.kind != :ladder { return seconds(corridor.time.units) }
   "↑{figure(corridor.time.units)} ↓{seconds(corridor.time_down.units)}"
+}
+
+pub fn place(map: Level, where_they_meet: Place) -> Text {
+  match where_they_meet {
+    :room(room) => "Both teams reach {map.room_name(room)} together"
+    :head_on(step, share) => {
+      (from, to) = (map.room_name(step.from), map.room_name(step.to))
+      "{percent(share)}% of the way from {from} to {to}"
+    }
+    :landing(step, team) =>
+      "{team.label} drop from {map.room_name(step.from)} into {map.room_name(step.to)}"
+  }
+}
+
+// A meeting in a corridor is never quite at either end, so it isn't rounded to 0% or 100%.
+fn percent(share: Fraction) -> Int {
+  ((200 * share.part + share.whole) / (2 * share.whole)).clamp(1, 99)
+}
+
+expect [1, 200, 400, 599].map(part => percent(Fraction { part, whole: 600 })) == [1, 33, 67, 99]
+
+pub fn head_start(lead: HeadStart) -> Text {
+  match lead {
+    :ahead(team, margin) => "{team.label} first by {seconds(margin)}"
+    :tied => "Dead heat"
+    :only(team) => "{team.label} only"
+    :nobody => "Out of reach"
+  }
+}
+
+pub fn cut_off(map: Level, cuts: [CutOff]) -> Text {
+  var parts = List<Text>()
+  for team in Team.all {
+    names = cuts.filter(cut => cut.team == team).map(cut => map.room_name(cut.objective))
+    if not names.is_empty() {
+      parts.push("the {team.name} can’t reach {names.join(" or ")}")
+    }
+  }
+
+  "Without it, {parts.join(", and ")}."
 }

@@ -1,0 +1,116 @@
+// The race to each objective, the rotations between them, and the chokepoints on the way.
+import ../rules/corridors { RoomId }
+import ../rules/forecast { Objective }
+import ../rules/race { Team }
+import ../state/sketch
+import ../wording
+
+// All the bars share one scale, so that objectives can be compared at a glance.
+live longest_time = sketch.outlook.objectives
+    .flat_map(it => Team.all.filter_map(team => it.access(team).route?.time))
+    .max()
+  else 0
+
+pub view Objectives() {
+  if sketch.outlook.objectives.is_empty() {
+    <p class="note">
+      "Make a room an objective to see who gets there first, and by how many ways."
+    </p>
+  } else {
+    for objective in sketch.outlook.objectives { <ObjectiveCard objective={objective}/> }
+    <Rotations/>
+    <Chokepoints/>
+  }
+}
+
+view ObjectiveCard(objective: Objective) {
+  lead = objective.head_start()
+  color: Literal = match lead {
+    :ahead(team, _) | :only(team) => team.name
+    :tied => "both"
+    :nobody => "unreached"
+  }
+
+  <section class="objective">
+    <header>
+      <h2><Site room={objective.room}/></h2>
+      <span class="head-start {color}">{wording.head_start(lead)}</span>
+    </header>
+    for team in Team.all { <TeamRow objective={objective} team={team}/> }
+  </section>
+}
+
+view TeamRow(objective: Objective, team: Team) {
+  access = objective.access(team)
+
+  <div class="team-row {team.name}">
+    if access.route is some(route) and route.time > 0 {
+      <div class="finding">
+        <span class="team">{team.label}</span>
+        <span class="bar grows">
+          <span style.width="{100 * route.time / @longest_time}%"></span>
+        </span>
+        <b>{wording.seconds(route.time)}</b>
+      </div>
+      <div class="finding approaches">
+        {access.approaches.routes.size.with_noun("approach", "approaches")}
+      </div>
+    } else {
+      <div class="finding">
+        <span class="team">{team.label}</span>
+        <span class="note">
+          match sketch.map.start(team) {
+            none => "have no starting room"
+            some(start) if start == objective.room => "start here"
+            some(_) => "can’t get here"
+          }
+        </span>
+      </div>
+    }
+  </div>
+}
+
+view Rotations() {
+  if sketch.outlook.rotations.is_empty() { return }
+  <section>
+    <h2 class="caption">"Defenders’ time between objectives"</h2>
+    <ul class="rows rotations">
+      for rotation in sketch.outlook.rotations key (rotation.from, rotation.to) {
+        <li>
+          <div class="finding">
+            <span class="grows sites">
+              <Site room={rotation.from}/>" → "<Site room={rotation.to}/>
+            </span>
+            <b>
+              if rotation.route is some(route) { {wording.seconds(route.time)} } else { "no route" }
+            </b>
+          </div>
+        </li>
+      }
+    </ul>
+  </section>
+}
+
+view Chokepoints() {
+  <section>
+    <h2 class="caption">"Chokepoints"</h2>
+    if sketch.chokepoints.is_empty() {
+      <p class="note">"None. No one room cuts a team off from an objective."</p>
+    }
+    <ul class="rows chokepoints">
+      for room, cuts in sketch.chokepoints key room {
+        <li>
+          <div class="finding">
+            <b class="chokepoint-name">{sketch.map.room_name(room)}</b>
+            <span class="grows note">{wording.cut_off(sketch.map, cuts)}</span>
+          </div>
+        </li>
+      }
+    </ul>
+  </section>
+}
+
+view Site(room: RoomId) {
+  <span class="letter">{sketch.map.objective_letter(room) else ""}</span>
+  " {sketch.map.room_name(room)}"
+}

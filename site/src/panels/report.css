@@ -1,0 +1,29 @@
+.report {
+  width: 384px;
+  padding: 16px;
+  overflow-y: auto;
+  overflow-wrap: anywhere;
+  border-inline-start: 1px solid var(--line);
+}
+
+.first-contact { margin-bottom: 12px }
+.first-contact strong { display: block; color: var(--contact); font-size: 40px; line-height: 1.1 }
+.first-contact .pending { color: var(--quiet) }
+.first-contact p { margin: 2px 0 0 }
+
+.sections { display: flex; flex-direction: column; gap: 12px; margin-top: 12px; padding: 0 }
+
+.diamond {
+  display: grid;
+  flex: none;
+  place-items: center;
+  width: 26px;
+  height: 26px;
+  clip-path: polygon(50% 0, 100% 50%, 50% 100%, 0 50%);
+  background: var(--ink);
+  color: var(--ground);
+  font-size: 12px;
+  font-weight: 800;
+}
+
+.diamond.first { background: var(--contact) }

@@ -1,0 +1,38 @@
+import test_tabs { css, open_tab }
+
+with test_tabs
+
+test "the report gives first contact, and every meeting after it" {
+  tab = open_tab("/")
+  expect tab.texts(css(".first-contact > *"))
+    == ["First contact", "8.75 s", "79% of the way from Market to Crossing"]
+
+  tab.click("Front line")
+  expect tab.texts(css(".front-line b")) == ["8.75 s", "11.5 s", "12.5 s", "13.5 s"]
+  expect tab.texts(css(".front-line .grows")) == [
+    "79% of the way from Market to Crossing",
+    "25% of the way from Pumps to Cistern",
+    "Attackers drop from Catwalk into Furnace",
+    "19% of the way from Long Hall to Furnace",
+  ]
+}
+
+test "each objective has its head start, its arrival times and its approaches" {
+  tab = open_tab("/")
+  expect tab.texts(css(".objective h2")) == ["A Furnace", "B Vault"]
+  expect tab.texts(css(".head-start")) == ["Defenders first by 5.5 s", "Defenders first by 8 s"]
+  expect tab.texts(css(".team-row.attackers b")) == ["12.5 s", "17.5 s"]
+  expect tab.texts(css(".team-row.defenders b")) == ["7 s", "9.5 s"]
+  expect tab.texts(css(".attackers .approaches")) == ["3 approaches", "2 approaches"]
+  expect tab.attribute(css(".objective:first-child .defenders .bar span"), "style") == "width: 40%;"
+}
+
+test "the report gives the rotations both ways, and what each chokepoint cuts off" {
+  tab = open_tab("/")
+  expect tab.texts(css(".rotations .sites")) == ["A Furnace → B Vault", "B Vault → A Furnace"]
+  expect tab.texts(css(".rotations b")) == ["14 s", "15.5 s"]
+  expect tab.texts(css(".chokepoints .finding > *")) == [
+    "Cistern",
+    "Without it, the attackers can’t reach Vault, and the defenders can’t reach Vault.",
+  ]
+}
