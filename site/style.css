@@ -22,6 +22,11 @@
 .attackers { --team: var(--attackers) }
 .defenders { --team: var(--defenders) }
 .both { --team: var(--both) }
+.lane-1 { --team: #7cf0b2 }
+.lane-2 { --team: #f7a8e0 }
+.lane-3 { --team: #f3d98b }
+.lane-4 { --team: #9fb0ff }
+.lane-5 { --team: #b9e769 }
 
 .app {
   display: grid;

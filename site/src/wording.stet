@@ -1,5 +1,5 @@
 // How the page words its figures.
-import ./rules/corridors { Corridor, Hundredths }
+import ./rules/corridors { Corridor, Hundredths, Step }
 import ./rules/forecast { CutOff, HeadStart }
 import ./rules/level { Level }
 import ./rules/meetings { Fraction, Place }
@@ -68,4 +68,9 @@ pub fn cut_off(map: Level, cuts: [CutOff]) -> Text {
   }
 
   "Without it, {parts.join(", and ")}."
+}
+
+pub fn rooms_along(map: Level, steps: [Step]) -> Text {
+  first = steps.first() else return ""
+  "{map.room_name(first.from)} → {steps.map(step => map.room_name(step.to)).join(" → ")}"
 }

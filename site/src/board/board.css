@@ -13,3 +13,6 @@
 #map :global(text) { dominant-baseline: central }
 
 .grid-lines { fill: none; stroke: #1a2534 }
+
+/* The teams' colors fade while a route is traced over them. */
+.tracing :global(.paint) { opacity: 0.16 }

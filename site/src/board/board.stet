@@ -1,17 +1,20 @@
 // The board on which the map is drawn.
 import ../state/sketch
+import ../state/spotlight
 import ./framing { frame_height, frame_width }
 import ./front { MeetingMarks, Runners }
 import ./pieces { CorridorPiece, RoomPiece }
+import ./tracing { Trails }
 
 pub view Board() {
   live place = framing.fitted(sketch.shapes)
 
-  <div class="board">
+  <div class="board" class.tracing={not spotlight.traced.is_empty()}>
     <svg id="map" viewBox="0 0 {frame_width} {frame_height}" role="group" aria-label="The map">
       <g transform="translate({@place.x} {@place.y}) scale({@place.scale})">
         <Grid/>
         for id, shape in sketch.shapes.corridors key id { <CorridorPiece shape={shape}/> }
+        <Trails/>
         for id, shape in sketch.shapes.rooms key id { <RoomPiece shape={shape}/> }
         <MeetingMarks/>
         <Runners/>

@@ -4,6 +4,7 @@ import ../rules/forecast { Objective }
 import ../rules/race { Team }
 import ../state/sketch
 import ../wording
+import ./finding { Details, Finding }
 
 // All the bars share one scale, so that objectives can be compared at a glance.
 live longest_time = sketch.outlook.objectives
@@ -20,6 +21,7 @@ pub view Objectives() {
     for objective in sketch.outlook.objectives { <ObjectiveCard objective={objective}/> }
     <Rotations/>
     <Chokepoints/>
+    <p class="note">"Click any figure to trace its routes on the map."</p>
   }
 }
 
@@ -45,16 +47,16 @@ view TeamRow(objective: Objective, team: Team) {
 
   <div class="team-row {team.name}">
     if access.route is some(route) and route.time > 0 {
-      <div class="finding">
+      <Finding topic={:fastest(team, objective.room)}>
         <span class="team">{team.label}</span>
         <span class="bar grows">
           <span style.width="{100 * route.time / @longest_time}%"></span>
         </span>
         <b>{wording.seconds(route.time)}</b>
-      </div>
-      <div class="finding approaches">
+      </Finding>
+      <Finding class="approaches" topic={:approaches(team, objective.room)}>
         {access.approaches.routes.size.with_noun("approach", "approaches")}
-      </div>
+      </Finding>
     } else {
       <div class="finding">
         <span class="team">{team.label}</span>
@@ -68,6 +70,8 @@ view TeamRow(objective: Objective, team: Team) {
       </div>
     }
   </div>
+  <Details topic={:fastest(team, objective.room)}/>
+  <Details topic={:approaches(team, objective.room)}/>
 }
 
 view Rotations() {
@@ -77,14 +81,15 @@ view Rotations() {
     <ul class="rows rotations">
       for rotation in sketch.outlook.rotations key (rotation.from, rotation.to) {
         <li>
-          <div class="finding">
+          <Finding topic={:rotation(rotation.from, rotation.to)}>
             <span class="grows sites">
               <Site room={rotation.from}/>" → "<Site room={rotation.to}/>
             </span>
             <b>
               if rotation.route is some(route) { {wording.seconds(route.time)} } else { "no route" }
             </b>
-          </div>
+          </Finding>
+          <Details topic={:rotation(rotation.from, rotation.to)}/>
         </li>
       }
     </ul>
@@ -100,10 +105,11 @@ view Chokepoints() {
     <ul class="rows chokepoints">
       for room, cuts in sketch.chokepoints key room {
         <li>
-          <div class="finding">
+          <Finding topic={:chokepoint(room)}>
             <b class="chokepoint-name">{sketch.map.room_name(room)}</b>
             <span class="grows note">{wording.cut_off(sketch.map, cuts)}</span>
-          </div>
+          </Finding>
+          <Details topic={:chokepoint(room)}/>
         </li>
       }
     </ul>

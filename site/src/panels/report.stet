@@ -3,6 +3,7 @@ import widgets/tabs
 import ../rules/race { Team }
 import ../state/sketch
 import ../wording
+import ./finding { Details, Finding }
 import ./objectives { Objectives }
 
 table Section | label: Str {
@@ -69,13 +70,14 @@ view FrontLine() {
     <ol class="rows front-line">
       for index, meeting in sketch.outlook.meetings key index {
         <li>
-          <div class="finding">
+          <Finding topic={:meeting(index)}>
             <span class="diamond" class.first={meeting.time == sketch.outlook.first_contact()}>
               "{index + 1}"
             </span>
             <span class="grows">{wording.place(sketch.map, meeting.place)}</span>
             <b>{wording.seconds(meeting.time)}</b>
-          </div>
+          </Finding>
+          <Details topic={:meeting(index)}/>
         </li>
       }
     </ol>

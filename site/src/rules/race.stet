@@ -42,6 +42,13 @@ pub fn Race.time_to(self, team: Team, room: RoomId) -> Hundredths? {
   }
 }
 
+pub fn Race.route_to(self, team: Team, room: RoomId) -> routes.Route? {
+  match team {
+    :attackers => @attackers.routes.get(room)
+    :defenders => @defenders.routes.get(room)
+  }
+}
+
 pub fn Race.first_arrival(self, room: RoomId) -> Arrival? {
   match (@attackers.time_to(room), @defenders.time_to(room)) {
     (none, none) => none
