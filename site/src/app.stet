@@ -1,14 +1,26 @@
+import widgets/shortcuts
+import widgets/toasts
+import widgets/tooltips
 import ./board/board { Board }
 import ./panels/report { Report }
 import ./panels/timeline { Timeline }
+import ./panels/top_bar { TopBar }
+import ./state/commands
 
 view Page() {
-  <div class="app dark">
-    <header class="top-bar"><h1>"Where the Teams Meet"</h1></header>
+  var keys = shortcuts.Listener()
+
+  <div
+    class="app dark"
+    on.keydown={if @keys.press(event, commands.all) is some(command) { commands.run(command) }}
+  >
+    <TopBar/>
     <main class="workbench">
       <Board/>
       <Timeline/>
     </main>
     <Report/>
+    <toasts.ToastList/>
+    <tooltips.Tooltips/>
   </div>
 }

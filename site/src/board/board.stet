@@ -1,4 +1,7 @@
 // The board on which the map is drawn.
+import extra/zoomable/buttons
+import ../state/camera
+import ../state/pointer
 import ../state/sketch
 import ../state/spotlight
 import ./framing { frame_height, frame_width }
@@ -7,11 +10,19 @@ import ./pieces { CorridorPiece, RoomPiece }
 import ./tracing { Trails }
 
 pub view Board() {
-  live place = framing.fitted(sketch.shapes)
-
   <div class="board" class.tracing={not spotlight.traced.is_empty()}>
-    <svg id="map" viewBox="0 0 {frame_width} {frame_height}" role="group" aria-label="The map">
-      <g transform="translate({@place.x} {@place.y}) scale({@place.scale})">
+    <svg
+      id="map"
+      viewBox="0 0 {frame_width} {frame_height}"
+      role="group"
+      aria-label="The map"
+      on.pointerdown={pointer.press(event)}
+      on.pointermove={pointer.move(event)}
+      on.pointerup={pointer.lift(event)}
+      on.pointercancel={pointer.cancel(event)}
+      on.wheel.prevent={pointer.turn_wheel(event)}
+    >
+      <g transform="translate({camera.place.x} {camera.place.y}) scale({camera.place.scale})">
         <Grid/>
         for id, shape in sketch.shapes.corridors key id { <CorridorPiece shape={shape}/> }
         <Trails/>
@@ -20,6 +31,11 @@ pub view Board() {
         <Runners/>
       </g>
     </svg>
+    <buttons.Buttons
+      can_zoom_in={camera.place.scale < framing.most_scale}
+      can_zoom_out={camera.place.scale > framing.least_scale}
+      on.zoom={if value == 0.0 { camera.fit() } else { camera.zoom(value.sqrt()) }}
+    />
   </div>
 }
 

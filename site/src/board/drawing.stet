@@ -1,8 +1,9 @@
 // Where each room and corridor of a map is drawn.
 import ../rules/corridors { Corridor, CorridorId, RoomId, Step }
-import ../rules/level { Level, Spot }
+import ../rules/level { Coordinate, Level, Spot, max_coordinate }
 import ./curves { Curve, Point }
 
+pub const grid_step = 20.0
 pub const room_height = 52.0
 const least_room_width = 108.0
 const letter_width = 8.4
@@ -16,6 +17,13 @@ pub data CorridorShape { key id: CorridorId, corridor: Corridor, curve: Curve, l
 pub data Drawing { rooms: Map<RoomId, RoomShape>, corridors: Map<CorridorId, CorridorShape> }
 
 pub fn point_of(spot: Spot) -> Point { Point { x: F64(spot.x), y: F64(spot.y) } }
+
+// Rooms snap to a grid, and stay on the board.
+pub fn nearest_spot(point: Point) -> Spot { Spot { x: snapped(point.x), y: snapped(point.y) } }
+
+fn snapped(position: F64) -> Coordinate {
+  ((position / grid_step).round() * grid_step).to_int_clamped(-max_coordinate, max_coordinate)
+}
 
 pub fn Drawing.new(map: Level) -> Drawing {
   rooms =

@@ -25,3 +25,13 @@
 
 .chokepoint { --team: var(--chokepoint) }
 .cordon { fill: none; stroke: var(--chokepoint); stroke-width: 2.5; stroke-dasharray: 7 5 }
+
+.room, .way { cursor: pointer; outline: none }
+
+/* A halo shows what's pointed at or selected, and makes a thin corridor easy to hit. */
+.halo { fill: none; stroke: white; stroke-width: 2.5; stroke-opacity: 0 }
+.way .halo { stroke-width: 30; stroke-linecap: round }
+:is(:hover, :focus-visible) > .halo { stroke-opacity: 0.45 }
+.way:is(:hover, :focus-visible) > .halo { stroke-opacity: 0.12 }
+.room.selected > .halo { stroke-opacity: 1 }
+.way.selected > .halo { stroke-opacity: 0.3 }

@@ -1,27 +1,37 @@
 // The rooms and corridors on the board.
 import ../rules/race { Team }
+import ../state/editor { Piece }
 import ../state/playback
+import ../state/pointer
 import ../state/sketch
 import ../wording
 import ./drawing { CorridorShape, RoomShape, room_height }
 import ./front { Paint, color_class }
 
+view Selectable(piece: Piece, children: view(), ...g) {
+  <g ... class.selected={editor.selection == piece} on.pointerdown={pointer.offer(piece)}>
+    children()
+  </g>
+}
+
 pub view CorridorPiece(shape: CorridorShape) {
   times = wording.corridor_times(shape.corridor)
   label = shape.beside(shape.curve.at(0.5), times, 14.0)
 
-  <g
+  <Selectable
+    piece={:corridor(shape.id)}
     class="way way-{shape.corridor.kind.name}"
     class.closed={shape.corridor.is_closed}
     aria-label={wording.corridor_name(sketch.map, shape.corridor)}
   >
+    <path class="halo" d={shape.curve.svg()}/>
     <path class="floor" d={shape.curve.svg()}/>
     <Paint shape={shape}/>
     <path class="markings" d={shape.markings()}/>
     <text x={label.x} y={label.y}>
       if shape.corridor.is_closed { "closed" } else { {times} }
     </text>
-  </g>
+  </Selectable>
 }
 
 pub view RoomPiece(shape: RoomShape) {
@@ -30,11 +40,13 @@ pub view RoomPiece(shape: RoomShape) {
     else => "unreached"
   }
 
-  <g
+  <Selectable
+    piece={:room(shape.id)}
     class="room {@color}"
     transform="translate({shape.center.svg()})"
     aria-label={sketch.map.room_name(shape.id)}
   >
+    <Outline class="halo" shape={shape} padding={6.0}/>
     if sketch.chokepoints.has(shape.id) {
       <Outline class="cordon" shape={shape} padding={6.0}/>
       // A tied room may have a meeting's mark below it.
@@ -61,7 +73,7 @@ pub view RoomPiece(shape: RoomShape) {
         <text>{letter}</text>
       </g>
     }
-  </g>
+  </Selectable>
 }
 
 view Outline(shape: RoomShape, padding: F64, ...rect) {

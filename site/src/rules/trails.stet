@@ -46,7 +46,7 @@ fn access_to(outlook: Forecast, team: Team, room: RoomId) -> Access {
   objective.access(team)
 }
 
-fn along(team: Team, route: Route?) -> List<Trail> {
+fn along(team: Team, route: read Route?) -> List<Trail> {
   found = route else return []
   if found.steps.is_empty() { [] } else { [Trail { team, steps: found.steps, time: found.time }] }
 }

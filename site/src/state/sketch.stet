@@ -1,10 +1,19 @@
-// The map that's open, and all that follows from it.
+// The map that's open, its history, and all that follows from it.
+import extra/undo { History }
+import widgets/toasts
 import ../board/drawing { Drawing }
 import ../rules/examples
 import ../rules/forecast { Forecast }
+import ../rules/level { Level, Refusal }
 import ../rules/territory
 
-pub live map = examples.foundry
+var saved = examples.foundry
+var history = History<Level>.new(200)
+
+// How the map would look if the drag that's under way ended now.
+var draft: Level? = none
+
+pub live map = @draft else @saved
 pub live shapes = Drawing(@map)
 
 // Moving or renaming a room leaves the layout as it was, so the forecast isn't worked out again.
@@ -12,3 +21,43 @@ live layout = @map.layout()
 pub live outlook = Forecast(@layout)
 pub live chokepoints = @outlook.chokepoints()
 pub live advances = territory.advances(@outlook.race)
+
+pub live can_undo = @history.can_undo()
+pub live can_redo = @history.can_redo()
+
+// Makes an edit as one step of the history. If any of it is refused, it changes nothing, says why,
+// and returns false.
+pub fn change(make_change: fn(edit Level) fails Refusal) -> ignorable Bool {
+  var changed = copy @saved
+  @history.change(edit changed, make_change) catch refusal {
+    toasts.show(refusal.message, kind: :warning)
+    return false
+  }
+
+  save(changed)
+  true
+}
+
+// Shows an edit without making it.
+pub fn preview(make_change: fn(edit Level) fails Refusal) {
+  var changed = copy @saved
+  make_change(edit changed) catch _ { return drop_preview() }
+  @draft = changed
+}
+
+pub fn drop_preview() { @draft = none }
+
+pub fn step_back() {
+  var changed = copy @saved
+  if @history.undo(edit changed) { save(changed) }
+}
+
+pub fn step_forward() {
+  var changed = copy @saved
+  if @history.redo(edit changed) { save(changed) }
+}
+
+fn save(changed: Level) {
+  drop_preview()
+  @saved = changed
+}

@@ -1,0 +1,30 @@
+// The bar along the top of the page.
+import icons { Icon }
+import ../state/commands
+import ../state/sketch
+
+pub view TopBar() {
+  <header class="top-bar">
+    <img src="/icon.svg" alt="" width="28" height="28"/>
+    <h1>"Where the Teams Meet"</h1>
+    <span class="grows"></span>
+    <button
+      class="ghost icon"
+      aria-label="Undo"
+      data-tip="Undo"
+      disabled={not sketch.can_undo}
+      on.click={commands.run(:undo)}
+    >
+      <Icon name={icons.undo_2}/>
+    </button>
+    <button
+      class="ghost icon"
+      aria-label="Redo"
+      data-tip="Redo"
+      disabled={not sketch.can_redo}
+      on.click={commands.run(:redo)}
+    >
+      <Icon name={icons.redo_2}/>
+    </button>
+  </header>
+}

@@ -1,0 +1,47 @@
+import test_tabs { css, open_tab }
+import ../helpers { piece, position, walls }
+
+with test_tabs
+
+test "a click selects a room, and Escape lets it go" {
+  tab = open_tab("/")
+  tab.click(piece("Market"))
+  expect tab.texts(css(".selected .name")) == ["Market"] and tab.is_disabled("Undo")
+  tab.press("escape")
+  expect tab.count(css(".selected")) == 0
+}
+
+test "dragging a room is one step, which can be undone and redone" {
+  tab = open_tab("/")
+  tab.drag(walls("Market"), walls("Pumps"))
+  expect position(tab, "Market") == "translate(360.0 580.0)"
+  tab.click("Undo")
+  expect position(tab, "Market") == "translate(220.0 320.0)" and tab.is_disabled("Undo")
+  tab.click("Redo")
+  expect position(tab, "Market") == "translate(360.0 580.0)"
+}
+
+test "Escape in the middle of a drag puts the room back for good" {
+  tab = open_tab("/")
+  tab.point_at(walls("Market"), 20, 20)
+  tab.pointer_down()
+  tab.point_at(css(".board"), 60, 60)
+  expect position(tab, "Market") != "translate(220.0 320.0)"
+  tab.press("escape")
+  tab.point_at(css(".board"), 90, 90)
+  tab.pointer_up()
+  expect position(tab, "Market") == "translate(220.0 320.0)" and tab.is_disabled("Undo")
+}
+
+test "the map stays under the pointer while it's panned, and F brings it back" {
+  tab = open_tab("/")
+  before = tab.bounding_box(walls("Market"))
+  tab.point_at(css(".board"), 10, 10)
+  tab.pointer_down()
+  tab.point_at(css(".board"), 110, 50)
+  tab.pointer_up()
+  after = tab.bounding_box(walls("Market"))
+  expect ((after.x - before.x).round(), (after.y - before.y).round()) == (100.0, 40.0)
+  tab.press("f")
+  expect tab.bounding_box(walls("Market")).x == before.x
+}
