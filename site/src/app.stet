@@ -2,6 +2,7 @@ import widgets/shortcuts
 import widgets/toasts
 import widgets/tooltips
 import ./board/board { Board }
+import ./panels/inspector { Inspector }
 import ./panels/report { Report }
 import ./panels/timeline { Timeline }
 import ./panels/top_bar { TopBar }
@@ -17,6 +18,7 @@ view Page() {
     <TopBar/>
     <main class="workbench">
       <Board/>
+      <Inspector/>
       <Timeline/>
     </main>
     <Report/>

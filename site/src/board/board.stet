@@ -15,6 +15,7 @@ pub view Board() {
       id="map"
       viewBox="0 0 {frame_width} {frame_height}"
       role="group"
+      tabindex="-1"
       aria-label="The map"
       on.pointerdown={pointer.press(event)}
       on.pointermove={pointer.move(event)}

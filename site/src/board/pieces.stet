@@ -9,7 +9,15 @@ import ./drawing { CorridorShape, RoomShape, room_height }
 import ./front { Paint, color_class }
 
 view Selectable(piece: Piece, children: view(), ...g) {
-  <g ... class.selected={editor.selection == piece} on.pointerdown={pointer.offer(piece)}>
+  <g
+    ...
+    class.selected={editor.selection == piece}
+    role="button"
+    tabindex="0"
+    on.pointerdown={pointer.offer(piece)}
+    on.keydown.enter={editor.select(piece)}
+    on.keydown.space.prevent={editor.select(piece)}
+  >
     children()
   </g>
 }

@@ -33,6 +33,8 @@ pub Corridor is Json
 
 pub fn Corridor.touches(self, room: RoomId) -> Bool { @from == room or @to == room }
 
+pub fn Corridor.reverse(edit self) { (@from, @to) = (@to, @from) }
+
 // The time from `to` back to `from`, or none if there's no way back.
 pub fn Corridor.time_back(self) -> TravelTime? {
   match @kind {

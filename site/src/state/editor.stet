@@ -1,5 +1,5 @@
 // What's selected, and what a click on the board does.
-import ../rules/corridors { CorridorId, RoomId }
+import ../rules/corridors { Corridor, CorridorId, RoomId }
 import ./sketch
 
 pub type Piece = room(RoomId) | corridor(CorridorId)
@@ -14,3 +14,17 @@ pub live selection: Piece? = match @chosen {
 }
 
 pub fn select(piece: Piece?) { @chosen = piece }
+
+pub fn change_corridor(id: CorridorId, make_change: fn(edit Corridor)) {
+  sketch.change(it => it.change_corridor(id, make_change))
+}
+
+pub fn remove_selection() {
+  piece = @selection else return
+  match piece {
+    :room(id) => sketch.change(it => it.remove_room(id))
+    :corridor(id) => sketch.change(it => it.remove_corridor(id))
+  }
+
+  select(none)
+}

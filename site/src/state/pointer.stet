@@ -24,6 +24,9 @@ pub fn offer(piece: Piece) { @offered = piece }
 pub fn press(event: PointerEvent) {
   @pressed = @offered.take()
   if event.button > 1 { return }
+
+  // A finger doesn't take the focus from a field, and the field's entry is only saved once it goes.
+  Window.focus("map")
   @pointers.press(event)
   sketch.drop_preview()
   @gesture = :panning

@@ -1,0 +1,144 @@
+// The strip below the board, which edits the selected room or corridor.
+import icons { Icon }
+import ../rules/corridors { CorridorId, Kind, RoomId, Seconds, TravelTime }
+import ../rules/race { Team }
+import ../state/editor
+import ../state/sketch
+
+pub view Inspector() {
+  <section class="inspector" aria-label="Selection" tabindex="-1">
+    match editor.selection {
+      some(:room(id)) => <RoomFields key={id} id={id}/>
+      some(:corridor(id)) => <CorridorFields key={id} id={id}/>
+      none => <Hint/>
+    }
+    if editor.selection is not none {
+      <button
+        class="ghost icon remove"
+        aria-label="Delete"
+        data-tip="Delete"
+        on.click={editor.remove_selection()}
+      >
+        <Icon name={icons.trash_2}/>
+      </button>
+    }
+  </section>
+}
+
+view Hint() {
+  <div>
+    <p class="hint">
+      "Click a corridor to change its time, or a room to name it. Drag to move things."
+    </p>
+    <p class="note wide-only">
+      "Each room shows the seconds that the "<b class="attackers">"attackers"</b>" and the "
+      <b class="defenders">"defenders"</b>" need to reach it. They meet at each ◆."
+    </p>
+  </div>
+}
+
+view RoomFields(id: RoomId) {
+  room = sketch.map.rooms.get(id) else return
+
+  <label class="field">
+    "Room name"
+    <input
+      id="room-name"
+      maxlength="40"
+      autocomplete="off"
+      placeholder="Room {id}"
+      value={room.name}
+      on.change={sketch.change(it => it.rename_room(id, value))}
+    />
+  </label>
+  for team in Team.all {
+    <button
+      class="toggle {team.name}"
+      aria-pressed={sketch.map.start(team) == id}
+      on.click={sketch.change(it => it.toggle_start(team, id))}
+    >
+      "{team.label} start here"
+    </button>
+  }
+  <button
+    class="toggle site"
+    aria-pressed={sketch.map.objectives.has(id)}
+    on.click={sketch.change(it => it.toggle_objective(id))}
+  >
+    "Objective here"
+  </button>
+}
+
+view CorridorFields(id: CorridorId) {
+  corridor = sketch.map.corridors.get(id) else return
+  (from, to) = (sketch.map.room_name(corridor.from), sketch.map.room_name(corridor.to))
+
+  <div class="field kind">
+    <span class="ends">
+      match corridor.kind {
+        :corridor => "{from} ↔ {to}"
+        :drop => "{from} down to {to}"
+        :ladder => "{from} up to {to}"
+      }
+    </span>
+    <select
+      aria-label="Kind"
+      value={corridor.kind}
+      on.change={editor.change_corridor(id, it => it.kind = value)}
+    >
+      for kind in Kind.all { <option value={kind.name}>{kind.label}</option> }
+    </select>
+  </div>
+  <TimeField
+    label={if corridor.kind == :ladder { "Seconds up" } else { "Seconds" }}
+    time={corridor.time}
+    on.set={editor.change_corridor(id, it => it.time = value)}
+  />
+  if corridor.kind == :ladder {
+    <TimeField
+      label="Seconds down"
+      time={corridor.time_down}
+      on.set={editor.change_corridor(id, it => it.time_down = value)}
+    />
+  }
+  if corridor.kind != :corridor {
+    <button on.click={editor.change_corridor(id, it => it.reverse())}>"Reverse"</button>
+  }
+  <button
+    class="toggle"
+    aria-pressed={corridor.is_closed}
+    data-tip="See how the map plays without it"
+    on.click={editor.change_corridor(id, it => it.is_closed = not it.is_closed)}
+  >
+    "Close off"
+  </button>
+}
+
+const nudge: Seconds = 0.5
+
+view TimeField(label: Str, time: TravelTime, on.set: TravelTime) {
+  live less = TravelTime.of(time - nudge)
+  live more = TravelTime.of(time + nudge)
+
+  <div class="stepper">
+    <button
+      class="icon"
+      aria-label="{label}: fewer"
+      disabled={@less is none}
+      on.click={on.set(@less else return)}
+    >
+      <Icon name={icons.minus}/>
+    </button>
+    <label class="field">
+      {label}<input inputmode="decimal" value={time} on.change={on.set(value)}/>
+    </label>
+    <button
+      class="icon"
+      aria-label="{label}: more"
+      disabled={@more is none}
+      on.click={on.set(@more else return)}
+    >
+      <Icon name={icons.plus}/>
+    </button>
+  </div>
+}

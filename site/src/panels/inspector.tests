@@ -1,0 +1,83 @@
+import test_tabs { css, open_tab }
+import ../helpers { choose, enter, first_contact, piece }
+
+with test_tabs
+
+const mid = "Corridor from Market to Crossing"
+
+test "changing a time moves first contact" {
+  tab = open_tab("/")
+  choose(tab, mid)
+  enter(tab, "Seconds", "4")
+  expect first_contact(tab) == "7.75 s: 94% of the way from Market to Crossing"
+  tab.click("Seconds: fewer")
+  expect first_contact(tab) == "7.5 s: Both teams reach Crossing together"
+  expect tab.texts(css(".room.both .name")) == ["Crossing"]
+}
+
+test "a time that makes no sense changes nothing" {
+  tab = open_tab("/")
+  choose(tab, mid)
+  enter(tab, "Seconds", each("0", "-3", "600.01", "soon", ""))
+  expect first_contact(tab).starts_with("8.75 s") and tab.is_disabled("Undo")
+}
+
+test "a reversed drop lets the other team through" {
+  tab = open_tab("/")
+  choose(tab, "Drop from Catwalk to Furnace")
+  tab.click("Reverse")
+  expect tab.is_visible("Furnace down to Catwalk")
+  expect tab.texts(css("[aria-label=Catwalk] .arrival")) == ["11", "8.5"]
+  expect tab.texts(css("[aria-label=Furnace] .arrival")) == ["16.5", "7"]
+}
+
+test "a ladder has two times, and made into a drop it can't be climbed" {
+  tab = open_tab("/")
+  choose(tab, "Ladder from Vault to Cistern")
+  enter(tab, "Seconds up", "3")
+  enter(tab, "Seconds down", "1")
+  expect tab.texts(css(".rotations b")) == ["12.5 s", "14.5 s"]
+  tab.type("Kind", "Drop")
+  expect tab.texts(css(".rotations b")) == ["15.5 s", "14.5 s"]
+  expect tab.texts(css(".attackers .approaches")) == ["3 approaches", "1 approach"]
+}
+
+test "a closed corridor is left out until it's opened again" {
+  tab = open_tab("/")
+  choose(tab, mid)
+  tab.click("Close off")
+  expect first_contact(tab) == "11.5 s: 25% of the way from Pumps to Cistern"
+  tab.click("Close off")
+  expect first_contact(tab).starts_with("8.75 s")
+}
+
+test "deleting a chokepoint does what the report said it would" {
+  tab = open_tab("/")
+  choose(tab, "Cistern")
+  tab.click("Delete")
+  expect tab.texts(css(".head-start")) == ["Defenders first by 5.5 s", "Out of reach"]
+  expect tab.texts(css(".rotations b")) == ["no route", "no route"]
+  tab.click("Undo")
+  expect tab.count(css(".way")) == 17
+}
+
+test "a start can be moved onto an objective, and taken away" {
+  tab = open_tab("/")
+  choose(tab, "Vault")
+  tab.click("Attackers start here")
+  expect tab.texts(css(".head-start")) == ["Defenders first by 8.5 s", "Attackers first by 9.5 s"]
+  expect tab.is_visible("start here")
+  tab.click("Attackers start here")
+  expect first_contact(tab) == "Not yet: Give the attackers a starting room."
+  tab.click("Objective here")
+  expect tab.texts(css(".head-start")) == ["Defenders only"]
+}
+
+test "a half-typed name stays with its own room when another is tapped" {
+  tab = open_tab("/")
+  choose(tab, "Market")
+  tab.type("Room name", "Bazaar")
+  if each(true, false) { tab.tap(piece("Canal")) } else { tab.click(piece("Canal")) }
+  expect tab.value("Room name") == "Canal"
+  expect tab.count(piece("Bazaar")) == 1 and tab.count(piece("Market")) == 0
+}
