@@ -5,6 +5,7 @@ import ./board/board { Board }
 import ./panels/inspector { Inspector }
 import ./panels/report { Report }
 import ./panels/timeline { Timeline }
+import ./panels/toolbar { Toolbar }
 import ./panels/top_bar { TopBar }
 import ./state/commands
 
@@ -17,6 +18,7 @@ view Page() {
   >
     <TopBar/>
     <main class="workbench">
+      <Toolbar/>
       <Board/>
       <Inspector/>
       <Timeline/>

@@ -16,3 +16,6 @@
 
 /* The teams' colors fade while a route is traced over them. */
 .tracing :global(.paint) { opacity: 0.16 }
+
+.drawing #map { cursor: crosshair }
+.new-link { stroke: var(--ink); stroke-width: 4; stroke-dasharray: 2 9; stroke-linecap: round; pointer-events: none }

@@ -4,13 +4,18 @@ import ../state/camera
 import ../state/pointer
 import ../state/sketch
 import ../state/spotlight
+import ../state/tools
 import ./framing { frame_height, frame_width }
 import ./front { MeetingMarks, Runners }
 import ./pieces { CorridorPiece, RoomPiece }
 import ./tracing { Trails }
 
 pub view Board() {
-  <div class="board" class.tracing={not spotlight.traced.is_empty()}>
+  <div
+    class="board"
+    class.drawing={tools.tool != :select}
+    class.tracing={not spotlight.traced.is_empty()}
+  >
     <svg
       id="map"
       viewBox="0 0 {frame_width} {frame_height}"
@@ -27,6 +32,7 @@ pub view Board() {
         <Grid/>
         for id, shape in sketch.shapes.corridors key id { <CorridorPiece shape={shape}/> }
         <Trails/>
+        <NewLink/>
         for id, shape in sketch.shapes.rooms key id { <RoomPiece shape={shape}/> }
         <MeetingMarks/>
         <Runners/>
@@ -38,6 +44,13 @@ pub view Board() {
       on.zoom={if value == 0.0 { camera.fit() } else { camera.zoom(value.sqrt()) }}
     />
   </div>
+}
+
+view NewLink() {
+  from = sketch.shapes.rooms.get(tools.first_end else return) else return
+  to = pointer.position else return
+
+  <path class="new-link" d="M {from.center.svg()} L {to.svg()}"/>
 }
 
 view Grid() {

@@ -79,8 +79,25 @@ fn Drawing.corridor_shape(self, id: CorridorId, corridor: Corridor, lane: F64) -
   CorridorShape { id, corridor, curve, label_side: side }
 }
 
-pub fn RoomShape.contains(self, point: Point) -> Bool {
-  (point.x - @center.x).abs() <= @width / 2.0 and (point.y - @center.y).abs() <= room_height / 2.0
+pub fn Drawing.room_near(self, point: Point, slack: F64) -> RoomId? {
+  near = @rooms.values().filter(room => room.contains(point, slack))
+  near.min_by(room => room.center.distance_to(point))?.id
+}
+
+// Spirals out from a point until there's space for a room.
+pub fn Drawing.free_spot(self, around: Point) -> Spot {
+  var point = around, angle = 0.0
+  while @room_near(point, 80.0) is not none {
+    angle += 0.5
+    point = around.moved(Point { x: angle.cos(), y: angle.sin() }, angle * 8.0)
+  }
+
+  nearest_spot(point)
+}
+
+fn RoomShape.contains(self, point: Point, slack: F64 = 0.0) -> Bool {
+  (point.x - @center.x).abs() <= @width / 2.0 + slack
+    and (point.y - @center.y).abs() <= room_height / 2.0 + slack
 }
 
 // How much of a curve that starts in this room lies inside it, up to a half.

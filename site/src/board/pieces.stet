@@ -4,6 +4,7 @@ import ../state/editor { Piece }
 import ../state/playback
 import ../state/pointer
 import ../state/sketch
+import ../state/tools
 import ../wording
 import ./drawing { CorridorShape, RoomShape, room_height }
 import ./front { Paint, color_class }
@@ -15,8 +16,8 @@ view Selectable(piece: Piece, children: view(), ...g) {
     role="button"
     tabindex="0"
     on.pointerdown={pointer.offer(piece)}
-    on.keydown.enter={editor.select(piece)}
-    on.keydown.space.prevent={editor.select(piece)}
+    on.keydown.enter={tools.use_on(piece)}
+    on.keydown.space.prevent={tools.use_on(piece)}
   >
     children()
   </g>
@@ -53,6 +54,10 @@ pub view RoomPiece(shape: RoomShape) {
     class="room {@color}"
     transform="translate({shape.center.svg()})"
     aria-label={sketch.map.room_name(shape.id)}
+    on.keydown.left.prevent={editor.nudge_room(shape.id, -1.0, 0.0)}
+    on.keydown.right.prevent={editor.nudge_room(shape.id, 1.0, 0.0)}
+    on.keydown.up.prevent={editor.nudge_room(shape.id, 0.0, -1.0)}
+    on.keydown.down.prevent={editor.nudge_room(shape.id, 0.0, 1.0)}
   >
     <Outline class="halo" shape={shape} padding={6.0}/>
     if sketch.chokepoints.has(shape.id) {

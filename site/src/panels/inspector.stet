@@ -4,15 +4,19 @@ import ../rules/corridors { CorridorId, Kind, RoomId, Seconds, TravelTime }
 import ../rules/race { Team }
 import ../state/editor
 import ../state/sketch
+import ../state/tools
+import ./toolbar
 
 pub view Inspector() {
+  live shown = if tools.first_end is none { editor.selection } else { none }
+
   <section class="inspector" aria-label="Selection" tabindex="-1">
-    match editor.selection {
+    match @shown {
       some(:room(id)) => <RoomFields key={id} id={id}/>
       some(:corridor(id)) => <CorridorFields key={id} id={id}/>
       none => <Hint/>
     }
-    if editor.selection is not none {
+    if @shown is not none {
       <button
         class="ghost icon remove"
         aria-label="Delete"
@@ -28,7 +32,11 @@ pub view Inspector() {
 view Hint() {
   <div>
     <p class="hint">
-      "Click a corridor to change its time, or a room to name it. Drag to move things."
+      if tools.first_end is some(room) {
+        "From {sketch.map.room_name(room)} to where? Choose a room, or bare ground for a new one."
+      } else {
+        {toolbar.instructions(tools.tool)}
+      }
     </p>
     <p class="note wide-only">
       "Each room shows the seconds that the "<b class="attackers">"attackers"</b>" and the "
@@ -49,6 +57,7 @@ view RoomFields(id: RoomId) {
       placeholder="Room {id}"
       value={room.name}
       on.change={sketch.change(it => it.rename_room(id, value))}
+      on.keydown={leave_name(event, is_untouched: value == room.name)}
     />
   </label>
   for team in Team.all {
@@ -67,6 +76,15 @@ view RoomFields(id: RoomId) {
   >
     "Objective here"
   </button>
+}
+
+// A new room's name takes the focus unasked, so it shouldn't keep the shortcuts from working.
+fn leave_name(event: KeyEvent, is_untouched: Bool) {
+  if event.key == "Enter" { Window.focus("map") }
+  if event.key == "z" and (event.ctrl or event.meta) and not event.shift and is_untouched {
+    event.prevent_default()
+    sketch.step_back()
+  }
 }
 
 view CorridorFields(id: CorridorId) {

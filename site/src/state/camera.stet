@@ -26,3 +26,8 @@ pub fn point_under(event: PointerEvent) -> Point {
   (x, y) = @place.point_under(in_frame.x, in_frame.y)
   Point { x, y }
 }
+
+pub fn middle() -> Point {
+  (x, y) = @place.point_under(frame_width / 2.0, frame_height / 2.0)
+  Point { x, y }
+}

@@ -1,4 +1,6 @@
 // What's selected, and what a click on the board does.
+import ../board/curves { Point }
+import ../board/drawing
 import ../rules/corridors { Corridor, CorridorId, RoomId }
 import ./sketch
 
@@ -14,6 +16,11 @@ pub live selection: Piece? = match @chosen {
 }
 
 pub fn select(piece: Piece?) { @chosen = piece }
+
+pub fn nudge_room(id: RoomId, right: F64, down: F64) {
+  point = sketch.shapes.rooms[id].center.moved(Point { x: right, y: down }, drawing.grid_step)
+  sketch.change(it => it.move_room(id, drawing.nearest_spot(point)))
+}
 
 pub fn change_corridor(id: CorridorId, make_change: fn(edit Corridor)) {
   sketch.change(it => it.change_corridor(id, make_change))

@@ -21,6 +21,12 @@ test "dragging a room is one step, which can be undone and redone" {
   expect position(tab, "Market") == "translate(360.0 580.0)"
 }
 
+test "the arrow keys move a room" {
+  tab = open_tab("/")
+  for key in ["right", "right", "left", "up", "up", "down"] { tab.press_in(piece("Market"), key) }
+  expect position(tab, "Market") == "translate(240.0 300.0)"
+}
+
 test "Escape in the middle of a drag puts the room back for good" {
   tab = open_tab("/")
   tab.point_at(walls("Market"), 20, 20)

@@ -1,0 +1,14 @@
+.toolbar { display: flex; gap: 2px; padding: 6px 10px; border-bottom: 1px solid var(--line) }
+.divider { margin: 6px; border-inline-start: 1px solid var(--line) }
+
+.tool[aria-pressed="true"] { background: var(--line); color: var(--ink) }
+.tool-attackers :global(svg) { color: var(--attackers) }
+.tool-defenders :global(svg) { color: var(--defenders) }
+.tool-objective :global(svg) { color: var(--objective) }
+
+@media (width < 1240px) {
+  .toolbar { gap: 0; padding: 4px }
+  .divider { display: none }
+  .tool { flex: auto; flex-direction: column; gap: 2px; min-width: 0; height: auto; padding: 5px 0; font-size: 10.5px }
+  .tool :global(svg) { width: 18px; height: 18px }
+}
