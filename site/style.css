@@ -37,17 +37,6 @@
   font-variant-numeric: tabular-nums;
 }
 
-.top-bar {
-  grid-column: 1 / -1;
-  display: flex;
-  align-items: center;
-  gap: 8px;
-  padding: 8px 16px;
-  border-bottom: 1px solid var(--line);
-}
-
-.top-bar h1 { margin: 0; font-size: 17px; white-space: nowrap }
-
 .workbench { display: flex; flex-direction: column; min-width: 0 }
 
 /* These are shared by the panels. */

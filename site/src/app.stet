@@ -1,3 +1,4 @@
+import widgets/dialog
 import widgets/shortcuts
 import widgets/toasts
 import widgets/tooltips
@@ -8,6 +9,7 @@ import ./panels/timeline { Timeline }
 import ./panels/toolbar { Toolbar }
 import ./panels/top_bar { TopBar }
 import ./state/commands
+import ./state/library
 
 view Page() {
   var keys = shortcuts.Listener()
@@ -18,12 +20,18 @@ view Page() {
   >
     <TopBar/>
     <main class="workbench">
+      if library.is_unreadable {
+        <p class="alert warning" role="alert">
+          "Your saved maps couldn’t be read, so this is the example."
+        </p>
+      }
       <Toolbar/>
       <Board/>
       <Inspector/>
       <Timeline/>
     </main>
     <Report/>
+    <dialog.ConfirmDialog/>
     <toasts.ToastList/>
     <tooltips.Tooltips/>
   </div>

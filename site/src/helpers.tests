@@ -19,3 +19,13 @@ pub fn enter(tab: BrowserTab, field: Str, text: Str) {
 pub fn first_contact(tab: BrowserTab) -> Text {
   tab.texts(css(".first-contact strong, .first-contact p")).join(": ")
 }
+
+pub fn from_menu(tab: BrowserTab, items: [Str]) {
+  for item in items { tab.click(item) }
+}
+
+pub fn open_example(name: Str) -> BrowserTab {
+  tab = test_tabs.open_tab("/")
+  from_menu(tab, ["Maps", "Examples", "{name} example"])
+  tab
+}

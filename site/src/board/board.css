@@ -19,3 +19,6 @@
 
 .drawing #map { cursor: crosshair }
 .new-link { stroke: var(--ink); stroke-width: 4; stroke-dasharray: 2 9; stroke-linecap: round; pointer-events: none }
+
+.blank { position: absolute; inset: 0; display: grid; place-content: center; padding: 24px; text-align: center; pointer-events: none }
+.blank p { max-width: 28em; margin: 6px 0 0; color: var(--quiet) }

@@ -38,6 +38,14 @@ pub view Board() {
         <Runners/>
       </g>
     </svg>
+    if sketch.map.rooms.is_empty() {
+      <div class="blank">
+        <h2>"An empty map"</h2>
+        <p>
+          "Add a few rooms with the Room tool, and join them with corridors. Then place both teams and an objective."
+        </p>
+      </div>
+    }
     <buttons.Buttons
       can_zoom_in={camera.place.scale < framing.most_scale}
       can_zoom_out={camera.place.scale > framing.least_scale}

@@ -1,12 +1,25 @@
 // The bar along the top of the page.
 import icons { Icon }
 import ../state/commands
+import ../state/library
 import ../state/sketch
+import ./maps_menu { MapsMenu }
 
 pub view TopBar() {
   <header class="top-bar">
     <img src="/icon.svg" alt="" width="28" height="28"/>
     <h1>"Where the Teams Meet"</h1>
+    <MapsMenu/>
+    <input
+      class="map-name"
+      aria-label="Map name"
+      placeholder="Untitled map"
+      maxlength="60"
+      autocomplete="off"
+      key={library.stored.open_at}
+      value={sketch.map.name}
+      on.change={sketch.change(it => it.rename(value))}
+    />
     <span class="grows"></span>
     <button
       class="ghost icon"

@@ -2,12 +2,12 @@
 import extra/undo { History }
 import widgets/toasts
 import ../board/drawing { Drawing }
-import ../rules/examples
 import ../rules/forecast { Forecast }
 import ../rules/level { Level, Refusal }
 import ../rules/territory
+import ./library
 
-var saved = examples.foundry
+live saved: Level = library.stored.open_map()
 var history = History<Level>.new(200)
 
 // How the map would look if the drag that's under way ended now.
@@ -57,7 +57,9 @@ pub fn step_forward() {
   if @history.redo(edit changed) { save(changed) }
 }
 
+pub fn forget_history() { @history.clear() }
+
 fn save(changed: Level) {
   drop_preview()
-  @saved = changed
+  library.save(@saved, changed)
 }

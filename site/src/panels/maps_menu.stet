@@ -1,0 +1,43 @@
+// The menu that opens, makes and deletes maps.
+import icons { Icon }
+import widgets/dialog
+import widgets/menus { Menu, MenuItem, RadioItem, Submenu }
+import ../rules/examples
+import ../rules/level { Level }
+import ../state/library
+import ../state/sketch
+
+pub view MapsMenu() {
+  <Menu>
+    view label() { "Maps"<Icon name={icons.chevron_down}/> }
+    for at, map in library.stored.maps key at {
+      <RadioItem checked={at == library.stored.open_at} on.click={library.open(at)}>
+        {map.title()}
+      </RadioItem>
+    }
+    <hr/>
+    <MenuItem on.click={library.bring_in(Level(""))}>"New map"</MenuItem>
+    <Submenu>
+      view label() { "Examples" }
+      for example in examples.all key example.name {
+        <MenuItem on.click={library.bring_in(example)}>"{example.name} example"</MenuItem>
+      }
+    </Submenu>
+    <MenuItem on.click={library.duplicate()}>"Duplicate this map"</MenuItem>
+    <MenuItem on.click={ask_to_delete(sketch.map)}>"Delete this map…"</MenuItem>
+  </Menu>
+}
+
+action ask_to_delete(map: Level) {
+  skip if running
+
+  question = "Delete “{map.title()}”?"
+  if await dialog.confirm(
+    question,
+    "This can’t be undone.",
+    accept: "Delete map",
+    is_destructive: true,
+  ) {
+    library.remove(map)
+  }
+}

@@ -1,0 +1,104 @@
+import test_tabs { BrowserTab, css, open_tab, role }
+import ../helpers { choose, enter, first_contact, from_menu, open_example }
+
+with test_tabs
+
+fn saved_titles(tab: BrowserTab) -> List<Text> {
+  tab.click("Maps")
+  titles = tab.texts(role(:menuitemradio))
+  tab.press("escape")
+  titles
+}
+
+test "a map is sketched from nothing, and is still there after a reload" {
+  tab = open_tab("/")
+  from_menu(tab, ["Maps", "New map"])
+  expect tab.is_disabled("Play") and tab.is_visible("An empty map")
+  enter(tab, "Map name", "Duel")
+  for (room, team) in [("West", "Attackers"), ("East", "Defenders")] {
+    tab.press_in(css("#map"), "n")
+    enter(tab, "Room name", room)
+    tab.click("{team} start here")
+  }
+
+  expect first_contact(tab) == "Never: There’s no room that both teams can reach."
+  tab.click("Ladder tool")
+  choose(tab, "West")
+  choose(tab, "East")
+  tab.reload()
+  expect first_contact(tab) == "2 s: 33% of the way from West to East"
+  expect saved_titles(tab) == ["Foundry", "Duel"]
+}
+
+test "the belfry's two halves tie" {
+  tab = open_example("Belfry")
+  expect first_contact(tab) == "9 s: Both teams reach Square together"
+  expect tab.texts(css(".head-start")) == ["Dead heat"]
+  choose(tab, "Corridor from Crypt to Cellar")
+  enter(tab, "Seconds", "4")
+  expect first_contact(tab) == "9 s: Both teams reach Square together, tied with 1 other place"
+  expect tab.count(css(".meeting.first")) == 2
+}
+
+test "editing a copy leaves the original alone, and Undo doesn't cross between them" {
+  tab = open_tab("/")
+  from_menu(tab, ["Maps", "Duplicate this map"])
+  choose(tab, "Market")
+  tab.click("Delete")
+  from_menu(tab, ["Maps", "Foundry"])
+  expect tab.count(css(".room")) == 12 and tab.is_disabled("Undo")
+  from_menu(tab, ["Maps", "Foundry copy"])
+  expect tab.count(css(".room")) == 11
+}
+
+test "a map is deleted only once that's confirmed" {
+  tab = open_example("Belfry")
+  from_menu(tab, ["Maps", "Delete this map…", "Cancel"])
+  expect saved_titles(tab) == ["Foundry", "Belfry"]
+  from_menu(tab, ["Maps", "Delete this map…", "Delete map"])
+  expect saved_titles(tab) == ["Foundry"]
+  from_menu(tab, ["Maps", "Delete this map…", "Delete map"])
+  expect saved_titles(tab) == ["Untitled map"]
+}
+
+test "two tabs see each other's edits, and neither can undo the other's" {
+  (first, second) = (open_tab("/"), open_tab("/"))
+  choose(first, "Market")
+  choose(second, "Canal")
+  second.click("Delete")
+  choose(first, "Market")
+  first.click("Delete")
+  expect second.count(css(".room")) == 10 and second.is_disabled("Undo")
+}
+
+test "an edit that crosses another tab's save loses neither" {
+  tab = open_tab("/")
+  choose(tab, "Market")
+  tab.store(
+    :unsent,
+    "maps",
+    `{"maps":[{"name":"Theirs","rooms":[],"corridors":[]}],"open_at":0}`,
+    is_heard: false,
+  )
+  tab.click("Delete")
+  expect saved_titles(tab) == ["Theirs", "Foundry"] and tab.count(css(".room")) == 11
+}
+
+test "saved maps that can't be read are reported" {
+  tab = open_tab("/")
+  tab.store(:unsent, "maps", `{"maps":[],"open_at":0}`)
+  tab.reload()
+  expect tab.has_text(css(".alert"), "couldn’t be read") and tab.count(css(".room")) == 12
+}
+
+test "editing goes on when the browser's storage is full, and the page says that it isn't saved" {
+  tab = open_tab("/")
+  tab.set_storage_full(true)
+  for room in ["Market", "Canal"] {
+    choose(tab, room)
+    tab.click("Delete")
+  }
+
+  expect tab.count(css(".room")) == 10 and saved_titles(tab) == ["Foundry"]
+  expect tab.screen().contains("save")
+}
