@@ -16,6 +16,14 @@
   --line: #2a384c;
   --quiet: #98a9c0;
   --ink: #eef3fa;
+
+  /* The look's own surfaces follow the board's blue. */
+  --background: var(--panel);
+  --card: var(--panel);
+  --popover: var(--raised);
+  --muted: var(--raised);
+  --secondary: #233044;
+  --accent: var(--line);
 }
 
 /* Anything that belongs to a team takes its color from --team. */

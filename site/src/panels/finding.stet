@@ -34,7 +34,7 @@ pub view Details(topic: Topic) {
     }
     if gates > 0 {
       <li class="note">
-        "Watching the {gates.with_noun("corridor", "corridors")} barred in white covers every way in."
+        "Blocking the {gates.with_noun("corridor", "corridors")} barred in white would shut them out."
       </li>
     }
   </ul>

@@ -4,7 +4,7 @@
 
 .head-start { color: var(--team, var(--quiet)); font-weight: 700; white-space: nowrap }
 
-.team-row { display: flex; font-size: 13px }
+.team-row { display: grid; grid-template-columns: minmax(0, 1fr) auto; font-size: 13px }
 .team-row b { min-width: 3.5em; text-align: end }
 .team { flex: none; width: 4.8em }
 .team-row .approaches { flex: none; justify-content: end; width: 8em; white-space: nowrap }

@@ -36,3 +36,7 @@ test "the report gives the rotations both ways, and what each chokepoint cuts of
     "Without it, the attackers can’t reach Vault, and the defenders can’t reach Vault.",
   ]
 }
+
+test "the figures fit across the report" {
+  expect not open_tab("/").overflows_horizontally(css(".report"))
+}
