@@ -46,6 +46,7 @@
 }
 
 .workbench { display: flex; flex-direction: column; min-width: 0 }
+.board-holder { display: flex; flex: 1; flex-direction: column; min-height: 0 }
 
 /* These are shared by the panels. */
 .caption { margin: 4px 0; color: var(--quiet); font-size: 13px; font-weight: 600; letter-spacing: 0 }

@@ -1,3 +1,4 @@
+import uploads
 import widgets/dialog
 import widgets/shortcuts
 import widgets/toasts
@@ -10,6 +11,7 @@ import ./panels/toolbar { Toolbar }
 import ./panels/top_bar { TopBar }
 import ./state/commands
 import ./state/library
+import ./state/sharing
 
 view Page() {
   var keys = shortcuts.Listener()
@@ -26,7 +28,12 @@ view Page() {
         </p>
       }
       <Toolbar/>
-      <Board/>
+      <uploads.DropZone
+        class="board-holder"
+        on.files={for file in value { sharing.open_file(file) }}
+      >
+        <Board/>
+      </uploads.DropZone>
       <Inspector/>
       <Timeline/>
     </main>

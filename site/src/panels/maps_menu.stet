@@ -5,6 +5,7 @@ import widgets/menus { Menu, MenuItem, RadioItem, Submenu }
 import ../rules/examples
 import ../rules/level { Level }
 import ../state/library
+import ../state/sharing
 import ../state/sketch
 
 pub view MapsMenu() {
@@ -24,6 +25,7 @@ pub view MapsMenu() {
       }
     </Submenu>
     <MenuItem on.click={library.duplicate()}>"Duplicate this map"</MenuItem>
+    <MenuItem on.click={sharing.download()}>"Download this map"</MenuItem>
     <MenuItem on.click={ask_to_delete(sketch.map)}>"Delete this map…"</MenuItem>
   </Menu>
 }

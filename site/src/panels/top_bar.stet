@@ -1,7 +1,9 @@
 // The bar along the top of the page.
 import icons { Icon }
+import uploads
 import ../state/commands
 import ../state/library
+import ../state/sharing
 import ../state/sketch
 import ./maps_menu { MapsMenu }
 
@@ -20,6 +22,17 @@ pub view TopBar() {
       value={sketch.map.name}
       on.change={sketch.change(it => it.rename(value))}
     />
+    <uploads.FileButton
+      class="ghost"
+      aria-label="Open a file"
+      accept=".json"
+      on.files={for file in value { sharing.open_file(file) }}
+    >
+      <Icon name={icons.folder_open}/><span class="words">"Open a file"</span>
+    </uploads.FileButton>
+    <button class="ghost" aria-label="Copy link" on.click={sharing.copy_link()}>
+      <Icon name={icons.link}/><span class="words">"Copy link"</span>
+    </button>
     <span class="grows"></span>
     <button
       class="ghost icon"
