@@ -64,4 +64,5 @@
   text-align: start;
 }
 
+button.finding:hover { background: #ffffff14; cursor: pointer }
 .finding b { white-space: nowrap }

@@ -4,6 +4,7 @@ import ./rules/forecast { CutOff, HeadStart }
 import ./rules/level { Level }
 import ./rules/meetings { Fraction, Place }
 import ./rules/race { Team }
+import ./rules/warnings { Problem }
 
 // A time in seconds, with no more decimals than it needs.
 pub fn figure(time: Hundredths) -> Text {
@@ -73,4 +74,14 @@ pub fn cut_off(map: Level, cuts: [CutOff]) -> Text {
 pub fn rooms_along(map: Level, steps: [Step]) -> Text {
   first = steps.first() else return ""
   "{map.room_name(first.from)} → {steps.map(step => map.room_name(step.to)).join(" → ")}"
+}
+
+pub fn problem(kind: Problem) -> Text {
+  match kind {
+    :out_of_reach(team) => "can’t be reached by the {team.name}."
+    :attackers_first => "is reached by the attackers before anyone can defend it."
+    :one_approach => "has just one approach for the attackers."
+    :pit => "is a trap. Whoever drops in can’t get to any start or objective."
+    :unused => "can’t be reached by either team."
+  }
 }

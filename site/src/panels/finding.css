@@ -1,5 +1,3 @@
-.finding { cursor: pointer }
-.finding:hover { background: #ffffff14 }
 .finding[aria-pressed="true"] { background: #ffffff1c; box-shadow: inset 0 0 0 1px var(--quiet) }
 
 .details { display: grid; gap: 6px; margin: 6px 8px; padding: 0; list-style: none; font-size: 13px }

@@ -5,10 +5,12 @@ import ../state/sketch
 import ../wording
 import ./finding { Details, Finding }
 import ./objectives { Objectives }
+import ./warning_list { WarningList }
 
 table Section | label: Str {
   objectives  | "Objectives"
   front_line  | "Front line"
+  warnings    | "Warnings"
 }
 
 pub view Report() {
@@ -23,12 +25,16 @@ pub view Report() {
       selected={@section}
       on.select={@section = value}
     >
-      view label(item) { {item.label} }
+      view label(item) {
+        {item.label}
+        if item == :warnings and warning_list.found.size > 0 { " ({warning_list.found.size})" }
+      }
     </tabs.Tabs>
     <tabs.Panel id="report" class="sections">
       match @section {
         :objectives => <Objectives/>
         :front_line => <FrontLine/>
+        :warnings => <WarningList/>
       }
     </tabs.Panel>
   </aside>

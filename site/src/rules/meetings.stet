@@ -27,8 +27,7 @@ pub spec fn is_real(race: Race, meeting: Meeting) -> Bool {
     :landing(step, team) => race.steps.has(step)
       and race.time_to(team, step.from) is some(jump)
       and jump + step.time == meeting.time
-      and race.time_to(if team == :attackers { :defenders } else { :attackers }, step.to)
-        is some(held)
+      and race.time_to(team.other(), step.to) is some(held)
       and held < meeting.time
   }
 }

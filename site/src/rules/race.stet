@@ -7,6 +7,10 @@ pub table Team | label: Str {
   defenders    | "Defenders"
 }
 
+pub fn Team.other(self) -> Team {
+  if self == :attackers { :defenders } else { :attackers }
+}
+
 // Who gets to a room first, and when. The team is none if they get there together.
 pub data Arrival { team: Team?, time: Hundredths }
 

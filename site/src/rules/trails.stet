@@ -63,7 +63,7 @@ fn to_meeting(both: Race, meeting: Meeting) -> List<Trail> {
       ]
     }
     :landing(step, team) => {
-      holder: Team = if team == :attackers { :defenders } else { :attackers }
+      holder = team.other()
       along(holder, both.route_to(holder, step.to))
         + [ending_with(both, team, step, 1.0, meeting.time)]
     }

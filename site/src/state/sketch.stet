@@ -17,7 +17,7 @@ pub live map = @draft else @saved
 pub live shapes = Drawing(@map)
 
 // Moving or renaming a room leaves the layout as it was, so the forecast isn't worked out again.
-live layout = @map.layout()
+pub live layout = @map.layout()
 pub live outlook = Forecast(@layout)
 pub live chokepoints = @outlook.chokepoints()
 pub live advances = territory.advances(@outlook.race)

@@ -1,0 +1,33 @@
+// The report's list of likely mistakes.
+import icons { Icon }
+import ../rules/warnings { warnings_for }
+import ../state/editor
+import ../state/sketch
+import ../wording
+
+live rooms = sketch.map.rooms.keys()
+pub live found = warnings_for(@rooms, sketch.layout, sketch.outlook)
+
+pub view WarningList() {
+  if sketch.map.attackers is none or sketch.map.defenders is none {
+    <p class="note">"The map is checked once both teams have a starting room."</p>
+  } else if @found.is_empty() {
+    <p class="note">
+      "None. The page looks for traps, rooms that are out of reach, and objectives that the "
+      "attackers reach first or by just one approach."
+    </p>
+  }
+  <ul class="rows warnings">
+    for index, warning in @found key index {
+      <li>
+        <button class="plain finding" on.click={editor.select(:room(warning.room))}>
+          <span class="warning"><Icon name={icons.triangle_alert}/></span>
+          <span class="grows">
+            <strong>{sketch.map.room_name(warning.room)}</strong>
+            " {wording.problem(warning.problem)}"
+          </span>
+        </button>
+      </li>
+    }
+  </ul>
+}

@@ -1,0 +1,44 @@
+// Things about a map that its designer may not have meant.
+import ./corridors { RoomId, Step }
+import ./forecast { Forecast, Objective }
+import ./level { Layout }
+import ./race { Team }
+import ./routes { spread_from }
+
+pub type Problem = out_of_reach(Team) | attackers_first | one_approach | pit | unused
+
+pub data Warning { room: RoomId, problem: Problem }
+
+// There are none until both teams are placed, since a map that's just been begun would be all
+// warnings.
+pub fn warnings_for(rooms: [RoomId], layout: Layout, outlook: Forecast) -> List<Warning> {
+  (some(attackers), some(defenders)) = (layout.attackers, layout.defenders) else return []
+  var found = outlook.objectives.flat_map(it => problems_of(it)
+    .map(problem => Warning { room: it.room, problem }))
+  with_way_out = rooms_that_lead_to(layout.objectives + [attackers, defenders], outlook.race.steps)
+  for room in rooms {
+    if outlook.race.first_arrival(room) is none {
+      found.push(Warning { room, problem: :unused })
+    } else if not with_way_out.has(room) {
+      found.push(Warning { room, problem: :pit })
+    }
+  }
+
+  found
+}
+
+fn problems_of(objective: Objective) -> List<Problem> {
+  var problems: List<Problem> = match objective.head_start() {
+    :only(team) => [:out_of_reach(team.other())]
+    :ahead(:attackers, _) => [:attackers_first]
+    else => []
+  }
+
+  if objective.attackers.approaches.routes.size == 1 { problems.push(:one_approach) }
+  problems
+}
+
+fn rooms_that_lead_to(goals: [RoomId], steps: [Step]) -> Set<RoomId> {
+  backward = steps.map(step => Step { ..step, from: step.to, to: step.from })
+  Set.of(goals.flat_map(goal => spread_from(backward, goal).routes.keys()))
+}
