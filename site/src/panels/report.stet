@@ -3,6 +3,7 @@ import widgets/tabs
 import ../rules/race { Team }
 import ../state/sketch
 import ../wording
+import ./arrivals { Arrivals }
 import ./finding { Details, Finding }
 import ./objectives { Objectives }
 import ./warning_list { WarningList }
@@ -10,6 +11,7 @@ import ./warning_list { WarningList }
 table Section | label: Str {
   objectives  | "Objectives"
   front_line  | "Front line"
+  rooms       | "Rooms"
   warnings    | "Warnings"
 }
 
@@ -34,6 +36,7 @@ pub view Report() {
       match @section {
         :objectives => <Objectives/>
         :front_line => <FrontLine/>
+        :rooms => <Arrivals/>
         :warnings => <WarningList/>
       }
     </tabs.Panel>
