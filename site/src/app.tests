@@ -14,3 +14,11 @@ test "the page opens on the foundry, with both teams' arrival times in each room
   expect tab.texts(css("[aria-label=Vault] .objective-pin")) == ["B"]
   expect tab.texts(css(".way-ladder text")) == ["↑7 ↓3 s", "↑6 ↓2.5 s"]
 }
+
+test "the help explains the terms and lists the shortcuts" {
+  tab = open_tab("/")
+  tab.click("Help")
+  expect tab.has_text(css("dialog"), "share no corridor") and tab.is_visible("Show the whole map")
+  tab.click("Close")
+  expect tab.count(css("dialog")) == 0
+}

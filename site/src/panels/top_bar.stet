@@ -5,9 +5,12 @@ import ../state/commands
 import ../state/library
 import ../state/sharing
 import ../state/sketch
+import ./help { Help }
 import ./maps_menu { MapsMenu }
 
 pub view TopBar() {
+  var shows_help = false
+
   <header class="top-bar">
     <img src="/icon.svg" alt="" width="28" height="28"/>
     <h1>"Where the Teams Meet"</h1>
@@ -52,5 +55,9 @@ pub view TopBar() {
     >
       <Icon name={icons.redo_2}/>
     </button>
+    <button class="ghost icon" aria-label="Help" data-tip="Help" on.click={@shows_help = true}>
+      <Icon name={icons.circle_question_mark}/>
+    </button>
   </header>
+  if @shows_help { <Help on.close={@shows_help = false}/> }
 }
