@@ -66,3 +66,10 @@
 
 button.finding:hover { background: #ffffff14; cursor: pointer }
 .finding b { white-space: nowrap }
+
+/* On a phone the report goes below the board, which stays in sight as the page scrolls. */
+@media (width < 860px) {
+  .app { display: block; height: auto; min-height: 100dvh }
+  .workbench { display: contents }
+  .board-holder { position: sticky; top: 0; z-index: 2; height: min(80vw, 55dvh) }
+}

@@ -1,4 +1,5 @@
 import test_tabs { css, open_tab }
+import ./helpers
 
 with test_tabs
 
@@ -21,4 +22,11 @@ test "the help explains the terms and lists the shortcuts" {
   expect tab.has_text(css("dialog"), "share no corridor") and tab.is_visible("Show the whole map")
   tab.click("Close")
   expect tab.count(css("dialog")) == 0
+}
+
+test "the page fits a phone" {
+  tab = open_tab("/")
+  tab.resize(390, 800)
+  helpers.choose(tab, "Ladder from Market to Catwalk")
+  for part in ["html", ".inspector", ".report"] { expect not tab.overflows_horizontally(css(part)) }
 }

@@ -29,3 +29,7 @@
 .site { --team: var(--objective) }
 .toggle[aria-pressed="true"] { background: var(--team, var(--ink)); color: var(--ground) }
 .remove { margin-inline-start: auto }
+
+@media (width < 860px) {
+  .inspector { flex-wrap: wrap; height: auto; min-height: 76px }
+}

@@ -27,3 +27,7 @@
 }
 
 .diamond.first { background: var(--contact) }
+
+@media (width < 860px) {
+  .report { width: auto; border-inline-start: 0; border-top: 1px solid var(--line) }
+}
