@@ -6,7 +6,7 @@ import ./curves { Curve, Point }
 pub const grid_step = 20.0
 pub const room_height = 52.0
 const least_room_width = 108.0
-const letter_width = 8.4
+const letter_width = 9.2
 const most_letters = 22
 
 pub data RoomShape { key id: RoomId, label: Text, center: Point, width: F64 }
@@ -119,7 +119,7 @@ pub fn CorridorShape.along(self, step: Step) -> Curve {
 // The middle of some text that stands `gap` away from a point on the corridor. A negative gap puts
 // it on the other side.
 pub fn CorridorShape.beside(self, point: Point, text: Str, gap: F64) -> Point {
-  reach = @label_side.x.abs() * F64(text.char_count()) * 3.6 + @label_side.y.abs() * 7.0
+  reach = @label_side.x.abs() * F64(text.char_count()) * 4.0 + @label_side.y.abs() * 7.0
   point.moved(@label_side, if gap < 0.0 { gap - reach } else { gap + reach })
 }
 

@@ -10,7 +10,7 @@
 
 .when {
   fill: var(--mark);
-  font-size: 14px;
+  font-size: 16px;
   font-weight: 700;
   stroke: var(--ground);
   stroke-width: 4;

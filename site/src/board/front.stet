@@ -67,8 +67,8 @@ fn mark_and_label(place: Place, label: Str) -> (Point, Point)? {
   match place {
     :room(id) => {
       center = (try sketch.shapes.rooms.get(id)).center
-      down = Point { x: 0.0, y: 1.0 }
-      (center.moved(down, room_height / 2.0 + 6.0), center.moved(down, room_height / 2.0 + 36.0))
+      floor = center.y + room_height / 2.0
+      (Point { x: center.x, y: floor + 9.0 }, Point { x: center.x + 46.0, y: floor + 20.0 })
     }
     :head_on(step, share) => {
       shape = try sketch.shapes.corridors.get(step.corridor)

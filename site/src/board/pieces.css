@@ -3,7 +3,7 @@
 .way-drop .floor, .way-ladder .floor { stroke-width: 4 }
 .way-drop, .way-ladder { --paint-width: 4 }
 .way .markings { stroke: #b4c3d8; stroke-width: 2.2; stroke-linecap: round; stroke-linejoin: round }
-.way text { fill: var(--quiet); font-size: 14px; stroke: var(--ground); stroke-width: 4; paint-order: stroke }
+.way text { fill: #b4c3d8; font-size: 16px; stroke: var(--ground); stroke-width: 4; paint-order: stroke }
 .way.closed .floor { stroke-dasharray: 5 7 }
 .way.closed .markings { opacity: 0.25 }
 
@@ -14,11 +14,12 @@
   transition: fill 0.25s, stroke 0.25s;
 }
 
-.name { fill: var(--ink); font-size: 15px; font-weight: 600 }
-.arrival { fill: var(--team); font-size: 14px; font-weight: 600 }
+.name { fill: var(--ink); font-size: 16.5px; font-weight: 600 }
+.arrival { fill: var(--team); font-size: 16px; font-weight: 600 }
+.arrival.long { font-size: 12.5px }
 
 .tag rect { fill: var(--team) }
-.tag text { fill: var(--ground); font-size: 12.5px; font-weight: 700 }
+.tag text { fill: var(--ground); font-size: 13.5px; font-weight: 700 }
 
 .objective-pin circle { fill: var(--objective); stroke: var(--ground); stroke-width: 3 }
 .objective-pin text { fill: var(--ground); font-size: 16px; font-weight: 800 }

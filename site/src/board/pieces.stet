@@ -1,4 +1,5 @@
 // The rooms and corridors on the board.
+import ../rules/corridors { RoomId }
 import ../rules/race { Team }
 import ../state/editor { Piece }
 import ../state/playback
@@ -25,7 +26,7 @@ view Selectable(piece: Piece, children: view(), ...g) {
 
 pub view CorridorPiece(shape: CorridorShape) {
   times = wording.corridor_times(shape.corridor)
-  label = shape.beside(shape.curve.at(0.5), times, 14.0)
+  label = shape.beside(shape.curve.at(0.5), times, 17.0)
 
   <Selectable
     piece={:corridor(shape.id)}
@@ -68,13 +69,7 @@ pub view RoomPiece(shape: RoomShape) {
     <Outline class="walls" shape={shape} padding={0.0}/>
     <text class="name" y="-9">{shape.label}</text>
     for team in Team.all {
-      <text class="arrival {team.name}" x={if team == :attackers { -24.0 } else { 24.0 }} y="12">
-        if sketch.outlook.race.time_to(team, shape.id) is some(time) {
-          {wording.figure(time)}
-        } else {
-          "–"
-        }
-      </text>
+      <ArrivalTime team={team} room={shape.id}/>
       if sketch.map.start(team) == shape.id { <StartTag team={team}/> }
     }
     if sketch.map.objective_letter(shape.id) is some(letter) {
@@ -87,6 +82,13 @@ pub view RoomPiece(shape: RoomShape) {
       </g>
     }
   </Selectable>
+}
+
+view ArrivalTime(team: Team, room: RoomId) {
+  figure = sketch.outlook.race.time_to(team, room).map(time => wording.figure(time)) else "–"
+  x = if team == :attackers { -25.0 } else { 25.0 }
+
+  <text class="arrival {team.name}" class.long={figure.size > 5} x={x} y="12">{figure}</text>
 }
 
 view Outline(shape: RoomShape, padding: F64, ...rect) {

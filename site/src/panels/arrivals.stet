@@ -32,10 +32,10 @@ fn time_or_dash(time: Hundredths?) -> Text { time.map(it => wording.seconds(it))
 
 pub view Arrivals() {
   live columns = [
-    data_table.column("room", "Room", cell_class: "wrap"),
-    data_table.column("attackers", "Attackers"),
-    data_table.column("defenders", "Defenders"),
-    data_table.column("gap", "Gap"),
+    data_table.column("room", "Room", width: 112, cell_class: "wrap"),
+    data_table.column("attackers", "Attack", width: 78),
+    data_table.column("defenders", "Defense", width: 88),
+    data_table.column("gap", "Gap", width: 68),
   ]
   live rows = sketch.map.rooms.map((id, _) => row_for(id))
   live table =

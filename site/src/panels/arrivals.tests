@@ -13,3 +13,9 @@ test "the most contested room comes first, and one that a team can't reach comes
   cells = tab.texts(css("td"))
   expect cells[cells.size - 4..] == ["Ravine", "12 s", "–", "–"]
 }
+
+test "all four columns fit in the report" {
+  tab = open_example("Belfry")
+  tab.click("Rooms")
+  expect not tab.overflows_horizontally(css(".arrivals"))
+}
