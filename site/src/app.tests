@@ -1,5 +1,8 @@
 import test_tabs { css, open_tab }
 import ./helpers
+import ./rules/exchange
+import ./rules/level { Level, Spot }
+import ./rules/model
 
 with test_tabs
 
@@ -29,4 +32,36 @@ test "the page fits a phone" {
   tab.resize(390, 800)
   helpers.choose(tab, "Ladder from Market to Catwalk")
   for part in ["html", ".inspector", ".report"] { expect not tab.overflows_horizontally(css(part)) }
+}
+
+// 120 rooms in a winding line, which makes for the longest routes and the most chokepoints.
+fn largest_map() -> Level {
+  var map = Level("Largest")
+  for at in 0..120 {
+    column = if at / 12 % 2 == 0 { at % 12 } else { 11 - at % 12 }
+    _ = map.add_room(Spot { x: column * 220, y: at / 12 * 160 })
+  }
+
+  for at in 0..300 { map.add_corridor(model.hall(at % 119 + 1, at % 119 + 2)) }
+  for room in [20, 40, 60, 80, 100, 119] { map.toggle_objective(room) }
+  map.toggle_start(:attackers, 1)
+  map.toggle_start(:defenders, 120)
+  map
+}
+
+test "the largest map can be opened and edited" {
+  set_time_limit(120s)
+  tab = open_tab("/#map={exchange.to_code(largest_map())}")
+  expect helpers.first_contact(tab).starts_with("59.5 s: 50% of the way from Room 60 to Room 61")
+  expect tab.count(css(".tag.chokepoint")) == 118
+  helpers.choose(tab, "Room 2")
+  tab.click("Attackers start here")
+  expect helpers.first_contact(tab) == "59 s: Both teams reach Room 61 together"
+  tab.drag(helpers.walls("Room 2"), helpers.walls("Room 50"))
+  expect helpers.position(tab, "Room 2") == helpers.position(tab, "Room 50")
+}
+
+test "random use breaks nothing" {
+  set_time_limit(120s)
+  open_tab("/").run_random_steps(80)
 }

@@ -46,9 +46,10 @@ pub view Board() {
         </p>
       </div>
     }
+    // Zooming out is always on, since the button that finds the map again depends on it.
     <buttons.Buttons
       can_zoom_in={camera.place.scale < framing.most_scale}
-      can_zoom_out={camera.place.scale > framing.least_scale}
+      can_zoom_out={true}
       on.zoom={if value == 0.0 { camera.fit() } else { camera.zoom(value.sqrt()) }}
     />
   </div>

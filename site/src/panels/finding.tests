@@ -52,3 +52,10 @@ test "a chokepoint shows the routes that depend on it" {
   expect tab.texts(css(".details .grows"))
     == ["Yard → Market → Crossing → Cistern → Vault", "Barracks → Cistern → Vault"]
 }
+
+test "a traced route goes when its figure's tab is left" {
+  tab = open_tab("/")
+  tab.click(css(".chokepoints .finding"))
+  tab.click("Front line")
+  expect tab.count(css(".trail")) == 0
+}

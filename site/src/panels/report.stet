@@ -2,6 +2,7 @@
 import widgets/tabs
 import ../rules/race { Team }
 import ../state/sketch
+import ../state/spotlight
 import ../wording
 import ./arrivals { Arrivals }
 import ./finding { Details, Finding }
@@ -18,6 +19,11 @@ table Section | label: Str {
 pub view Report() {
   var section = Section.objectives
 
+  fn show(chosen: Section) {
+    @section = chosen
+    spotlight.clear()
+  }
+
   <aside class="report" aria-label="Forecast">
     <FirstContact/>
     <tabs.Tabs
@@ -25,7 +31,7 @@ pub view Report() {
       aria-label="Forecast"
       items={Section.all}
       selected={@section}
-      on.select={@section = value}
+      on.select={show(value)}
     >
       view label(item) {
         {item.label}

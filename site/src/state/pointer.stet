@@ -37,7 +37,7 @@ pub fn press(event: PointerEvent) {
   // A finger doesn't take the focus from a field, and the field's entry is only saved once it goes.
   Window.focus("map")
   @pointers.press(event)
-  sketch.drop_preview()
+  if @gesture != :idle { abandon() }
   @gesture = :panning
 
   // The middle button only pans, and so does a second finger.

@@ -51,3 +51,33 @@ test "the map stays under the pointer while it's panned, and F brings it back" {
   tab.press("f")
   expect tab.bounding_box(walls("Market")).x == before.x
 }
+
+test "a touch that's taken away, or joined by a second finger, doesn't move the room" {
+  tab = open_tab("/")
+  tab.finger_down(walls("Market"), 20, 20)
+  tab.finger_move(css(".board"), 60, 60)
+  expect position(tab, "Market") != "translate(220.0 320.0)"
+  tab.cancel_touch()
+  expect position(tab, "Market") == "translate(220.0 320.0)"
+
+  tab.finger_down(walls("Market"), 20, 20)
+  tab.finger_move(css(".board"), 60, 60)
+  tab.finger_down(css(".board"), 20, 300, finger: 2)
+  tab.finger_up()
+  tab.finger_up(finger: 2)
+  expect position(tab, "Market") == "translate(220.0 320.0)" and tab.is_disabled("Undo")
+}
+
+test "a double click adds a room under the pointer, even when zoomed in" {
+  tab = open_tab("/")
+  tab.click("Zoom in")
+  tab.point_at(css(".board"), 150, 200)
+  for _ in 0..2 {
+    tab.pointer_down()
+    tab.pointer_up()
+  }
+
+  (board, room) = (tab.bounding_box(css(".board")), tab.bounding_box(walls("Room 13")))
+  expect room.x < board.x + 150.0 < room.x + room.width
+  expect room.y < board.y + 200.0 < room.y + room.height
+}

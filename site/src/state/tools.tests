@@ -97,3 +97,13 @@ test "the placing tools move a start, and stop at six objectives" {
   expect tab.count(css(".objective-pin")) == 6
   expect tab.is_visible("A map can have up to 6 objectives.")
 }
+
+test "a second finger calls off the corridor that the first was dragging" {
+  tab = open_tab("/")
+  tab.click("Corridor tool")
+  tab.finger_down(walls("Market"), 20, 20)
+  tab.finger_move(css(".board"), 60, 60)
+  expect tab.count(css(".new-link")) == 1
+  tab.finger_down(css(".board"), 20, 300, finger: 2)
+  expect tab.count(css(".new-link")) == 0
+}
