@@ -103,6 +103,13 @@ pub fn Objective.access(self, team: Team) -> read Access {
 pub type HeadStart = ahead(team: Team, margin: Hundredths) | tied | only(Team) | nobody
 
 pub fn Objective.head_start(self) -> HeadStart {
+  claim if result is :ahead(team, margin) {
+    margin > 0
+      and @access(team).route is some(first)
+      and @access(team.other()).route is some(second)
+      and first.time + margin == second.time
+  }
+
   match (@attackers.route?.time, @defenders.route?.time) {
     (none, none) => :nobody
     (some(_), none) => :only(:attackers)
@@ -118,6 +125,12 @@ pub data CutOff { team: Team, objective: RoomId }
 
 // Each chokepoint, with what removing it would do.
 pub fn Forecast.chokepoints(self) -> Map<RoomId, List<CutOff>> {
+  claim every room, _ in result {
+    any it in @objectives {
+      it.attackers.chokepoints.has(room) or it.defenders.chokepoints.has(room)
+    }
+  }
+
   var found = Map<RoomId, List<CutOff>>()
   for objective in @objectives {
     for team in Team.all {

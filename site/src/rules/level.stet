@@ -3,7 +3,7 @@ import json { Json }
 import ./corridors { Corridor, CorridorId, RoomId }
 import ./race { Team }
 
-// These limits keep each edit quick, and stop a file or a link from hanging the page.
+// The forecast is worked out again after each edit, so these limits bound how long that takes.
 pub const max_rooms = 120
 pub const max_corridors = 300
 pub const max_objectives = 6
