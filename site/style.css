@@ -17,12 +17,12 @@
   --quiet: #98a9c0;
   --ink: #eef3fa;
 
-  /* The look's own surfaces follow the board's blue. */
+  /* The page is always dark, and the look's own surfaces follow the board's blue. */
   --background: var(--panel);
   --card: var(--panel);
   --popover: var(--raised);
   --muted: var(--raised);
-  --secondary: #233044;
+  --secondary: color-mix(in srgb, var(--raised), var(--line));
   --accent: var(--line);
 }
 
