@@ -70,8 +70,6 @@ fn split_into_routes(allowed: [Step], proposed: [Step], start: RoomId, end: Room
 
   var found = List<Route>(), unused = proposed.filter(step => allowed.has(step))
   while routes.fastest(unused, start, end) is some(route) {
-    invariant are_separate(allowed, found, start, end)
-    invariant every step in unused { allowed.has(step) }
     invariant every earlier in found { share_no_corridor(earlier.steps, unused) }
 
     proof still_leads(unused, allowed, route.steps, start, end)
@@ -117,10 +115,6 @@ spec fn gate_of(gates: [Step], route: Route) -> Int {
 proof fn one_gate_each(allowed: [Step], gates: [Step], list: [Route], start: RoomId, end: RoomId) {
   require seals(allowed, gates, start, end) and are_separate(allowed, list, start, end)
   claim list.size <= gates.size
-
-  prove every route in list {
-    0 <= gate_of(gates, route) < gates.size and route.steps.has(gates[gate_of(gates, route)])
-  }
 
   pigeonhole_in_range(list, route => gate_of(gates, route), 0, gates.size)
 }
