@@ -20,3 +20,8 @@ test "corridors between the same rooms bow apart, whichever way they run" {
 test "rooms on top of each other can still be drawn" {
   expect two_rooms(0, [hall(1, 2)]).corridors[1].curve.svg() == "M 0.0 0.0 Q 0.0 0.0 0.0 0.0"
 }
+
+test "a drop's arrowheads point the way that it goes" {
+  expect two_rooms(140, [model.drop(1, 2)]).corridors[1].markings()
+    == "M 61.0 -8.0 L 70.0 0.0 L 61.0 8.0"
+}

@@ -25,3 +25,8 @@ test "each room has the color of the team that's there first, and a chokepoint i
   expect tab.count(css(".tag.chokepoint")) == 1
   expect tab.texts(css("[aria-label=Cistern] .tag")) == ["Chokepoint"]
 }
+
+test "a meeting at a drop is marked just short of the wall of the lower room" {
+  tab = open_tab("/")
+  expect tab.attribute(css(".mark", text: "3"), "transform") == "translate(638.3 96.5)"
+}

@@ -59,3 +59,11 @@ test "a traced route goes when its figure's tab is left" {
   tab.click("Front line")
   expect tab.count(css(".trail")) == 0
 }
+
+test "an arrival time and a rotation each show their own route" {
+  tab = open_tab("/")
+  tab.click(css(".objective:first-child .attackers .finding:first-child"))
+  expect tab.texts(css(".details .route > *")) == ["Yard → Market → Catwalk → Furnace", "12.5 s"]
+  tab.click(css(".rotations li:first-child .finding"))
+  expect tab.texts(css(".details .route > *")) == ["Furnace → Crossing → Cistern → Vault", "14 s"]
+}

@@ -1,4 +1,5 @@
 import test_tabs { css, open_tab }
+import ../helpers
 
 with test_tabs
 
@@ -39,4 +40,17 @@ test "the report gives the rotations both ways, and what each chokepoint cuts of
 
 test "the figures fit across the report" {
   expect not open_tab("/").overflows_horizontally(css(".report"))
+}
+
+test "each team has its own approaches and chokepoints" {
+  tab = helpers.open_example("Mountain Pass")
+  expect tab.texts(css(".attackers .approaches")) == ["2 approaches", "1 approach", "1 approach"]
+  expect tab.texts(css(".defenders .approaches")) == ["1 approach", "2 approaches", "2 approaches"]
+  expect tab.texts(css(".chokepoint-name")) == ["Courtyard", "Gatehouse", "Bridge"]
+
+  // The attackers can get round the courtyard by the rampart's drop, but the defenders can't.
+  expect tab.texts(css(".chokepoints .note"))[..2] == [
+    "Without it, the defenders can’t reach Mill.",
+    "Without it, the attackers can’t reach Courtyard or Armory, and the defenders can’t reach Mill.",
+  ]
 }

@@ -33,3 +33,7 @@ test "the spread plays from the start, can be paused, and stops at its end" {
   expect tab.texts(css(".clock")) == ["17.50 s"] and tab.is_visible("Play")
   expect tab.count(css(".meeting")) == 4 and tab.count(css(".runner")) == 0
 }
+
+test "first contact is ticked at its share of the timeline" {
+  expect open_tab("/").attribute(css(".ticks .first"), "style") == "left: 50%;"
+}
