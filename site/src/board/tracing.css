@@ -4,7 +4,7 @@
 .gate { stroke: var(--ink); stroke-width: 6; filter: drop-shadow(0 0 2px black) }
 
 @media (prefers-reduced-motion: no-preference) {
-  .footsteps { animation: walk 0.5s linear infinite }
+  .footsteps { animation: walk 0.5s linear 20 }
 }
 
 @keyframes walk { to { stroke-dashoffset: -16 } }

@@ -26,4 +26,4 @@
 }
 
 .sites { word-spacing: 1px }
-.finding .chokepoint-name { max-width: 40%; flex: none; color: var(--chokepoint); white-space: normal }
+.chokepoints .chokepoint-name { max-width: 40%; flex: none; color: var(--chokepoint); white-space: normal }

@@ -21,7 +21,7 @@ pub view Objectives() {
     for objective in sketch.outlook.objectives { <ObjectiveCard objective={objective}/> }
     <Rotations/>
     <Chokepoints/>
-    <p class="note">"Click any figure to trace its routes on the map."</p>
+    <p class="note">"Click any of these to trace its routes on the map."</p>
   }
 }
 
