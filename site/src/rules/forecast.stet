@@ -3,7 +3,7 @@ import ./approaches { Approaches, are_separate, separate_approaches }
 import ./chokepoints { is_chokepoint }
 import ./corridors { Hundredths, RoomId, Step, is_legal, legal_steps }
 import ./level { Layout }
-import ./meetings { Meeting }
+import ./meetings { Meeting, covers, is_real }
 import ./race { Race, Team, is_fastest }
 import ./routes { Route, is_best }
 
@@ -48,6 +48,11 @@ pub fn Forecast.new(layout: Layout) -> Forecast {
       and keeps_the_rules(result.race.steps, layout.defenders, it.room, it.defenders)
   }
 
+  claim every it in result.meetings {
+    is_real(result.race, it) and result.meetings[0].time <= it.time
+  }
+
+  claim every room: RoomId { covers(result.race, result.meetings, room) }
   claim every it in result.rotations { is_best(result.race.steps, it.route, it.from, it.to) }
 
   both = Race(legal_steps(layout.corridors), layout.attackers, layout.defenders)
