@@ -1,5 +1,6 @@
 // The strip below the board, which edits the selected room or corridor.
 import icons { Icon }
+import widgets/toasts
 import ../rules/corridors { CorridorId, Kind, RoomId, Seconds, TravelTime }
 import ../rules/race { Team }
 import ../state/editor
@@ -138,6 +139,14 @@ view TimeField(label: Str, time: TravelTime, on.set: TravelTime) {
   live less = TravelTime.of(time - nudge)
   live more = TravelTime.of(time + nudge)
 
+  // Outside a form, a field doesn't show its type's message. So this one takes any number of
+  // seconds, and the range is tested here.
+  live seconds: Seconds = time
+
+  fn enter(typed: Seconds) {
+    on.set(TravelTime.of(typed) else return toasts.show(corridors.travel_time_hint, kind: :warning))
+  }
+
   <div class="stepper">
     <button
       class="icon"
@@ -148,7 +157,7 @@ view TimeField(label: Str, time: TravelTime, on.set: TravelTime) {
       <Icon name={icons.minus}/>
     </button>
     <label class="field">
-      {label}<input inputmode="decimal" value={time} on.change={on.set(value)}/>
+      {label}<input inputmode="decimal" value={@seconds} on.change={enter(value)}/>
     </label>
     <button
       class="icon"

@@ -22,6 +22,29 @@ test "a time that makes no sense changes nothing" {
   expect first_contact(tab).starts_with("8.75 s") and tab.is_disabled("Undo")
 }
 
+test "a time that's out of range is refused with the range, and the old one comes back" {
+  tab = open_tab("/")
+  (name, field, before) = each(
+    (mid, "Seconds", "6.00"),
+    ("Ladder from Vault to Cistern", "Seconds up", "6.00"),
+    ("Ladder from Vault to Cistern", "Seconds down", "2.50"),
+  )
+  choose(tab, name)
+  enter(tab, field, each("0", "0.09", "600.01", "601", "-3"))
+  expect tab.has_text(css(".toast"), "Enter a time from 0.1 to 600 seconds.")
+  expect not tab.screen().contains("isn't valid")
+  expect tab.value(field) == before and tab.is_disabled("Undo")
+}
+
+test "the shortest and the longest times are accepted" {
+  tab = open_tab("/")
+  choose(tab, mid)
+  time = each("0.1", "600")
+  enter(tab, "Seconds", time)
+  expect tab.texts(css("#map [aria-label='{mid}'] text")) == ["{time} s"]
+  expect tab.count(css(".toast")) == 0
+}
+
 test "a reversed drop lets the other team through" {
   tab = open_tab("/")
   choose(tab, "Drop from Catwalk to Furnace")

@@ -10,6 +10,18 @@ pub type Hundredths = Int
 pub type Seconds = Decimal(2)
 pub type TravelTime = Seconds where 0.1 <= it <= 600, "Enter a time from 0.1 to 600 seconds."
 
+// A `where` can't name a constant, so the page has this copy of its message.
+pub const travel_time_hint = "Enter a time from 0.1 to 600 seconds."
+
+test "the hint is the type's own message" {
+  _ = json.decode<TravelTime>("601") catch problem {
+    expect "{problem}".contains(travel_time_hint)
+    return
+  }
+
+  panic("601 seconds is too long")
+}
+
 pub table Kind | label: Str {
   corridor     | "Corridor"
   drop         | "Drop"
