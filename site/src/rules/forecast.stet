@@ -99,6 +99,8 @@ fn rotations_among(steps: [Step], rooms: [RoomId]) -> List<Rotation> {
 pub fn Forecast.first_contact(self) -> Hundredths? { @meetings.first()?.time }
 
 pub fn Objective.access(self, team: Team) -> read Access {
+  claim result == if team == :attackers { @attackers } else { @defenders }
+
   match team {
     :attackers => @attackers
     :defenders => @defenders
@@ -107,12 +109,18 @@ pub fn Objective.access(self, team: Team) -> read Access {
 
 pub type HeadStart = ahead(team: Team, margin: Hundredths) | tied | only(Team) | nobody
 
+// Just one answer fits any pair of routes.
 pub fn Objective.head_start(self) -> HeadStart {
-  claim if result is :ahead(team, margin) {
-    margin > 0
+  claim match result {
+    :ahead(team, margin) => margin > 0
       and @access(team).route is some(first)
       and @access(team.other()).route is some(second)
       and first.time + margin == second.time
+    :tied => @attackers.route is some(attack)
+      and @defenders.route is some(defense)
+      and attack.time == defense.time
+    :only(team) => @access(team).route is not none and @access(team.other()).route is none
+    :nobody => @attackers.route is none and @defenders.route is none
   }
 
   match (@attackers.route?.time, @defenders.route?.time) {
@@ -128,22 +136,49 @@ pub fn Objective.head_start(self) -> HeadStart {
 // A team, and an objective that it can't reach without some room.
 pub data CutOff { team: Team, objective: RoomId }
 
+pub spec fn lists(found: Map<RoomId, List<CutOff>>, room: RoomId, cut: CutOff) -> Bool {
+  found.get(room) is some(cuts) and cuts.has(cut)
+}
+
+spec fn cuts_off(objectives: [Objective], room: RoomId, cut: CutOff) -> Bool {
+  any it in objectives {
+    it.room == cut.objective and it.access(cut.team).chokepoints.has(room)
+  }
+}
+
 // Each chokepoint, with what removing it would do.
 pub fn Forecast.chokepoints(self) -> Map<RoomId, List<CutOff>> {
-  claim every room, _ in result {
-    any it in @objectives {
-      it.attackers.chokepoints.has(room) or it.defenders.chokepoints.has(room)
-    }
+  claim every _, cuts in result { not cuts.is_empty() }
+  claim every room: RoomId {
+    every cut: CutOff { lists(result, room, cut) == cuts_off(@objectives, room, cut) }
   }
 
   var found = Map<RoomId, List<CutOff>>()
-  for objective in @objectives {
-    for team in Team.all {
-      for room in objective.access(team).chokepoints {
-        found.get_or_insert(room, []).push(CutOff { team, objective: objective.room })
+  for at, objective in @objectives {
+    invariant every room: RoomId {
+      every cut: CutOff {
+        lists(found, room, cut) == cuts_off(@objectives[..at], room, cut)
       }
     }
+
+    add_cuts(edit found, objective, :attackers)
+    add_cuts(edit found, objective, :defenders)
   }
 
   found
+}
+
+fn add_cuts(edit found: Map<RoomId, List<CutOff>>, objective: Objective, team: Team) {
+  added = CutOff { team, objective: objective.room }
+  rooms = objective.access(team).chokepoints
+  for at, chokepoint in rooms {
+    invariant every room: RoomId {
+      every cut: CutOff {
+        lists(found, room, cut)
+          == (lists(old found, room, cut) or (cut == added and rooms[..at].has(room)))
+      }
+    }
+
+    found.get_or_insert(chokepoint, []).push(added)
+  }
 }

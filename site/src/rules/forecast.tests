@@ -30,6 +30,14 @@ test "a team that starts on an objective is there at once, and needs no approach
   expect objective.head_start() == :ahead(:defenders, 500)
 }
 
+test "a chokepoint names just the teams and the objectives that it cuts off" {
+  list = [hall(0, 2), hall(2, 3), hall(1, 3), hall(1, 4), hall(2, 4), hall(3, 5)]
+  expect forecast_of(list, [4, 5]).chokepoints().map((room, cuts) => (room, cuts)) == [
+    (2, [CutOff { team: :attackers, objective: 4 }, CutOff { team: :attackers, objective: 5 }]),
+    (3, [CutOff { team: :attackers, objective: 5 }, CutOff { team: :defenders, objective: 5 }]),
+  ]
+}
+
 test "the foundry's vault has two approaches, which both go through the cistern" {
   map = examples.foundry
   found = Forecast(map.layout())

@@ -8,6 +8,8 @@ pub table Team | label: Str {
 }
 
 pub fn Team.other(self) -> Team {
+  claim result != self
+
   if self == :attackers { :defenders } else { :attackers }
 }
 
