@@ -1,7 +1,7 @@
 // The separate approaches to an objective, which are routes that share no corridor.
 import ./corridors { CorridorId, RoomId, Step }
 import ./flow
-import ./routes { Route, is_route, leads }
+import ./routes { Route, is_reachable, is_route, leads }
 
 // Every way in passes through one of the `gates`, and there are as many of those as routes.
 pub data Approaches { routes: List<Route> = [], gates: List<Step> = [] }
@@ -26,14 +26,38 @@ pub spec fn seals(allowed: [Step], gates: [Step], start: RoomId, end: RoomId) ->
   }
 }
 
+// Closing the gates' corridors, in both directions, leaves no way in.
+pub spec fn shut_out(allowed: [Step], gates: [Step], start: RoomId, end: RoomId) -> Bool {
+  not is_reachable(
+    allowed.filter(step => gates.all(gate => gate.corridor != step.corridor)),
+    start,
+    end,
+  )
+}
+
+// The routes are separate, and no set of separate routes is larger. There's a gate for each, and
+// together the gates shut the team out.
+pub spec fn are_all_there_are(
+  allowed: [Step],
+  found: Approaches,
+  start: RoomId,
+  end: RoomId,
+) -> Bool {
+  are_separate(allowed, found.routes, start, end)
+    and (every rival: List<Route> {
+      if are_separate(allowed, rival, start, end) { rival.size <= found.routes.size }
+    })
+    and found.gates.size == found.routes.size
+    and (every gate in found.gates { allowed.has(gate) })
+    and seals(allowed, found.gates, start, end)
+    and shut_out(allowed, found.gates, start, end)
+}
+
 // As many separate approaches as there can be, with the quickest first.
 pub fn separate_approaches(allowed: [Step], start: RoomId, end: RoomId) -> Approaches {
   require start != end
-  claim are_separate(allowed, result.routes, start, end)
-  claim seals(allowed, result.gates, start, end) and result.gates.size == result.routes.size
-  claim every rival: List<Route> {
-    if are_separate(allowed, rival, start, end) { rival.size <= result.routes.size }
-  }
+  claim are_all_there_are(allowed, result, start, end)
+  claim result.routes.is_empty() == not is_reachable(allowed, start, end)
 
   proposal = flow.best_flow(allowed, start, end)
   found = split_into_routes(allowed, proposal.steps, start, end)
@@ -57,6 +81,7 @@ pub fn separate_approaches(allowed: [Step], start: RoomId, end: RoomId) -> Appro
     one_gate_each(allowed, gates, rival, start, end)
   }
 
+  proof sealed_is_shut_out(allowed, gates, start, end)
   Approaches { routes: found, gates }
 }
 
@@ -105,6 +130,18 @@ proof fn crosses_the_fence(
 
   if path.last() is some(last) {
     crosses_the_fence(allowed, inside, path[..path.size - 1], start, last.from)
+  }
+}
+
+proof fn sealed_is_shut_out(allowed: [Step], gates: [Step], start: RoomId, end: RoomId) {
+  require seals(allowed, gates, start, end)
+  claim shut_out(allowed, gates, start, end)
+
+  others = allowed.filter(step => gates.all(gate => gate.corridor != step.corridor))
+  prove every path: List<Step> {
+    if leads(others, path, start, end) { false }
+  } by {
+    still_leads(others, allowed, path, start, end)
   }
 }
 

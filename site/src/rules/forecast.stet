@@ -1,5 +1,5 @@
 // Everything that the page predicts about a map. The views read their figures from here.
-import ./approaches { Approaches, are_separate, separate_approaches }
+import ./approaches { Approaches, are_all_there_are, separate_approaches }
 import ./chokepoints { is_chokepoint }
 import ./corridors { Hundredths, RoomId, Step, is_legal, legal_steps }
 import ./level { Layout }
@@ -29,10 +29,33 @@ pub data Forecast {
 pub spec fn keeps_the_rules(steps: [Step], start: RoomId?, end: RoomId, access: Access) -> Bool {
   from = start else return access == Access {}
   is_best(steps, access.route, from, end)
-    and are_separate(steps, access.approaches.routes, from, end)
+    and (if from == end {
+      access.approaches == Approaches {}
+    } else {
+      are_all_there_are(steps, access.approaches, from, end)
+    })
     and every room: RoomId {
       access.chokepoints.has(room) == is_chokepoint(steps, from, end, room)
     }
+}
+
+pub spec fn has_rotation(list: [Rotation], from: RoomId, to: RoomId) -> Bool {
+  any it in list { it.from == from and it.to == to }
+}
+
+pub spec fn is_rotation(steps: [Step], rooms: [RoomId], it: Rotation) -> Bool {
+  opaque
+  rooms.has(it.from)
+    and rooms.has(it.to)
+    and it.from != it.to
+    and is_best(steps, it.route, it.from, it.to)
+}
+
+// The list has the fastest way from each of the rooms to each other one, and nothing else.
+pub spec fn are_all_rotations(steps: [Step], rooms: [RoomId], list: [Rotation]) -> Bool {
+  (every it in list { is_rotation(steps, rooms, it) }) and every from in rooms {
+    every to in rooms { from == to or has_rotation(list, from, to) }
+  }
 }
 
 pub fn Forecast.new(layout: Layout) -> Forecast {
@@ -53,7 +76,7 @@ pub fn Forecast.new(layout: Layout) -> Forecast {
   }
 
   claim every room: RoomId { covers(result.race, result.meetings, room) }
-  claim every it in result.rotations { is_best(result.race.steps, it.route, it.from, it.to) }
+  claim are_all_rotations(result.race.steps, layout.objectives, result.rotations)
 
   both = Race(legal_steps(layout.corridors), layout.attackers, layout.defenders)
   objectives = layout.objectives.map(room => Objective {
@@ -82,11 +105,25 @@ fn access_to(steps: [Step], start: RoomId?, end: RoomId) -> Access {
 }
 
 fn rotations_among(steps: [Step], rooms: [RoomId]) -> List<Rotation> {
-  claim every it in result { is_best(steps, it.route, it.from, it.to) }
+  claim are_all_rotations(steps, rooms, result)
 
   var rotations = List<Rotation>()
-  for from in rooms {
-    for to in rooms {
+  for row, from in rooms {
+    invariant every it in rotations { is_rotation(steps, rooms, it) }
+    invariant every done in rooms[..row] {
+      every to in rooms { done == to or has_rotation(rotations, done, to) }
+    }
+
+    for column, to in rooms {
+      invariant every it in rotations { is_rotation(steps, rooms, it) }
+      invariant every done in rooms[..row] {
+        every other in rooms { done == other or has_rotation(rotations, done, other) }
+      }
+
+      invariant every done in rooms[..column] {
+        from == done or has_rotation(rotations, from, done)
+      }
+
       if from != to {
         rotations.push(Rotation { from, to, route: routes.fastest(steps, from, to) })
       }
