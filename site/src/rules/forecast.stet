@@ -5,7 +5,7 @@ import ./corridors { Hundredths, RoomId, Step, is_legal, legal_steps }
 import ./level { Layout }
 import ./meetings { Meeting, covers, is_real }
 import ./race { Race, Team, is_fastest }
-import ./routes { Route, is_best }
+import ./routes { Route, is_best, is_passable, leads }
 
 // How one team can get to one objective.
 pub data Access {
@@ -19,12 +19,26 @@ pub data Objective { key room: RoomId, attackers: Access, defenders: Access }
 // The fastest way from one objective to another, which may not be the way back.
 pub data Rotation { from: RoomId, to: RoomId, route: Route? }
 
-pub data Forecast {
-  race: Race,
-  meetings: List<Meeting>,
-  objectives: List<Objective>,
-  rotations: List<Rotation>,
+// The claims here are the page's rules. They hold for any Forecast that a view can be given.
+pub type Forecast {
+  pub readonly layout: Layout,
+  pub readonly race: Race,
+  pub readonly meetings: List<Meeting>,
+  pub readonly objectives: List<Objective>,
+  pub readonly rotations: List<Rotation>,
 }
+  claim every step: Step { @race.steps.has(step) == is_legal(@layout.corridors, step) }
+  claim is_fastest(@race.steps, @layout.attackers, @race.attackers)
+  claim is_fastest(@race.steps, @layout.defenders, @race.defenders)
+  claim @objectives.map(it => it.room) == @layout.objectives
+  claim every it in @objectives {
+    keeps_the_rules(@race.steps, @layout.attackers, it.room, it.attackers)
+      and keeps_the_rules(@race.steps, @layout.defenders, it.room, it.defenders)
+  }
+  claim every it in @meetings { is_real(@race, it) }
+  claim every at in 1..@meetings.size { @meetings[at - 1].time <= @meetings[at].time }
+  claim every room: RoomId { covers(@race, @meetings, room) }
+  claim are_all_rotations(@race.steps, @layout.objectives, @rotations)
 
 pub spec fn keeps_the_rules(steps: [Step], start: RoomId?, end: RoomId, access: Access) -> Bool {
   from = start else return access == Access {}
@@ -59,24 +73,7 @@ pub spec fn are_all_rotations(steps: [Step], rooms: [RoomId], list: [Rotation]) 
 }
 
 pub fn Forecast.new(layout: Layout) -> Forecast {
-  claim every step: Step {
-    result.race.steps.has(step) == is_legal(layout.corridors, step)
-  }
-
-  claim is_fastest(result.race.steps, layout.attackers, result.race.attackers)
-  claim is_fastest(result.race.steps, layout.defenders, result.race.defenders)
-  claim result.objectives.map(it => it.room) == layout.objectives
-  claim every it in result.objectives {
-    keeps_the_rules(result.race.steps, layout.attackers, it.room, it.attackers)
-      and keeps_the_rules(result.race.steps, layout.defenders, it.room, it.defenders)
-  }
-
-  claim every it in result.meetings {
-    is_real(result.race, it) and result.meetings[0].time <= it.time
-  }
-
-  claim every room: RoomId { covers(result.race, result.meetings, room) }
-  claim are_all_rotations(result.race.steps, layout.objectives, result.rotations)
+  claim identical(result.layout, layout)
 
   both = Race(legal_steps(layout.corridors), layout.attackers, layout.defenders)
   objectives = layout.objectives.map(room => Objective {
@@ -86,6 +83,7 @@ pub fn Forecast.new(layout: Layout) -> Forecast {
   })
 
   Forecast {
+    layout,
     meetings: meetings.meetings(both),
     rotations: rotations_among(both.steps, layout.objectives),
     objectives,
@@ -133,7 +131,44 @@ fn rotations_among(steps: [Step], rooms: [RoomId]) -> List<Rotation> {
   rotations
 }
 
-pub fn Forecast.first_contact(self) -> Hundredths? { @meetings.first()?.time }
+// Whichever figure a route is behind, it never climbs a drop or passes through a closed corridor.
+pub proof fn no_route_climbs_a_drop(outlook: Forecast) {
+  spec by_id = outlook.layout.corridors
+  claim every spread in [outlook.race.attackers, outlook.race.defenders] {
+    every _, route in spread.routes { is_passable(by_id, route.steps) }
+  }
+
+  claim every it in outlook.objectives {
+    every access in [it.attackers, it.defenders] {
+      (if access.route is some(route) { is_passable(by_id, route.steps) })
+        and every route in access.approaches.routes { is_passable(by_id, route.steps) }
+    }
+  }
+
+  claim every it in outlook.rotations {
+    if it.route is some(route) { is_passable(by_id, route.steps) }
+  }
+
+  prove every path: List<Step> {
+    every start: RoomId {
+      every end: RoomId {
+        if leads(outlook.race.steps, path, start, end) { is_passable(by_id, path) }
+      }
+    }
+  } by {
+    routes.never_climbs_a_drop(by_id, outlook.race.steps, path, start, end)
+  }
+}
+
+pub fn Forecast.first_contact(self) -> Hundredths? {
+  claim if result is some(time) {
+    any it in @meetings { it.time == time }
+  }
+
+  claim every it in @meetings { result is some(time) and time <= it.time }
+
+  @meetings.first()?.time
+}
 
 pub fn Objective.access(self, team: Team) -> read Access {
   claim result == if team == :attackers { @attackers } else { @defenders }
@@ -183,11 +218,19 @@ spec fn cuts_off(objectives: [Objective], room: RoomId, cut: CutOff) -> Bool {
   }
 }
 
+// The team can get to the objective, and couldn't without the room.
+pub spec fn is_cut_off(outlook: Forecast, room: RoomId, cut: CutOff) -> Bool {
+  start = if cut.team == :attackers { outlook.layout.attackers } else { outlook.layout.defenders }
+  outlook.layout.objectives.has(cut.objective)
+    and start is some(from)
+    and is_chokepoint(outlook.race.steps, from, cut.objective, room)
+}
+
 // Each chokepoint, with what removing it would do.
 pub fn Forecast.chokepoints(self) -> Map<RoomId, List<CutOff>> {
   claim every _, cuts in result { not cuts.is_empty() }
   claim every room: RoomId {
-    every cut: CutOff { lists(result, room, cut) == cuts_off(@objectives, room, cut) }
+    every cut: CutOff { lists(result, room, cut) == is_cut_off(self, room, cut) }
   }
 
   var found = Map<RoomId, List<CutOff>>()

@@ -66,6 +66,9 @@ fn unused_id<T>(taken: Map<Int, T>) -> Int {
 pub fn Level.new(name: Str) -> Level { Level { name, rooms: Map(), corridors: Map() } }
 
 pub fn Level.layout(self) -> Layout {
+  claim identical(result.corridors, @corridors) and result.objectives == @objectives
+  claim result.attackers == @attackers and result.defenders == @defenders
+
   Layout {
     corridors: @corridors,
     attackers: @attackers,

@@ -134,8 +134,16 @@ proof fn keeps_pace(allowed: [Step], start: RoomId, spread: Spread, path: [Step]
   }
 }
 
-// However a path was found, if its steps are legal then it never climbs a drop, and never passes
-// through a closed corridor.
+// The path never climbs a drop, and never passes through a closed corridor.
+pub spec fn is_passable(by_id: Map<CorridorId, Corridor>, path: [Step]) -> Bool {
+  every step in path {
+    by_id.get(step.corridor) is some(used)
+      and not used.is_closed
+      and (used.kind != :drop or (step.from == used.from and step.to == used.to))
+  }
+}
+
+// This holds however the path was found.
 pub proof fn never_climbs_a_drop(
   by_id: Map<CorridorId, Corridor>,
   allowed: [Step],
@@ -145,9 +153,5 @@ pub proof fn never_climbs_a_drop(
 ) {
   require every step in allowed { is_legal(by_id, step) }
   require leads(allowed, path, start, end)
-  claim every step in path {
-    by_id.get(step.corridor) is some(used)
-      and not used.is_closed
-      and (used.kind != :drop or (step.from == used.from and step.to == used.to))
-  }
+  claim is_passable(by_id, path)
 }
