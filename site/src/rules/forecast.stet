@@ -3,7 +3,7 @@ import ./approaches { Approaches, are_all_there_are, separate_approaches }
 import ./chokepoints { is_chokepoint }
 import ./corridors { Hundredths, RoomId, Step, is_legal, legal_steps }
 import ./level { Layout }
-import ./meetings { Meeting, covers, is_real }
+import ./meetings { Meeting, covers, has_them_all, is_at_the_front, is_real }
 import ./race { Race, Team, is_fastest }
 import ./routes { Route, is_best, is_passable, leads }
 
@@ -35,7 +35,8 @@ pub type Forecast {
     keeps_the_rules(@race.steps, @layout.attackers, it.room, it.attackers)
       and keeps_the_rules(@race.steps, @layout.defenders, it.room, it.defenders)
   }
-  claim every it in @meetings { is_real(@race, it) }
+  claim every it in @meetings { is_real(@race, it) and is_at_the_front(@race, it) }
+  claim has_them_all(@race, @meetings) and @meetings.all_distinct(it => it)
   claim every at in 1..@meetings.size { @meetings[at - 1].time <= @meetings[at].time }
   claim every room: RoomId { covers(@race, @meetings, room) }
   claim are_all_rotations(@race.steps, @layout.objectives, @rotations)

@@ -1,7 +1,7 @@
 // Where the two teams run into each other. Together these places make the front line, and the
 // earliest of them is first contact.
 import ./corridors { Hundredths, RoomId, Step }
-import ./race { Arrival, Race, Team }
+import ./race { Arrival, Race, Team, holds }
 
 pub data Fraction { part: Int, whole: Int }
 
@@ -60,9 +60,62 @@ pub spec fn covers(race: Race, found: [Meeting], room: RoomId) -> Bool {
   }
 }
 
+// The meeting is at the edge of a team's own ground, and not behind the lines.
+pub spec fn is_at_the_front(race: Race, meeting: Meeting) -> Bool {
+  match meeting.place {
+    :room(room) => meeting.time == 0
+      or any step in race.steps { step.to == room and crosses_the_front(race, step) }
+    :head_on(step, _) => holds(race, :attackers, step.from) and holds(race, :defenders, step.to)
+    :landing(step, team) => holds(race, team, step.from)
+      and holds(race, team.other(), step.to)
+      and every back in race.steps { not is_reverse(back, step) }
+  }
+}
+
+// The step leaves a room that one team holds. It goes into a room that the other holds, or brings
+// the team into a room just as the other gets there.
+pub spec fn crosses_the_front(race: Race, step: Step) -> Bool {
+  leaves_own_ground(race, :attackers, step) or leaves_own_ground(race, :defenders, step)
+}
+
+pub spec fn leaves_own_ground(race: Race, team: Team, step: Step) -> Bool {
+  leaves = race.time_to(team, step.from) else return false
+  other_arrives = race.time_to(team.other(), step.to) else return false
+  holds(race, team, step.from)
+    and (holds(race, team.other(), step.to)
+      or (leaves + step.time == other_arrives and not holds(race, team, step.to)))
+}
+
+// The meeting is in the step's corridor, or in the room at its end, by the time that it's been
+// taken.
+pub spec fn marks(race: Race, meeting: Meeting, step: Step) -> Bool {
+  is_there = match meeting.place {
+    :room(room) => room == step.to
+    :head_on(attack, _) => attack == step or is_reverse(attack, step)
+    :landing(fall, _) => fall == step
+  }
+
+  is_there and race.first_arrival(step.from) is some(left) and meeting.time <= left.time + step.time
+}
+
+pub spec fn is_marked(race: Race, found: [Meeting], step: Step) -> Bool {
+  if crosses_the_front(race, step) {
+    any meeting in found { marks(race, meeting, step) }
+  }
+}
+
+// Wherever a team leaves its own ground for the other's, or they start together, there's a meeting.
+pub spec fn has_them_all(race: Race, found: [Meeting]) -> Bool {
+  (every step in race.steps { is_marked(race, found, step) }) and every room: RoomId {
+    if is_shared_start(race, room) { found.has(Meeting { time: 0, place: :room(room) }) }
+  }
+}
+
 // Every meeting, with the earliest first.
 pub fn meetings(race: Race) -> List<Meeting> {
-  claim every meeting in result { is_real(race, meeting) }
+  claim every meeting in result { is_real(race, meeting) and is_at_the_front(race, meeting) }
+  claim has_them_all(race, result)
+  claim result.all_distinct(meeting => meeting)
   claim every at in 1..result.size { result[at - 1].time <= result[at].time }
   claim every room: RoomId { covers(race, result, room) }
 
@@ -77,25 +130,23 @@ pub fn meetings(race: Race) -> List<Meeting> {
 
 // Most meetings are in this list twice, once for each team's step.
 fn from_both_sides(race: Race) -> List<Meeting> {
-  claim every meeting in result { is_real(race, meeting) }
+  claim every meeting in result { is_real(race, meeting) and is_at_the_front(race, meeting) }
   claim has_them_all(race, result)
 
   var found = List<Meeting>()
   for room, _ in race.attackers.routes {
     invariant every done: RoomId {
       if is_shared_start(race, done) and not _rest.has(done) {
-        found.size > 0 and found[0].time == 0
+        found.has(Meeting { time: 0, place: :room(done) })
       }
     }
-
-    invariant every meeting in found { meeting.time == 0 }
 
     if is_shared_start(race, room) { found.push(Meeting { time: 0, place: :room(room) }) }
   }
 
   for step in race.steps {
     invariant every room: RoomId {
-      if is_shared_start(race, room) { found.size > 0 and found[0].time == 0 }
+      if is_shared_start(race, room) { found.has(Meeting { time: 0, place: :room(room) }) }
     }
 
     if meeting_along(race, step) is some(meeting) { found.push(meeting) }
@@ -106,6 +157,7 @@ fn from_both_sides(race: Race) -> List<Meeting> {
 
 fn without_repeats(all: [Meeting]) -> List<Meeting> {
   claim every meeting: Meeting { result.has(meeting) == all.has(meeting) }
+  claim result.all_distinct(meeting => meeting)
 
   var kept = List<Meeting>()
   for meeting in all {
@@ -115,7 +167,7 @@ fn without_repeats(all: [Meeting]) -> List<Meeting> {
   kept
 }
 
-fn is_shared_start(race: Race, room: RoomId) -> Bool {
+pub fn is_shared_start(race: Race, room: RoomId) -> Bool {
   race.attackers.time_to(room) == 0 and race.defenders.time_to(room) == 0
 }
 
@@ -127,10 +179,9 @@ pub fn is_reverse(back: Step, step: Step) -> Bool {
 // leave a room together have met already, so the rooms beyond that one aren't marked.
 fn meeting_along(race: Race, step: Step) -> Meeting? {
   claim if race.steps.has(step) and result is some(meeting) { is_real(race, meeting) }
-  claim if race.steps.has(step)
-      and crosses_the_front(race, step)
-      and race.first_arrival(step.from) is some(left) {
-    result is some(meeting) and meeting.time <= left.time + step.time
+  claim if race.steps.has(step) and result is some(meeting) { is_at_the_front(race, meeting) }
+  claim if race.steps.has(step) and crosses_the_front(race, step) {
+    result is some(meeting) and marks(race, meeting, step)
   }
 
   here = try race.first_arrival(step.from)
@@ -170,27 +221,6 @@ fn head_on(
   Meeting {
     time: attackers_enter + attack.time * share.part / share.whole,
     place: :head_on(attack, share),
-  }
-}
-
-// A team holds the room that the step leaves, and doesn't hold the one that it enters.
-spec fn crosses_the_front(race: Race, step: Step) -> Bool {
-  here = race.first_arrival(step.from) else return false
-  there = race.first_arrival(step.to) else return false
-  here.team is not none
-    and here.team != there.team
-    and (there.team is not none or here.time + step.time <= there.time)
-}
-
-spec fn is_marked(race: Race, found: [Meeting], step: Step) -> Bool {
-  if crosses_the_front(race, step) and race.first_arrival(step.from) is some(here) {
-    has_met_by(found, here.time + step.time)
-  }
-}
-
-spec fn has_them_all(race: Race, found: [Meeting]) -> Bool {
-  (every step in race.steps { is_marked(race, found, step) }) and every room: RoomId {
-    if is_shared_start(race, room) { has_met_by(found, 0) }
   }
 }
 

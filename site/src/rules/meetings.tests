@@ -30,6 +30,16 @@ test "a tie marks the room where it happens, and not the rooms beyond" {
     == [Meeting { time: 300, place: :room(2) }]
 }
 
+test "a room beyond a tie is marked if one team also comes into it by a way of its own" {
+  expect meetings_in([hall(0, 2, 3), hall(1, 2, 3), hall(2, 3), hall(0, 3, 4)])
+    == [Meeting { time: 300, place: :room(2) }, Meeting { time: 400, place: :room(3) }]
+}
+
+test "every corridor between the two sides has its own meeting" {
+  found = meetings_in([hall(0, 1, 8), hall(1, 0, 2), hall(0, 1, 2), drop(1, 0, 3)])
+  expect found.map(it => it.time) == [100, 100, 300, 400]
+}
+
 test "nobody meets halfway down a drop" {
   expect meetings_in([drop(0, 1, 4)]) is [Meeting { time: 400, place: :landing(_, :attackers) }]
   expect meetings_in([drop(1, 0, 4)]) is [Meeting { time: 400, place: :landing(_, :defenders) }]

@@ -42,6 +42,8 @@ pub fn Race.new(steps: List<Step>, attackers: RoomId?, defenders: RoomId?) -> Ra
 }
 
 pub fn Race.time_to(self, team: Team, room: RoomId) -> Hundredths? {
+  claim result == (if team == :attackers { @attackers } else { @defenders }).routes.get(room)?.time
+
   match team {
     :attackers => @attackers.time_to(room)
     :defenders => @defenders.time_to(room)
@@ -49,13 +51,33 @@ pub fn Race.time_to(self, team: Team, room: RoomId) -> Hundredths? {
 }
 
 pub fn Race.route_to(self, team: Team, room: RoomId) -> routes.Route? {
+  claim result == (if team == :attackers { @attackers } else { @defenders }).routes.get(room)
+
   match team {
     :attackers => @attackers.routes.get(room)
     :defenders => @defenders.routes.get(room)
   }
 }
 
+// The team gets to the room, and the other gets there later or not at all.
+pub spec fn holds(race: Race, team: Team, room: RoomId) -> Bool {
+  time = race.time_to(team, room) else return false
+  if race.time_to(team.other(), room) is some(other) { time < other }
+}
+
 pub fn Race.first_arrival(self, room: RoomId) -> Arrival? {
+  claim every team: Team {
+    holds(self, team, room) == (result is some(first) and first.team == team)
+  }
+
+  claim every team: Team {
+    if @time_to(team, room) is some(time) { result is some(first) and first.time <= time }
+  }
+
+  claim if result is some(first) {
+    @time_to(:attackers, room) == first.time or @time_to(:defenders, room) == first.time
+  }
+
   match (@attackers.time_to(room), @defenders.time_to(room)) {
     (none, none) => none
     (some(time), none) => Arrival { team: :attackers, time }
