@@ -75,9 +75,21 @@ pub spec fn is_legal(corridors: Map<CorridorId, Corridor>, step: Step) -> Bool {
   corridors.get(step.corridor) is some(corridor) and allows(corridor, step)
 }
 
+// A corridor takes just one time in each direction.
+pub spec fn has_one_time_each_way(steps: [Step]) -> Bool {
+  every a in steps {
+    every b in steps {
+      if a.corridor == b.corridor and a.from == b.from and a.to == b.to and a.from != a.to {
+        a.time == b.time
+      }
+    }
+  }
+}
+
 // Every step that a player can take, and no other.
 pub fn legal_steps(corridors: Map<CorridorId, Corridor>) -> List<Step> {
   claim every step: Step { result.has(step) == is_legal(corridors, step) }
+  claim has_one_time_each_way(result)
 
   var steps = List<Step>()
   for id, corridor in corridors {

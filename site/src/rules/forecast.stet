@@ -1,9 +1,10 @@
 // Everything that the page predicts about a map. The views read their figures from here.
 import ./approaches { Approaches, are_all_there_are, separate_approaches }
 import ./chokepoints { is_chokepoint }
+import ./contact { can_touch_before }
 import ./corridors { Hundredths, RoomId, Step, is_legal, legal_steps }
 import ./level { Layout }
-import ./meetings { Meeting, covers, has_them_all, is_at_the_front, is_real }
+import ./meetings { Meeting, covers, has_met_by, has_them_all, is_at_the_front, is_real }
 import ./race { Race, Team, is_fastest }
 import ./routes { Route, is_best, is_passable, leads }
 
@@ -161,14 +162,30 @@ pub proof fn no_route_climbs_a_drop(outlook: Forecast) {
   }
 }
 
+// The first moment at which the teams could touch, rounded down, or none if they never could.
 pub fn Forecast.first_contact(self) -> Hundredths? {
   claim if result is some(time) {
     any it in @meetings { it.time == time }
   }
 
   claim every it in @meetings { result is some(time) and time <= it.time }
+  claim if result is some(time) {
+    not can_touch_before(@race, time) and can_touch_before(@race, time + 1)
+  }
 
-  @meetings.first()?.time
+  claim if result is none {
+    every deadline: Int { not can_touch_before(@race, deadline) }
+  }
+
+  prove every deadline: Int {
+    if can_touch_before(@race, deadline) { has_met_by(@meetings, deadline - 1) }
+  } by {
+    contact.no_touch_before_a_meeting(@race, @meetings, deadline)
+  }
+
+  first = try @meetings.first()
+  proof contact.a_meeting_is_a_touch(@race, first)
+  first.time
 }
 
 pub fn Objective.access(self, team: Team) -> read Access {

@@ -1,5 +1,5 @@
 // Both teams spreading out from their starting rooms at the same moment.
-import ./corridors { Hundredths, RoomId, Step }
+import ./corridors { Hundredths, RoomId, Step, has_one_time_each_way }
 import ./routes { Spread, is_consistent, is_unbeaten, is_walkable, spread_from }
 
 pub table Team | label: Str {
@@ -22,6 +22,7 @@ pub type Race {
   pub readonly defenders: Spread,
 }
   claim is_consistent(@steps, @attackers) and is_consistent(@steps, @defenders)
+  claim has_one_time_each_way(@steps)
 
 // A team that has no starting room yet gets nowhere.
 pub spec fn is_fastest(steps: [Step], start: RoomId?, spread: Spread) -> Bool {
@@ -30,6 +31,7 @@ pub spec fn is_fastest(steps: [Step], start: RoomId?, spread: Spread) -> Bool {
 }
 
 pub fn Race.new(steps: List<Step>, attackers: RoomId?, defenders: RoomId?) -> Race {
+  proved require has_one_time_each_way(steps)
   claim result.steps == steps
   claim is_fastest(steps, attackers, result.attackers)
   claim is_fastest(steps, defenders, result.defenders)
