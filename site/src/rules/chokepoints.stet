@@ -18,6 +18,7 @@ pub spec fn is_chokepoint(allowed: [Step], start: RoomId, end: RoomId, room: Roo
 // The chokepoints between two rooms, in the order that a team comes to them.
 pub fn chokepoints(allowed: [Step], start: RoomId, end: RoomId) -> List<RoomId> {
   claim every room: RoomId { result.has(room) == is_chokepoint(allowed, start, end, room) }
+  claim terminates
 
   // A chokepoint is on every route, so only the rooms on one route have to be tried.
   route = routes.fastest(allowed, start, end) else return []

@@ -118,6 +118,7 @@ pub fn meetings(race: Race) -> List<Meeting> {
   claim result.all_distinct(meeting => meeting)
   claim every at in 1..result.size { result[at - 1].time <= result[at].time }
   claim every room: RoomId { covers(race, result, room) }
+  claim terminates
 
   sightings = from_both_sides(race)
   found = without_repeats(sightings).sorted_by(meeting => meeting.time)

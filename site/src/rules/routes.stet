@@ -67,17 +67,33 @@ pub fn spread_from(allowed: [Step], start: RoomId) -> Spread {
   claim is_walkable(allowed, start, result)
   claim is_unbeaten(allowed, start, result)
   claim is_consistent(allowed, result)
+  claim terminates
 
   var spread = Spread {}
   spread.routes[start] = Route { steps: [], time: 0 }
   loop {
+    invariant every _, route in spread.routes { route.time >= 0 }
+    decreases (unreached(allowed, spread), total_time(allowed, spread))
+
+    spec before = spread
     var has_improved = false
     for at, step in allowed {
+      invariant every _, route in spread.routes { route.time >= 0 }
+      invariant if has_improved {
+        is_better(allowed, spread, before)
+      } else {
+        identical(spread, before)
+      }
+
       invariant if not has_improved {
         every done in allowed[..at] { is_settled(spread, done) }
       }
 
-      if spread.take_shortcut(step) { has_improved = true }
+      spec so_far = spread
+      if spread.take_shortcut(step) {
+        proof shortcut_is_better(allowed, spread, so_far, step)
+        has_improved = true
+      }
     }
 
     if not has_improved {
@@ -108,6 +124,38 @@ fn Spread.take_shortcut(edit self, step: Step) -> Bool {
   if @time_to(step.to) is some(best) and best <= time { return false }
   @routes[step.to] = Route { steps: before.steps + [step], time }
   true
+}
+
+spec fn unreached(allowed: [Step], spread: Spread) -> Int {
+  allowed.sum(step => if spread.routes.has(step.to) { 0 } else { 1 })
+}
+
+spec fn total_time(allowed: [Step], spread: Spread) -> Int {
+  allowed.sum(step => max(spread.time_to(step.to) else 0, 0))
+}
+
+// The search ends because each shortcut reaches a new room, or an old one sooner.
+spec fn is_better(allowed: [Step], after: Spread, before: Spread) -> Bool {
+  unreached(allowed, after) < unreached(allowed, before)
+    or (unreached(allowed, after) == unreached(allowed, before)
+      and total_time(allowed, after) < total_time(allowed, before))
+}
+
+proof fn shortcut_is_better(allowed: [Step], after: Spread, before: Spread, step: Step) {
+  require every room: RoomId {
+    room == step.to or after.routes.get(room) == before.routes.get(room)
+  }
+
+  require after.time_to(step.to) is some(time)
+    and time >= 0
+    and not arrives_by(before, step.to, time)
+  claim unreached(allowed, after) <= unreached(allowed, before)
+  claim if before.routes.has(step.to) { total_time(allowed, after) <= total_time(allowed, before) }
+  claim if allowed.has(step) { is_better(allowed, after, before) }
+
+  if allowed.size > 0 {
+    shortcut_is_better(allowed[..allowed.size - 1], after, before, step)
+  }
 }
 
 proof fn settled_is_unbeaten(allowed: [Step], start: RoomId, spread: Spread) {
