@@ -1,6 +1,6 @@
 // A designer's map, and the edits that she can make to it.
 import json { Json }
-import ./corridors { Corridor, CorridorId, RoomId }
+import ./corridors { Corridor, CorridorId, RoomId, Step, is_legal }
 import ./race { Team }
 
 // The forecast is worked out again after each edit, so these limits bound how long that takes.
@@ -90,6 +90,8 @@ pub fn Level.room_name(self, id: RoomId) -> Text {
 }
 
 pub fn Level.start(self, team: Team) -> RoomId? {
+  claim result == if team == :attackers { @attackers } else { @defenders }
+
   match team {
     :attackers => @attackers
     :defenders => @defenders
@@ -104,6 +106,14 @@ pub fn Level.objective_letter(self, room: RoomId) -> Text? {
 pub fn Level.rename(edit self, name: Str) { @name = name }
 
 pub fn Level.add_room(edit self, spot: Spot, name: Str = "") -> RoomId {
+  claim fails == (old @rooms.size >= max_rooms)
+  claim identical(self, Level { ..old self, rooms: @rooms })
+  claim if succeeds {
+    not (old @rooms).has(result) and @rooms.get(result) == Room { name, spot }
+  }
+
+  claim every id, room in old @rooms { @rooms.get(id) == room }
+
   if @rooms.size >= max_rooms { fail Refusal.too_many_rooms }
   id = unused_id(@rooms)
   @rooms[id] = Room { name, spot }
@@ -111,20 +121,36 @@ pub fn Level.add_room(edit self, spot: Spot, name: Str = "") -> RoomId {
 }
 
 pub fn Level.move_room(edit self, id: RoomId, spot: Spot) {
+  claim identical(self, Level { ..old self, rooms: @rooms })
+
   if not @rooms.has(id) { fail Refusal.no_such_room }
   @rooms[id].spot = spot
 }
 
 pub fn Level.rename_room(edit self, id: RoomId, name: Str) {
+  claim identical(self, Level { ..old self, rooms: @rooms })
+
   if not @rooms.has(id) { fail Refusal.no_such_room }
   @rooms[id].name = name
 }
 
 // The room takes its own corridors with it, and no others.
 pub fn Level.remove_room(edit self, id: RoomId) {
-  claim not @rooms.has(id)
+  claim every key: RoomId {
+    @rooms.get(key) == if key == id { none } else { (old @rooms).get(key) }
+  }
+
   claim every key, corridor in old @corridors {
     corridor.touches(id) or @corridors.get(key) == corridor
+  }
+
+  claim @objectives == (old @objectives).filter(room => room != id)
+  claim every team: Team { old @start(team) == id or @start(team) == old @start(team) }
+
+  // What's left to walk on is just what a chokepoint's claim supposes.
+  claim every step: Step {
+    is_legal(@corridors, step)
+      == (is_legal(old @corridors, step) and step.from != id and step.to != id)
   }
 
   @corridors.retain((_, corridor) => not corridor.touches(id))
@@ -135,6 +161,14 @@ pub fn Level.remove_room(edit self, id: RoomId) {
 }
 
 pub fn Level.add_corridor(edit self, corridor: Corridor) -> ignorable CorridorId {
+  claim succeeds == (old @corridors.size < max_corridors and joins_two_rooms(corridor, @rooms))
+  claim identical(self, Level { ..old self, corridors: @corridors })
+  claim if succeeds {
+    not (old @corridors).has(result) and @corridors.get(result) == corridor
+  }
+
+  claim every id, other in old @corridors { @corridors.get(id) == other }
+
   if @corridors.size >= max_corridors { fail Refusal.too_many_corridors }
   if not joins_two_rooms(corridor, @rooms) { fail Refusal.bad_corridor }
   id = unused_id(@corridors)
@@ -142,17 +176,36 @@ pub fn Level.add_corridor(edit self, corridor: Corridor) -> ignorable CorridorId
   id
 }
 
+pub spec fn changes_only_corridor(before: Level, after: Level, id: CorridorId) -> Bool {
+  identical(after, Level { ..before, corridors: after.corridors }) and every key: CorridorId {
+    key == id or after.corridors.get(key) == before.corridors.get(key)
+  }
+}
+
 pub fn Level.change_corridor(edit self, id: CorridorId, change: fn(edit Corridor)) {
+  claim changes_only_corridor(old self, self, id)
+
   var corridor = @corridors.get(id) else fail Refusal.bad_corridor
   change(edit corridor)
   if not joins_two_rooms(corridor, @rooms) { fail Refusal.bad_corridor }
   @corridors[id] = corridor
 }
 
-pub fn Level.remove_corridor(edit self, id: CorridorId) { @corridors.retain((key, _) => key != id) }
+pub fn Level.remove_corridor(edit self, id: CorridorId) {
+  claim changes_only_corridor(old self, self, id) and not @corridors.has(id)
+
+  @corridors.retain((key, _) => key != id)
+}
 
 // Moves the team's start to this room, or takes it away if it's already there.
 pub fn Level.toggle_start(edit self, team: Team, room: RoomId) {
+  claim succeeds == @rooms.has(room)
+  claim identical(self, Level { ..old self, attackers: @attackers, defenders: @defenders })
+  claim @start(team.other()) == old @start(team.other())
+  claim if succeeds {
+    @start(team) == if old @start(team) == room { none } else { some(room) }
+  }
+
   if not @rooms.has(room) { fail Refusal.no_such_room }
   start: RoomId? = if @start(team) == room { none } else { room }
   match team {
@@ -162,6 +215,11 @@ pub fn Level.toggle_start(edit self, team: Team, room: RoomId) {
 }
 
 pub fn Level.toggle_objective(edit self, room: RoomId) {
+  claim identical(self, Level { ..old self, objectives: @objectives })
+  claim every other: RoomId {
+    (@objectives.has(other) != (old @objectives).has(other)) == (other == room and succeeds)
+  }
+
   if not @rooms.has(room) { fail Refusal.no_such_room }
   if @objectives.has(room) { return @objectives.retain(other => other != room) }
   if @objectives.size >= max_objectives { fail Refusal.too_many_objectives }

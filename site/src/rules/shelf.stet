@@ -43,6 +43,8 @@ pub fn Shelf.save(edit self, before: Level, after: Level) {
 
 // Removing the last map leaves an empty one in its place.
 pub fn Shelf.remove(edit self, map: Level) {
+  claim every other in old @maps { other == map or @maps.has(other) }
+
   at = @maps.find(map) else return
   _ = @maps.remove(at)
   if @maps.is_empty() { @maps.push(Level("")) }
