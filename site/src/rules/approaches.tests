@@ -1,4 +1,5 @@
-import ./corridors { Corridor, legal_steps }
+import random
+import ./corridors { Corridor, Kind, Seconds, legal_steps }
 import ./model { Sample, Walk, drop, hall }
 
 fn between(list: [Corridor], start: RoomId, end: RoomId) -> Approaches {
@@ -44,4 +45,29 @@ test "the count matches the best of all sets of paths" (samples: List<Sample>) {
     expect found.size == most_separate(model.every_walk(list, 0, end))
     expect found == found.sorted()
   }
+}
+
+type RoomCount = Int where 2 <= it <= 120
+
+// No model is needed here, since a wrong count would fail the check in separate_approaches.
+test "the search finishes and passes its check on maps of any allowed size" (
+  seed: u32,
+  rooms: RoomCount,
+) {
+  var rng = random.new(seed), list = List<Corridor>()
+  (reach, longest) = (1 + rng.below(rooms - 1), [1, 4, 59_991][rng.below(3)])
+  for _ in 0..rng.below(min(6 * rooms, 300) + 1) {
+    from = rng.below(rooms)
+    list.push(Corridor {
+      from,
+      to: (from + 1 + rng.below(reach)) % rooms,
+      kind: Kind.all[rng.below(3)],
+      time: Seconds.units(10 + rng.below(longest)),
+      time_down: Seconds.units(10 + rng.below(longest)),
+      is_closed: rng.below(10) == 0,
+    })
+  }
+
+  found = times(between(list, 0, rooms / 2))
+  expect found == found.sorted()
 }

@@ -1,6 +1,6 @@
 import ./corridors { Corridor }
 import ./examples
-import ./model { drop, hall }
+import ./model { Sketch, drop, hall }
 
 // The attackers start in room 0, and the defenders in room 1.
 fn forecast_of(list: [Corridor], objectives: List<RoomId>) -> Forecast {
@@ -44,4 +44,92 @@ test "the foundry's vault has two approaches, which both go through the cistern"
   expect found.objectives.map(it => it.attackers.approaches.routes.size) == [3, 2]
   expect found.chokepoints().map((room, cuts) => (map.room_name(room), cuts.size))
     == [("Cistern", 2)]
+}
+
+test "the times, the rotations and the chokepoints match the model, each listed once" (
+  sketch: Sketch,
+) {
+  (list, layout) = (sketch.list(), sketch.layout())
+  found = Forecast(layout)
+  var cuts = List<(RoomId, CutOff)>()
+  for (team, start) in [(Team.attackers, layout.attackers), (Team.defenders, layout.defenders)] {
+    expect List.filled_by(model.room_count, room => found.race.time_to(team, room))
+      == model.times_from(list, start)
+    from = start else continue
+    for objective in layout.objectives {
+      if model.least_time(list, from, objective) is none { continue }
+      for room in 0..model.room_count {
+        rest = list.filter(it => it.from != room and it.to != room)
+        if room != from and room != objective and model.least_time(rest, from, objective) is none {
+          cuts.push((room, CutOff { team, objective }))
+        }
+      }
+    }
+  }
+
+  listed = found.chokepoints().map((room, its) => its.map(cut => (room, cut))).flat_map(it => it)
+  expect listed.size == cuts.size and cuts.all(it => listed.has(it))
+  expect found.rotations.map(it => (it.from, it.to, it.route?.time)) == layout.objectives.flat_map(
+    from => layout.objectives
+      .filter(to => to != from)
+      .map(to => (from, to, model.least_time(list, from, to)))
+  )
+}
+
+// The model's front line has the time and the site of each meeting.
+fn front_line(list: [Corridor], attackers: [Int?], defenders: [Int?]) -> List<(Int, Text)> {
+  var front = Set<(Int, Text)>()
+  for room in 0..model.room_count {
+    if attackers[room] == 0 and defenders[room] == 0 { front.add((0, "room {room}")) }
+  }
+
+  for id, way in list {
+    if way.is_closed { continue }
+    (up, down) =
+      (way.time.units, (if way.kind == :ladder { way.time_down } else { way.time }).units)
+    var trips = [(way.from, way.to, up, down)].list()
+    if way.kind != :drop { trips.push((way.to, way.from, down, up)) }
+    for (from, to, there, back) in trips {
+      for (ours, theirs) in [(attackers, defenders), (defenders, attackers)] {
+        (leave, enter) = (ours[from] else continue, theirs[to] else continue)
+        if theirs[from] is some(time) and time <= leave { continue }
+        if ours[to] == enter {
+          if leave + there == enter { front.add((enter, "room {to}")) }
+        } else if ours[to] is some(time) and enter < time {
+          head_on = (leave * back + enter * there + there * back) / (there + back)
+          front.add((if way.kind == :drop { leave + there } else { head_on }, "corridor {id}"))
+        }
+      }
+    }
+  }
+
+  front.keys().sorted()
+}
+
+test "the front line matches the model, with one meeting at each site" (sketch: Sketch) {
+  (list, layout) = (sketch.list(), sketch.layout())
+  found = Forecast(layout).meetings.map(it => match it.place {
+    :room(room) => (it.time, "room {room}")
+    :head_on(step, _) | :landing(step, _) => (it.time, "corridor {step.corridor}")
+  })
+
+  expect found.sorted() == front_line(
+    list,
+    model.times_from(list, layout.attackers),
+    model.times_from(list, layout.defenders),
+  )
+}
+
+test "each barred corridor is a different one, and is needed" (sketch: Sketch) {
+  start = sketch.attackers else return
+  for objective in Forecast(sketch.layout()).objectives {
+    gates = objective.attackers.approaches.gates
+    for left_open in 0..gates.size {
+      var list = sketch.list()
+      for at, gate in gates { list[gate.corridor].is_closed = at != left_open }
+      expect model.least_time(list, start, objective.room) is not none
+    }
+
+    expect Set.of(gates.map(gate => gate.corridor)).size == gates.size
+  }
 }

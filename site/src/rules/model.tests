@@ -1,5 +1,6 @@
 // Small maps for the tests, and a slow model that finds its answers by trying every path.
-import ./corridors { Corridor, CorridorId, Kind, RoomId, TravelTime }
+import ./corridors { Corridor, CorridorId, Kind, RoomId, Seconds, TravelTime }
+import ./level { Layout }
 
 pub fn hall(from: RoomId, to: RoomId, time: TravelTime = 1) -> Corridor {
   Corridor { from, to, time }
@@ -39,12 +40,61 @@ pub fn sampled(samples: [Sample]) -> List<Corridor> {
     from: it.from,
     to: it.to,
     kind: it.kind,
-    time: corridors.Seconds.units(it.time * 100),
-    time_down: corridors.Seconds.units(it.time_down * 100),
+    time: Seconds.units(it.time * 100),
+    time_down: Seconds.units(it.time_down * 100),
   })
 
   list.truncate(12)
   list
+}
+
+pub type SmallIndex = Int where 0 <= it < 12
+pub type Twist = closed | odd_time(TravelTime) | odd_time_down(TravelTime) | hundredth_longer
+
+// A whole map, whose teams may start together or nowhere. The twists close some of its corridors,
+// and give others times that aren't whole seconds.
+pub data Sketch {
+  samples: List<Sample>,
+  twists: List<(SmallIndex, Twist)>,
+  attackers: SmallRoom?,
+  defenders: SmallRoom?,
+  objectives: List<SmallRoom>,
+}
+
+pub fn Sketch.list(self) -> List<Corridor> {
+  var list = sampled(@samples)
+  for (at, twist) in @twists[..min(@twists.size, 4)] {
+    if at >= list.size { continue }
+    edit corridor = list[at]
+    match twist {
+      :closed => corridor.is_closed = true
+      :odd_time(time) => corridor.time = time
+      :odd_time_down(time) => corridor.time_down = time
+      :hundredth_longer => corridor.time = TravelTime.of(corridor.time + 0.01) else 600
+    }
+  }
+
+  list
+}
+
+pub fn Sketch.layout(self) -> Layout {
+  var objectives = List<RoomId>()
+  for room in @objectives {
+    if not objectives.has(room) { objectives.push(room) }
+  }
+
+  Layout {
+    corridors: numbered(@list()),
+    attackers: @attackers.map(room => Int(room)),
+    defenders: @defenders.map(room => Int(room)),
+    objectives,
+  }
+}
+
+// Each room's arrival time.
+pub fn times_from(list: [Corridor], start: RoomId?) -> List<Int?> {
+  from = start else return List.filled_by(room_count, _ => none)
+  List.filled_by(room_count, room => least_time(list, from, room))
 }
 
 pub data Walk { rooms: List<RoomId>, used: List<CorridorId> = [], time: Int = 0 }
@@ -58,6 +108,7 @@ fn walks_after(list: [Corridor], walk: Walk, here: RoomId, end: RoomId) -> List<
   if here == end { return [walk] }
   var walks = List<Walk>()
   for id, corridor in list {
+    if corridor.is_closed { continue }
     is_forward = corridor.from == here
     if not is_forward and (corridor.to != here or corridor.kind == :drop) { continue }
     next = if is_forward { corridor.to } else { corridor.from }
