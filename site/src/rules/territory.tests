@@ -1,5 +1,5 @@
 import ./corridors { legal_steps }
-import ./model { Sample, hall }
+import ./model { Sample, Sketch, hall }
 
 test "a team sets out when it gets to a corridor, and stops at the other team" {
   both = Race(legal_steps(model.numbered([hall(0, 2, 2), hall(2, 1, 8)])), 0, 1)
@@ -21,5 +21,19 @@ test "the colors fill each corridor, and change just where a meeting is" (sample
     is_defended = list.any(it => it.arrival.team == :defenders)
     expect marked
       == list.filter(it => is_defended and it.arrival.team == :attackers).map(it => it.limit)
+  }
+}
+
+// The board shows only what has happened by the timeline's moment, which is never past its end.
+test "the timeline is long enough to show every meeting and arrival" (sketch: Sketch) {
+  outlook = Forecast(sketch.layout())
+  end = end_of_spread(outlook)
+  expect outlook.meetings.all(it => it.time <= end)
+  for room in 0..model.room_count {
+    expect (outlook.race.first_arrival(room)?.time else 0) <= end
+  }
+
+  for room in outlook.layout.objectives {
+    expect Team.all.all(team => (outlook.race.time_to(team, room) else 0) <= end)
   }
 }

@@ -1,0 +1,34 @@
+import ./model { Sketch }
+
+test "the warnings match the model" (sketch: Sketch) {
+  (list, layout) = (sketch.list(), sketch.layout())
+  rooms = List.filled_by(model.room_count, room => room)
+  found = warnings_for(rooms, layout, Forecast(layout))
+  (some(attack_from), some(defend_from)) = (layout.attackers, layout.defenders) else {
+    expect found.is_empty()
+    return
+  }
+
+  goals = layout.objectives + [attack_from, defend_from]
+  for room in rooms {
+    attack = model.least_time(list, attack_from, room)
+    defense = model.least_time(list, defend_from, room)
+    var expected = List<Problem>()
+    if layout.objectives.has(room) {
+      if attack is none and defense is not none { expected.push(:out_of_reach(:attackers)) }
+      if defense is none and attack is not none { expected.push(:out_of_reach(:defenders)) }
+      if attack is some(a) and defense is some(d) and a < d { expected.push(:attackers_first) }
+      walks = model.every_walk(list, attack_from, room)
+      all_overlap = walks.all(one => walks.all(other => one.used.any(id => other.used.has(id))))
+      if not walks.is_empty() and all_overlap { expected.push(:one_approach) }
+    }
+
+    if attack is none and defense is none {
+      expected.push(:unused)
+    } else if goals.all(goal => model.least_time(list, room, goal) is none) {
+      expected.push(:pit)
+    }
+
+    expect found.filter(it => it.room == room).map(it => it.problem) == expected
+  }
+}
