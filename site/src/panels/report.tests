@@ -1,5 +1,9 @@
-import test_tabs { css, open_tab }
+import test_tabs { BrowserTab, css, open_tab }
 import ../helpers
+import ../rules/corridors { Corridor }
+import ../rules/exchange
+import ../rules/level { Layout, Level, Spot }
+import ../rules/model { Sketch }
 
 with test_tabs
 
@@ -53,4 +57,57 @@ test "each team has its own approaches and chokepoints" {
     "Without it, the defenders can’t reach Mill.",
     "Without it, the attackers can’t reach Courtyard or Armory, and the defenders can’t reach Mill.",
   ]
+}
+
+// A level numbers its rooms from 1, so each is named for its number in the model.
+fn level_of(layout: Layout) -> Level {
+  var map = Level("Generated")
+  for room in 0..model.room_count {
+    _ = map.add_room(Spot { x: room % 3 * 300, y: room / 3 * 300 }, "R{room}")
+  }
+
+  for _, way in layout.corridors {
+    map.add_corridor(Corridor { ..way, from: way.from + 1, to: way.to + 1 })
+  }
+
+  for room in layout.objectives { map.toggle_objective(room + 1) }
+  if layout.attackers is some(room) { map.toggle_start(:attackers, room + 1) }
+  if layout.defenders is some(room) { map.toggle_start(:defenders, room + 1) }
+  map
+}
+
+fn expect_figures(tab: BrowserTab, list: [Corridor], layout: Layout) {
+  attack = model.times_from(list, layout.attackers)
+  defense = model.times_from(list, layout.defenders)
+  for (team, times) in [("attackers", attack), ("defenders", defense)] {
+    expect tab.texts(css(".room .arrival.{team}"))
+      == times.map(time => time.map(it => wording.figure(it)) else "–")
+  }
+
+  expect tab.texts(css(".head-start"))
+    == layout.objectives.map(room => match (attack[room], defense[room]) {
+      (none, none) => "Out of reach"
+      (_, none) => "Attackers only"
+      (none, _) => "Defenders only"
+      (some(a), some(d)) if a == d => "Dead heat"
+      (some(a), some(d)) =>
+        "{if a < d { "Attackers" } else { "Defenders" }} first by {wording.seconds((a - d).abs())}"
+    })
+
+  var rotations = List<Text>()
+  for from in layout.objectives {
+    for to in layout.objectives.filter(it => it != from) {
+      rotations.push(
+        model.least_time(list, from, to).map(it => wording.seconds(it)) else "no route"
+      )
+    }
+  }
+
+  expect tab.texts(css(".rotations b")) == rotations
+}
+
+test "the figures of any map that's opened match the model" (drawn: Sketch) {
+  set_time_limit(180s)
+  tab = open_tab("/#map={exchange.to_code(level_of(drawn.layout()))}")
+  expect_figures(tab, drawn.list(), drawn.layout())
 }
