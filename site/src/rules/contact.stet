@@ -167,6 +167,4 @@ proof fn further_is_later(
 
   mul_monotonic(time * near_whole, length * near, far_whole)
   mul_monotonic(near * far_whole, far * near_whole, length)
-  mul_monotonic(length * far + 1, deadline * far_whole, near_whole)
-  if deadline <= time { mul_monotonic(deadline, time, near_whole * far_whole) }
 }

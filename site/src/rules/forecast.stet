@@ -109,20 +109,12 @@ fn rotations_among(steps: [Step], rooms: [RoomId]) -> List<Rotation> {
 
   var rotations = List<Rotation>()
   for row, from in rooms {
-    invariant every it in rotations { is_rotation(steps, rooms, it) }
     invariant every done in rooms[..row] {
       every to in rooms { done == to or has_rotation(rotations, done, to) }
     }
 
-    for column, to in rooms {
+    for to in rooms {
       invariant every it in rotations { is_rotation(steps, rooms, it) }
-      invariant every done in rooms[..row] {
-        every other in rooms { done == other or has_rotation(rotations, done, other) }
-      }
-
-      invariant every done in rooms[..column] {
-        from == done or has_rotation(rotations, from, done)
-      }
 
       if from != to {
         rotations.push(Rotation { from, to, route: routes.fastest(steps, from, to) })
