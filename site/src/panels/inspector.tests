@@ -65,6 +65,22 @@ test "a ladder has two times, and made into a drop it can't be climbed" {
   expect tab.texts(css(".attackers .approaches")) == ["3 approaches", "1 approach"]
 }
 
+test "a ladder that's made into a drop falls from its top, in its time down" {
+  tab = open_tab("/")
+  choose(tab, "Ladder from Market to Catwalk")
+  tab.type("Kind", "Drop")
+  expect tab.texts(css("[aria-label=Catwalk] .arrival")) == ["–", "–"]
+  expect tab.is_visible("Catwalk down to Market") and tab.value("Seconds") == "3.00"
+}
+
+test "a drop that's made into a ladder keeps its top, and its time down" {
+  tab = open_tab("/")
+  choose(tab, "Drop from Catwalk to Furnace")
+  tab.type("Kind", "Ladder")
+  expect tab.is_visible("Furnace up to Catwalk") and tab.value("Seconds down") == "1.50"
+  expect tab.texts(css("[aria-label=Catwalk] .arrival")) == ["11", "10"]
+}
+
 test "a closed corridor is left out until it's opened again" {
   tab = open_tab("/")
   choose(tab, mid)
