@@ -56,6 +56,15 @@ pub fn Corridor.time_back(self) -> TravelTime? {
   }
 }
 
+// The top, the bottom and the time from one to the other. A plain corridor is level.
+pub spec fn way_down(corridor: Corridor) -> (RoomId, RoomId, TravelTime)? {
+  match corridor.kind {
+    :corridor => none
+    :drop => (corridor.from, corridor.to, corridor.time)
+    :ladder => (corridor.to, corridor.from, corridor.time_down)
+  }
+}
+
 pub type StepTime = Int where 10 <= it <= 60_000
 
 // One trip along one corridor, with its time in hundredths of a second.

@@ -1,6 +1,6 @@
 // A designer's map, and the edits that she can make to it.
 import json { Json }
-import ./corridors { Corridor, CorridorId, RoomId, Step, is_legal }
+import ./corridors { Corridor, CorridorId, RoomId, Step, is_legal, way_down }
 import ./race { Team }
 
 // The forecast is worked out again after each edit, so these limits bound how long that takes.
@@ -184,6 +184,13 @@ pub spec fn changes_only_corridor(before: Level, after: Level, id: CorridorId) -
 
 pub fn Level.change_corridor(edit self, id: CorridorId, change: fn(edit Corridor)) {
   claim changes_only_corridor(old self, self, id)
+
+  // Making a ladder into a drop, or a drop into a ladder, never turns it upside down.
+  claim if (old @corridors).get(id) is some(before) and @corridors.get(id) is some(after) {
+    if before.kind != after.kind and way_down(before) is some(down) {
+      after.kind == :corridor or way_down(after) == down
+    }
+  }
 
   var corridor = @corridors.get(id) else fail Refusal.bad_corridor
   change(edit corridor)
