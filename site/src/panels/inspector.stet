@@ -103,7 +103,7 @@ view CorridorFields(id: CorridorId) {
     <select
       aria-label="Kind"
       value={corridor.kind}
-      on.change={editor.change_corridor(id, it => it.kind = value)}
+      on.change={editor.change_corridor(id, it => it.change_kind(value))}
     >
       for kind in Kind.all { <option value={kind.name}>{kind.label}</option> }
     </select>

@@ -61,8 +61,10 @@ test "a ladder has two times, and made into a drop it can't be climbed" {
   enter(tab, "Seconds down", "1")
   expect tab.texts(css(".rotations b")) == ["12.5 s", "14.5 s"]
   tab.type("Kind", "Drop")
-  expect tab.texts(css(".rotations b")) == ["15.5 s", "14.5 s"]
-  expect tab.texts(css(".attackers .approaches")) == ["3 approaches", "1 approach"]
+  expect tab.texts(css(".rotations b")) == ["12.5 s", "15.5 s"]
+  expect tab.texts(css(".attackers .approaches")) == ["3 approaches", "2 approaches"]
+  tab.type("Kind", "Ladder")
+  expect tab.texts(css(".rotations b")) == ["12.5 s", "14.5 s"]
 }
 
 test "a ladder that's made into a drop falls from its top, in its time down" {

@@ -47,6 +47,16 @@ pub fn Corridor.touches(self, room: RoomId) -> Bool { @from == room or @to == ro
 
 pub fn Corridor.reverse(edit self) { (@from, @to) = (@to, @from) }
 
+// A drop and a ladder run opposite ways, so one has to be turned round to become the other.
+pub fn Corridor.change_kind(edit self, kind: Kind) {
+  if (@kind, kind) is (:drop, :ladder) | (:ladder, :drop) {
+    @reverse()
+    (@time, @time_down) = (@time_down, @time)
+  }
+
+  @kind = kind
+}
+
 // The time from `to` back to `from`, or none if there's no way back.
 pub fn Corridor.time_back(self) -> TravelTime? {
   match @kind {
