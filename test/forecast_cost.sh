@@ -1,11 +1,17 @@
 #!/bin/sh
 # The forecast follows every edit, so no map may make it slow. A unit of work is roughly a
-# nanosecond, and the count is the same on any machine.
+# nanosecond, and doesn't depend on how fast the machine is.
 set -e
 most=1000000000
 
-costs=$(stet eval site/src/rules/long_maps.tests --cost 'line_with_bypasses().meetings.size')
-echo "$costs" | awk -v most=$most '
-  { print }
-  $1 == "cost:" { measured += 1; if ($2 > most) too_slow += 1 }
-  END { print too_slow + 0 " of " measured + 0 " are too slow"; exit too_slow > 0 || measured != 1 }'
+# Of several cases, this prints the costliest few.
+costs=$(stet eval site/src/rules/long_maps.tests --cost <<'END'
+line_with_bypasses().meetings.size
+drawn(each(Order.all), each(1, 2, 4, 30)).meetings.size
+END
+)
+
+echo "$costs"
+worst=$(echo "$costs" | grep -o '[0-9]* units of work' | cut -d ' ' -f 1 | sort -n | tail -n 1)
+echo "The costliest map took $worst units, and may take $most."
+[ "$worst" -le "$most" ]

@@ -1,4 +1,5 @@
 // Maps of the largest size, whose cost test/forecast_cost.sh measures.
+import random
 import ./corridors { Corridor, Seconds, TravelTime }
 import ./forecast { Forecast }
 import ./level { Layout }
@@ -20,5 +21,27 @@ pub fn line_with_bypasses() -> Forecast {
   for room in reverse 0..119 { list.push(hall(room, room + 1)) }
   for room in 0..118 { list.push(hall(room, room + 2, tenths(30 + room))) }
   for room in 0..63 { list.push(hall(room, room + 3, 20)) }
+  forecast_of(list)
+}
+
+pub type Order = outward | inward | slowest_first | shuffled
+
+// A line of rooms, and as many more corridors as are allowed, each of which goes up to `reach`
+// rooms further. If that's 1, every room is a chokepoint.
+pub fn drawn(order: Order, reach: Int) -> Forecast {
+  var rng = random.new(reach), list = List.filled_by(119, room => hall(room, room + 1))
+  while list.size < level.max_corridors {
+    from = rng.below(119)
+    to = min(from + 1 + rng.below(reach), 119)
+    list.push(hall(from, to, tenths((to - from) * (5 + rng.below(100)))))
+  }
+
+  match order {
+    :outward => list.sort_by(it => it.from)
+    :inward => list.sort_by(it => -it.from)
+    :slowest_first => list.sort_by(it => (-it.time.units, -it.from))
+    :shuffled => rng.shuffle(edit list)
+  }
+
   forecast_of(list)
 }
