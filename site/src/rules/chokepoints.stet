@@ -1,5 +1,6 @@
 // The rooms that a team can't do without on its way to an objective.
 import ./corridors { RoomId, Step }
+import ./reach
 import ./routes { is_reachable, leads }
 
 // Some path gets there without entering or leaving `room`.
@@ -46,7 +47,7 @@ fn can_go_around(allowed: [Step], start: RoomId, end: RoomId, room: RoomId) -> B
   claim result == has_way_around(allowed, start, end, room)
 
   others = allowed.filter(step => step.from != room and step.to != room)
-  routes.fastest(others, start, end) is not none
+  reach.can_reach(others, start, end)
 }
 
 // A path that never enters a room is still a path when that room is removed.
