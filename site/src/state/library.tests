@@ -102,3 +102,10 @@ test "editing goes on when the browser's storage is full, and the page says that
   expect tab.count(css(".room")) == 10 and saved_titles(tab) == ["Foundry"]
   expect tab.screen().contains("save")
 }
+
+test "a name that's still being typed outlasts a reload" {
+  tab = open_tab("/")
+  tab.type("Map name", "Steelworks")
+  tab.reload()
+  expect tab.value("Map name") == "Steelworks"
+}
