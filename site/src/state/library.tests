@@ -1,5 +1,7 @@
+import json
 import test_tabs { BrowserTab, css, open_tab, role }
 import ../helpers { choose, enter, first_contact, from_menu, open_example }
+import ../rules/exchange
 
 with test_tabs
 
@@ -108,4 +110,35 @@ test "a name that's still being typed outlasts a reload" {
   tab.type("Map name", "Steelworks")
   tab.reload()
   expect tab.value("Map name") == "Steelworks"
+}
+
+type Exit = reload | close | hide | open_file | open_link
+
+test "whatever is being typed is saved in its own map, however that map is left" {
+  set_time_limit(60s)
+  (piece, field, text) = each(
+    ("Market", "Map name", "Steelworks"),
+    ("Market", "Room name", "Bazaar"),
+    ("Corridor from Yard to Market", "Seconds", "12.25"),
+    ("Ladder from Market to Catwalk", "Seconds up", "12.25"),
+    ("Ladder from Market to Catwalk", "Seconds down", "12.25"),
+  )
+  tab = open_tab("/")
+  choose(tab, piece)
+  tab.type(field, text)
+  other = Level("Other")
+  match each(Exit.all) {
+    :reload => tab.reload()
+    :close => tab.close()
+    :hide => tab.hide()
+    :open_file => {
+      tab.add_file("other.json", "application/json", exchange.to_file(other).bytes)
+      tab.drop_files(css(".board"), ["other.json"])
+    }
+    :open_link => tab.visit("/#map={exchange.to_code(other)}")
+  }
+
+  saved = open_tab("/").stored(:unsent, "maps") else panic("something was saved")
+  maps = json.decode<Shelf>(saved).maps
+  expect exchange.to_file(maps[0]).contains(text) and maps[1..].all(it => it == other)
 }
