@@ -5,6 +5,7 @@ import widgets/toasts
 import ../rules/exchange
 import ./library
 import ./sketch
+import ./typing
 
 pub fn download() {
   Files.download(File([exchange.to_file(sketch.map)], "{sketch.map.title()}.json"))
@@ -13,6 +14,7 @@ pub fn download() {
 pub action open_file(file: File) {
   queue if running
 
+  await typing.finish()
   text = await Files.read_text(file)
   map = exchange.from_file(text else "")
     else return toasts.show("That file isn’t a map from this page.", kind: :error)
@@ -36,6 +38,7 @@ task open_link {
 
   fragment = router.fragment()
   code = fragment.strip_prefix("map=") else return
+  await typing.finish()
 
   // Otherwise a reload would open the link's map again, in place of the edited one.
   router.replace("?")
