@@ -81,3 +81,12 @@ test "a double click adds a room under the pointer, even when zoomed in" {
   expect room.x < board.x + 150.0 < room.x + room.width
   expect room.y < board.y + 200.0 < room.y + room.height
 }
+
+test "the keyboard can bring a room back into sight without zooming out" {
+  tab = open_tab("/")
+  for _ in 0..2 { tab.press_in("Zoom in", "enter") }
+  board = tab.bounding_box(css(".board"))
+  expect not tab.bounding_box(walls("Yard")).overlaps(board)
+  for _ in 0..5 { tab.press_in(css("#map"), "left") }
+  expect tab.bounding_box(walls("Yard")).overlaps(board) and tab.is_disabled("Undo")
+}
