@@ -10,6 +10,7 @@
   text-anchor: middle;
 }
 
+#map:focus-visible { outline-offset: -2px }
 #map :global(text) { dominant-baseline: central }
 
 .grid-lines { fill: none; stroke: #1a2534 }

@@ -20,8 +20,9 @@ pub view Board() {
       id="map"
       viewBox="0 0 {frame_width} {frame_height}"
       role="group"
-      tabindex="-1"
+      tabindex="0"
       aria-label="The map"
+      on.keydown={camera.follow_key(event)}
       on.pointerdown={pointer.press(event)}
       on.pointermove={pointer.move(event)}
       on.pointerup={pointer.lift(event)}

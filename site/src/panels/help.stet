@@ -25,6 +25,7 @@ pub view Help(on.close) {
       "travel time. Place both teams and some objectives, and the forecast follows every edit. "
       "Your maps are saved in this browser."
     </p>
+    <p>"The arrow keys move the room that has the focus, or pan if the map itself has it."</p>
     <div class="columns">
       <dl class="terms">
         for term in Term.all {

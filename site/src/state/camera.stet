@@ -20,6 +20,13 @@ pub fn zoom(scale: F64) {
   )
 }
 
+// The arrows pan, + and - zoom, and 0 shows the whole map.
+pub fn follow_key(event: KeyEvent) {
+  motion = gestures.key(event, frame_width, frame_height) else return
+  event.prevent_default()
+  if event.key == "0" { fit() } else { @place.follow(motion, least_scale, most_scale) }
+}
+
 // The point of the map that's under the pointer.
 pub fn point_under(event: PointerEvent) -> Point {
   in_frame = Viewport.of(event).point_in_frame(event.x, event.y)

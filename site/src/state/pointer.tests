@@ -90,3 +90,17 @@ test "the keyboard can bring a room back into sight without zooming out" {
   for _ in 0..5 { tab.press_in(css("#map"), "left") }
   expect tab.bounding_box(walls("Yard")).overlaps(board) and tab.is_disabled("Undo")
 }
+
+test "Tab reaches the map, whose keys move the view and leave the rooms alone" {
+  tab = open_tab("/")
+  whole = tab.attribute(css("#map > g"), "transform")
+  tab.press_in("Objective tool", "tab")
+  expect tab.is_focused(css("#map"))
+  tab.press(each("left", "right", "up", "down", "-"))
+  expect tab.attribute(css("#map > g"), "transform") != whole and tab.is_disabled("Undo")
+  tab.press("0")
+  expect tab.attribute(css("#map > g"), "transform") == whole
+
+  tab.press_in(piece("Market"), "left")
+  expect tab.attribute(css("#map > g"), "transform") == whole
+}
