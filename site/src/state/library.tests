@@ -142,3 +142,11 @@ test "whatever is being typed is saved in its own map, however that map is left"
   maps = json.decode<Shelf>(saved).maps
   expect exchange.to_file(maps[0]).contains(text) and maps[1..].all(it => it == other)
 }
+
+test "Delete in the Maps menu doesn't delete a room behind it" {
+  tab = open_tab("/")
+  choose(tab, "Market")
+  tab.press_in("Maps", "enter")
+  tab.press("delete")
+  expect tab.count(css(".room")) == 12
+}
