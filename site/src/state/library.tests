@@ -150,3 +150,23 @@ test "Delete in the Maps menu doesn't delete a room behind it" {
   tab.press("delete")
   expect tab.count(css(".room")) == 12
 }
+
+test "no shortcut edits the map from inside a menu or a dialog" {
+  tab = open_tab("/")
+  for room in ["Canal", "Pumps"] {
+    choose(tab, room)
+    tab.click("Delete")
+  }
+
+  tab.click("Undo")
+  choose(tab, "Market")
+  before = tab.stored(:unsent, "maps")
+  from_menu(
+    tab,
+    each(["Maps"].list(), ["Maps", "Examples"], ["Maps", "Delete this map…"], ["Help"]),
+  )
+  for command in commands.all.filter(it => it.keys != "escape") {
+    tab.press(command.keys.replace("mod", "ctrl"))
+    expect tab.stored(:unsent, "maps") == before
+  }
+}
