@@ -16,10 +16,13 @@ import ./state/sharing
 view Page() {
   var keys = shortcuts.Listener()
 
-  <div
-    class="app dark"
-    on.keydown={if @keys.press(event, commands.all) is some(command) { commands.run(command) }}
-  >
+  fn run_shortcut(event: KeyEvent) {
+    // A dialog keeps its keys to itself, but a menu passes on those that it has no use for.
+    if not Window.find("[role=menu]", "id").is_empty() { return }
+    commands.run(@keys.press(event, commands.all) else return)
+  }
+
+  <div class="app dark" on.keydown={run_shortcut(event)}>
     <TopBar/>
     <main class="workbench">
       if library.is_unreadable {
