@@ -36,6 +36,23 @@ test "a time that's out of range is refused with the range, and the old one come
   expect tab.value(field) == before and tab.is_disabled("Undo")
 }
 
+test "text that isn't a time is refused with what a time looks like" {
+  tab = open_tab("/")
+  choose(tab, mid)
+  enter(tab, "Seconds", each("soon", "1.234"))
+  expect tab.screen().contains("from 0.1 to 600 seconds, with up to two decimals")
+  expect not tab.screen().contains("isn't valid") and tab.is_disabled("Undo")
+}
+
+test "a time can have the decimal mark of the designer's language" {
+  tab = test_tabs.open_blank_tab()
+  tab.set_language("de")
+  tab.visit("/")
+  choose(tab, mid)
+  enter(tab, "Seconds", each("1,5", "1.5"))
+  expect tab.texts(css("#map [aria-label='{mid}'] text")) == ["1.5 s"]
+}
+
 test "the shortest and the longest times are accepted" {
   tab = open_tab("/")
   choose(tab, mid)
