@@ -15,11 +15,17 @@ test "changing a time moves first contact" {
   expect tab.texts(css(".room.both .name")) == ["Crossing"]
 }
 
-test "a time that makes no sense changes nothing" {
+test "a time that makes no sense changes nothing, and is answered with the range" {
   tab = open_tab("/")
   choose(tab, mid)
-  enter(tab, "Seconds", each("0", "-3", "600.01", "soon", ""))
+  enter(
+    tab,
+    "Seconds",
+    each("0", "-3", "600.01", "soon", "", "4 s", "1.234", "1,200", "1.2.3", "99999999999999999999"),
+  )
   expect first_contact(tab).starts_with("8.75 s") and tab.is_disabled("Undo")
+  expect tab.value("Seconds") == "6.00"
+  expect tab.has_text(css(".toast"), "Enter a time from 0.1 to 600 seconds")
 }
 
 test "a time that's out of range is refused with the range, and the old one comes back" {
