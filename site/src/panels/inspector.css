@@ -24,7 +24,6 @@
 .stepper { display: flex; flex: none; align-items: end; gap: 3px }
 .stepper .field { grid-template-columns: 68px; justify-items: center }
 .stepper input { width: 68px; padding-inline: 4px; text-align: center }
-.stepper input:invalid { border-color: var(--destructive) }
 
 .site { --team: var(--objective) }
 .toggle[aria-pressed="true"] { background: var(--team, var(--ink)); color: var(--ground) }

@@ -7,6 +7,7 @@ import ../state/editor
 import ../state/sketch
 import ../state/tools
 import ./toolbar
+import ./typed_time
 
 pub view Inspector() {
   live shown = if tools.first_end is none { editor.selection } else { none }
@@ -139,12 +140,10 @@ view TimeField(label: Str, time: TravelTime, on.set: TravelTime) {
   live less = TravelTime.of(time - nudge)
   live more = TravelTime.of(time + nudge)
 
-  // Outside a form, a field doesn't show its type's message. So this one takes any number of
-  // seconds, and the range is tested here.
-  live seconds: Seconds = time
-
-  fn enter(typed: Seconds) {
-    on.set(TravelTime.of(typed) else return toasts.show(corridors.travel_time_hint, kind: :warning))
+  fn enter(typed: Str) {
+    on.set(typed_time.read(typed) catch mistake {
+      return toasts.show(mistake.message, kind: :warning)
+    })
   }
 
   <div class="stepper">
@@ -157,7 +156,7 @@ view TimeField(label: Str, time: TravelTime, on.set: TravelTime) {
       <Icon name={icons.minus}/>
     </button>
     <label class="field">
-      {label}<input inputmode="decimal" value={@seconds} on.change={enter(value)}/>
+      {label}<input inputmode="decimal" value="{time}" on.change={enter(value)}/>
     </label>
     <button
       class="icon"
