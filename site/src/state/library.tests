@@ -63,6 +63,14 @@ test "a map is deleted only once that's confirmed" {
   expect saved_titles(tab) == ["Untitled map"]
 }
 
+test "of two maps that are alike, the open one is deleted" {
+  tab = open_tab("/")
+  from_menu(tab, ["Maps", "Duplicate this map", "Maps", "Examples", "Belfry example"])
+  from_menu(tab, ["Maps", "Foundry", "Maps", "Duplicate this map"])
+  from_menu(tab, ["Maps", "Delete this map…", "Delete map"])
+  expect saved_titles(tab) == ["Foundry", "Foundry copy", "Belfry"]
+}
+
 test "two tabs see each other's edits, and neither can undo the other's" {
   (first, second) = (open_tab("/"), open_tab("/"))
   choose(first, "Market")
