@@ -44,6 +44,10 @@ pub fn Shelf.save(edit self, before: Level, after: Level) {
 // Removing the last map leaves an empty one in its place.
 pub fn Shelf.remove(edit self, map: Level) {
   claim every other in old @maps { other == map or @maps.has(other) }
+  claim if not (old @maps).has(map) { identical(self, old self) }
+  claim if old @open_map() == map and old @maps.size > 1 {
+    @maps == (old @maps)[..old @open_at] + (old @maps)[old @open_at + 1..]
+  }
 
   at = @maps.find(map) else return
   _ = @maps.remove(at)
