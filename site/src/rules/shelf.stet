@@ -49,7 +49,7 @@ pub fn Shelf.remove(edit self, map: Level) {
     @maps == (old @maps)[..old @open_at] + (old @maps)[old @open_at + 1..]
   }
 
-  at = @maps.find(map) else return
+  at = if @open_map() == map { @open_at } else { @maps.find(map) else return }
   _ = @maps.remove(at)
   if @maps.is_empty() { @maps.push(Level("")) }
   @open_at = min(at, @maps.size - 1)
