@@ -55,6 +55,13 @@ fn joins_two_rooms(corridor: Corridor, rooms: Map<RoomId, Room>) -> Bool {
   corridor.from != corridor.to and rooms.has(corridor.from) and rooms.has(corridor.to)
 }
 
+// The type's claim and the edits share the test above, so this says it apart from both.
+pub proof fn no_corridor_dangles(map: Level) {
+  claim every _, corridor in map.corridors {
+    map.rooms.has(corridor.from) and map.rooms.has(corridor.to)
+  }
+}
+
 fn unused_id<T>(taken: Map<Int, T>) -> Int {
   claim not taken.has(result)
 
@@ -103,7 +110,11 @@ pub fn Level.objective_letter(self, room: RoomId) -> Text? {
   "{Char(u8('A' + (try @objectives.find(room))))}"
 }
 
-pub fn Level.rename(edit self, name: Str) { @name = name }
+pub fn Level.rename(edit self, name: Str) {
+  claim identical(self, Level { ..old self, name })
+
+  @name = name
+}
 
 pub fn Level.add_room(edit self, spot: Spot, name: Str = "") -> RoomId {
   claim fails == (old @rooms.size >= max_rooms)
@@ -120,15 +131,22 @@ pub fn Level.add_room(edit self, spot: Spot, name: Str = "") -> RoomId {
   id
 }
 
+pub spec fn changes_only_room(before: Level, after: Level, id: RoomId) -> Bool {
+  identical(after, Level { ..before, rooms: after.rooms })
+    and every key: RoomId { key == id or after.rooms.get(key) == before.rooms.get(key) }
+}
+
 pub fn Level.move_room(edit self, id: RoomId, spot: Spot) {
-  claim identical(self, Level { ..old self, rooms: @rooms })
+  claim changes_only_room(old self, self, id)
+  claim @rooms.get(id) == (old @rooms).get(id).map(room => Room { ..room, spot })
 
   if not @rooms.has(id) { fail Refusal.no_such_room }
   @rooms[id].spot = spot
 }
 
 pub fn Level.rename_room(edit self, id: RoomId, name: Str) {
-  claim identical(self, Level { ..old self, rooms: @rooms })
+  claim changes_only_room(old self, self, id)
+  claim @rooms.get(id) == (old @rooms).get(id).map(room => Room { ..room, name })
 
   if not @rooms.has(id) { fail Refusal.no_such_room }
   @rooms[id].name = name
@@ -141,7 +159,7 @@ pub fn Level.remove_room(edit self, id: RoomId) {
   }
 
   claim every key, corridor in old @corridors {
-    corridor.touches(id) or @corridors.get(key) == corridor
+    corridor.from == id or corridor.to == id or @corridors.get(key) == corridor
   }
 
   claim @objectives == (old @objectives).filter(room => room != id)

@@ -9,9 +9,16 @@ pub Shelf is Json
 
 pub fn Shelf.new(first: Level) -> Shelf { Shelf { maps: [first], open_at: 0 } }
 
-pub fn Shelf.open_map(self) -> read Level { @maps[@open_at] }
+pub fn Shelf.open_map(self) -> read Level {
+  claim identical(result, @maps[@open_at])
+
+  @maps[@open_at]
+}
 
 pub fn Shelf.open(edit self, at: Int) {
+  claim identical(@maps, old @maps)
+  claim @open_at == if 0 <= at < @maps.size { at } else { old @open_at }
+
   if 0 <= at < @maps.size { @open_at = at }
 }
 
