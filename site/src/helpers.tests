@@ -1,5 +1,9 @@
 // Steps and questions that the page tests share.
-import test_tabs { BrowserTab, css }
+import test_tabs { BrowserTab, css, role }
+import ./rules/corridors { TravelTime }
+import ./rules/exchange
+import ./rules/level { Level, Spot }
+import ./rules/model
 
 // A room or a corridor on the board.
 pub fn piece(name: Str) -> Text { css("#map [aria-label='{name}']") }
@@ -28,4 +32,48 @@ pub fn open_example(name: Str) -> BrowserTab {
   tab = test_tabs.open_tab("/")
   from_menu(tab, ["Maps", "Examples", "{name} example"])
   tab
+}
+
+pub fn saved_titles(tab: BrowserTab) -> List<Text> {
+  tab.click("Maps")
+  titles = tab.texts(role(:menuitemradio))
+  tab.press("escape")
+  titles
+}
+
+// The open map's name and its first contact, as in "Mine at 7 s".
+pub fn showing(tab: BrowserTab) -> Text {
+  "{tab.value("Map name")} at {tab.texts(css(".first-contact strong")).join("")}"
+}
+
+// The attackers start in West and the defenders in East, with Hall between them.
+pub fn duel(name: Str, west_hall: TravelTime, hall_east: TravelTime) -> Level {
+  var map = Level(name)
+  for at, room in ["West", "Hall", "East"] { _ = map.add_room(Spot { x: at * 300, y: 0 }, room) }
+  map.add_corridor(model.hall(1, 2, west_hall))
+  map.add_corridor(model.hall(2, 3, hall_east))
+  map.toggle_start(:attackers, 1)
+  map.toggle_start(:defenders, 3)
+  map
+}
+
+pub const mine: Level = duel("Mine", 4, 10)
+pub const theirs: Level = duel("Theirs", 2, 4)
+
+pub fn set_west_hall(tab: BrowserTab, seconds: Str) {
+  choose(tab, "Corridor from West to Hall")
+  enter(tab, "Seconds", seconds)
+}
+
+// The stored text as the first version of the page wrote it, which people still have.
+pub fn first_format(maps: [Level], open_at: Int) -> Text {
+  "\{\"maps\":[{maps.map(exchange.to_file).join(",")}],\"open_at\":{open_at}}"
+}
+
+// Only a page can store text in this area, so an earlier tab does that.
+pub fn open_saved(maps: [Level], open_at: Int) -> BrowserTab {
+  earlier = test_tabs.open_tab("/")
+  earlier.store(:unsent, "maps", first_format(maps, open_at), is_heard: false)
+  earlier.close()
+  test_tabs.open_tab("/")
 }

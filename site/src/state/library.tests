@@ -1,16 +1,9 @@
 import json
-import test_tabs { BrowserTab, css, open_tab, role }
-import ../helpers { choose, enter, first_contact, from_menu, open_example }
+import test_tabs { css, open_tab }
+import ../helpers { choose, enter, first_contact, from_menu, open_example, saved_titles }
 import ../rules/exchange
 
 with test_tabs
-
-fn saved_titles(tab: BrowserTab) -> List<Text> {
-  tab.click("Maps")
-  titles = tab.texts(role(:menuitemradio))
-  tab.press("escape")
-  titles
-}
 
 test "a map is sketched from nothing, and is still there after a reload" {
   tab = open_tab("/")
