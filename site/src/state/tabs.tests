@@ -1,5 +1,6 @@
 // Several tabs of one browser, each with its own open map and its own Undo.
-import test_tabs { css, open_tab }
+import random
+import test_tabs { BrowserTab, css, open_tab }
 import ../helpers {
   choose, from_menu, mine, open_saved, saved_titles, set_west_hall, showing, theirs,
 }
@@ -64,4 +65,115 @@ test "another tab's deletion moves this tab only if it takes this tab's map, and
   expect showing(first) == "Theirs at 3 s" and first.is_disabled("Undo")
   expect saved_titles(first) == ["Theirs"] and saved_titles(second) == ["Theirs"]
   expect second.count(css(".toast")) == 0
+}
+
+// A plain model of what the tabs should show. Its maps are duels that differ in one time, so many
+// are just alike. A map keeps its place in `maps` for good, even once it's deleted.
+data ModelMap { name: Text, seconds: Int, is_deleted: Bool = false }
+data ModelTab { open: Int, undo: Map<Int, List<Int>> = Map(), redo: Map<Int, List<Int>> = Map() }
+data Model { maps: List<ModelMap>, tabs: List<ModelTab>, last_opened: Int }
+
+type Move = add_time | undo | redo | open_next | duplicate | follow_link | delete | reload | new_tab
+
+// Edits and switches are the likeliest, so that there's often a history to get wrong.
+const moves: List<Move> = Move.all + [:add_time, :add_time, :undo, :open_next, :open_next]
+
+fn Model.listed(self) -> List<Int> {
+  List.filled_by(@maps.size, at => at).filter(at => not @maps[at].is_deleted)
+}
+
+fn Model.open(edit self, tab: Int, map: Int) { (@tabs[tab].open, @last_opened) = (map, map) }
+
+fn Model.add(edit self, tab: Int, map: ModelMap) {
+  @maps.push(map)
+  @open(tab, @maps.size - 1)
+}
+
+fn Model.set_time(edit self, tab: Int, seconds: Int) {
+  map = @tabs[tab].open
+  @maps[map].seconds = seconds
+  for other in 0..@tabs.size {
+    if other != tab { (@tabs[other].undo[map], @tabs[other].redo[map]) = ([], []) }
+  }
+}
+
+// Makes a move in one tab, both on the page and in the model.
+fn Model.play(edit self, edit pages: List<BrowserTab>, tab: Int, move: Move) {
+  (page, open, listed) = (pages[tab], @tabs[tab].open, @listed())
+  map = copy @maps[open]
+  match move {
+    :add_time => {
+      set_west_hall(page, "{map.seconds + 2}")
+      @tabs[tab].undo.get_or_insert(open, []).push(map.seconds)
+      @tabs[tab].redo[open] = []
+      @set_time(tab, map.seconds + 2)
+    }
+    :undo => if @tabs[tab].undo.get_or_insert(open, []).pop() is some(seconds) {
+      page.click("Undo")
+      @tabs[tab].redo.get_or_insert(open, []).push(map.seconds)
+      @set_time(tab, seconds)
+    }
+    :redo => if @tabs[tab].redo.get_or_insert(open, []).pop() is some(seconds) {
+      page.click("Redo")
+      @tabs[tab].undo.get_or_insert(open, []).push(map.seconds)
+      @set_time(tab, seconds)
+    }
+    :open_next => {
+      place = listed.find_where(it => it > open) else 0
+      from_menu(page, ["Maps", css("[role=menuitemradio]:nth-child({place + 1})")])
+      @open(tab, listed[place])
+    }
+    :duplicate => {
+      from_menu(page, ["Maps", "Duplicate this map"])
+      @add(tab, ModelMap { ..map, name: "{map.name} copy" })
+    }
+    :follow_link => {
+      page.visit("/#map={exchange.to_code(helpers.duel("Link", 2, 10))}")
+      linked = ModelMap { name: "Link", seconds: 2 }
+      if @maps.find(linked) is some(at) { @open(tab, at) } else { @add(tab, linked) }
+    }
+    // The last map gives way to an empty one, which has no time to edit. Another test covers that.
+    :delete => if listed.size > 1 {
+      from_menu(page, ["Maps", "Delete this map…", "Delete map"])
+      @maps[open].is_deleted = true
+      next = listed.first_where(it => it > open) else listed[listed.size - 2]
+      for edit other in @tabs {
+        if other.open == open { other.open = next }
+      }
+
+      @last_opened = next
+    }
+    :reload => {
+      page.reload()
+      @tabs[tab] = ModelTab { open }
+    }
+    :new_tab => {
+      page.close()
+      pages[tab] = open_tab("/")
+      @tabs[tab] = ModelTab { open: @last_opened }
+    }
+  }
+}
+
+test "whatever three tabs do, each shows its own map with its own Undo, and no map is lost" {
+  set_time_limit(120s)
+  var dice = random.new(each(1..=8))
+  var pages: List<BrowserTab> = [open_saved([mine, mine], 1), open_tab("/"), open_tab("/")]
+  var model = Model {
+    maps: List.filled(2, ModelMap { name: "Mine", seconds: 4 }),
+    tabs: List.filled(3, ModelTab { open: 1 }),
+    last_opened: 1,
+  }
+
+  for _ in 0..50 {
+    mover = dice.below(3)
+    model.play(edit pages, mover, moves[dice.below(moves.size)])
+    expect saved_titles(pages[mover]) == model.listed().map(at => model.maps[at].name)
+    for at, tab in model.tabs {
+      map = model.maps[tab.open]
+      expect showing(pages[at]) == "{map.name} at {(map.seconds + 10) / 2} s"
+      expect pages[at].is_enabled("Undo") == ((tab.undo.get(tab.open)?.size else 0) > 0)
+      expect pages[at].is_enabled("Redo") == ((tab.redo.get(tab.open)?.size else 0) > 0)
+    }
+  }
 }
