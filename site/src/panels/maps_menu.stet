@@ -4,6 +4,7 @@ import widgets/dialog
 import widgets/menus { Menu, MenuItem, RadioItem, Submenu }
 import ../rules/examples
 import ../rules/level { Level }
+import ../rules/shelf { MapId }
 import ../state/library
 import ../state/sharing
 import ../state/sketch
@@ -11,9 +12,9 @@ import ../state/sketch
 pub view MapsMenu() {
   <Menu>
     view label() { "Maps"<Icon name={icons.chevron_down}/> }
-    for at, map in library.stored.maps key at {
-      <RadioItem checked={at == library.stored.open_at} on.click={library.open(at)}>
-        {map.title()}
+    for at, id in library.stored.ids key id {
+      <RadioItem checked={id == library.open_id} on.click={library.open(id)}>
+        {library.stored.maps[at].title()}
       </RadioItem>
     }
     <hr/>
@@ -26,11 +27,11 @@ pub view MapsMenu() {
     </Submenu>
     <MenuItem on.click={library.duplicate()}>"Duplicate this map"</MenuItem>
     <MenuItem on.click={sharing.download()}>"Download this map"</MenuItem>
-    <MenuItem on.click={ask_to_delete(sketch.map)}>"Delete this map…"</MenuItem>
+    <MenuItem on.click={ask_to_delete(library.open_id, sketch.map)}>"Delete this map…"</MenuItem>
   </Menu>
 }
 
-action ask_to_delete(map: Level) {
+action ask_to_delete(id: MapId, map: Level) {
   skip if running
 
   question = "Delete “{map.title()}”?"
@@ -40,6 +41,6 @@ action ask_to_delete(map: Level) {
     accept: "Delete map",
     is_destructive: true,
   ) {
-    library.remove(map)
+    library.remove(id, map)
   }
 }

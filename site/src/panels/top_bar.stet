@@ -21,7 +21,7 @@ pub view TopBar() {
       placeholder="Untitled map"
       maxlength="60"
       autocomplete="off"
-      key={library.stored.open_at}
+      key={library.open_id}
       value={sketch.map.name}
       on.change={sketch.change(it => it.rename(value))}
     />

@@ -1,29 +1,69 @@
-// The saved maps, and switching between them.
+// The saved maps, and which of them this tab has open.
 import storage
+import widgets/toasts
 import ../rules/examples
 import ../rules/level { Level }
-import ../rules/shelf { Shelf }
+import ../rules/shelf { MapId, Shelf }
 import ./camera
 import ./commands
 import ./playback
 import ./sketch
 
-// This area, unlike the usual one, keeps the latest edits if the browser crashes.
-live slot =
-  storage.slot("maps", Shelf(examples.foundry), area: :unsent, on.outside_change: start_afresh())
+// The tabs share this, and its open map is the one that was last opened in any of them. Its area,
+// unlike the usual one, keeps the latest edits if the browser crashes.
+live slot = storage.slot(
+  "maps",
+  Shelf(examples.foundry),
+  from_text: shelf.from_text,
+  area: :unsent,
+  on.outside_change: catch_up(),
+)
 
-pub live stored = @slot.value
+const tab_key = "open-map"
+
+// The same maps, with this tab's own open.
+pub var stored = opened_at(Storage.get(:session, tab_key)?.to_int() else @slot.value.open_id())
+pub live open_id = @stored.open_id()
 pub live is_unreadable = @slot.is_unreadable
 
-pub fn save(before: Level, after: Level) { @slot.change(it => it.save(before, after)) }
+task remember_for_reload {
+  restart on @open_id
 
-pub fn open(at: Int) {
-  if at != @stored.open_at { switch_maps(it => it.open(at)) }
+  // If this is refused, a reload shows the map that was last opened.
+  _ = Storage.set(:session, tab_key, "{@open_id}")
+}
+
+fn opened_at(id: MapId) -> Shelf {
+  var newest = copy @slot.value
+  newest.open(id)
+  newest
+}
+
+pub fn save(before: Level, after: Level) {
+  id = @open_id
+  saved_as = @slot.change(it => it.save(id, before, after))
+  @stored = opened_at(saved_as)
+}
+
+pub fn open(id: MapId) {
+  if id == @open_id { @slot.change(it => it.open(id)) } else { switch_maps(it => it.open(id)) }
 }
 
 pub fn bring_in(map: Level) { switch_maps(it => it.bring_in(map)) }
 
-pub fn remove(map: Level) { switch_maps(it => it.remove(map)) }
+pub fn remove(id: MapId, seen: Level) {
+  shown = @open_id
+  switch_maps(it => {
+    it.remove(id, seen)
+    it.open(shown)
+  })
+
+  if @stored.ids.has(id) {
+    toasts.show("“{seen.title()}” has just been changed, so it wasn’t deleted.", kind: :warning)
+  } else {
+    sketch.forget_history(id)
+  }
+}
 
 pub fn duplicate() {
   var twin = copy @stored.open_map()
@@ -33,12 +73,31 @@ pub fn duplicate() {
 
 fn switch_maps(make_change: pure fn(edit Shelf)) {
   @slot.change(make_change)
+  @stored = @slot.value
   start_afresh()
 }
 
-// Forgets whatever belonged to the map that was open before.
+// Takes in what other tabs have done. If this tab hadn't heard of that when it makes a change of
+// its own, this runs first.
+fn catch_up() {
+  before = replace(edit @stored, opened_at(@open_id))
+  for at, id in before.ids {
+    if @stored.get(id) == before.maps[at] { continue }
+    sketch.forget_history(id)
+    if at == before.open_at { start_afresh() }
+  }
+
+  if @open_id != before.open_id() {
+    toasts.show(
+      "“{before.open_map().title()}” was deleted in another tab.",
+      kind: :warning,
+      duration: 0s,
+    )
+  }
+}
+
+// Forgets what was chosen and shown in the map that was on the board before.
 fn start_afresh() {
-  sketch.forget_history()
   commands.run(:cancel)
   playback.finish()
   camera.fit()

@@ -40,8 +40,10 @@ task open_link {
   code = fragment.strip_prefix("map=") else return
   await typing.finish()
 
-  // Otherwise a reload would open the link's map again, in place of the edited one.
-  router.replace("?")
+  // Otherwise a reload would open the link's map again, in place of the edited one. Only the
+  // fragment goes, since with any other change the next link would load the page anew, and lose its
+  // Undo.
+  router.replace("#")
   match exchange.from_code(code) {
     some(map) => library.bring_in(map)
     none => toasts.show("That link’s map is damaged. It may have been cut short.", kind: :error)

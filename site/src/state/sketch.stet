@@ -4,11 +4,16 @@ import widgets/toasts
 import ../board/drawing { Drawing }
 import ../rules/forecast { Forecast }
 import ../rules/level { Level, Refusal }
+import ../rules/shelf { MapId }
 import ../rules/territory
 import ./library
 
+const undo_steps = 200
+
 live saved: Level = library.stored.open_map()
-var history = History<Level>.new(200)
+
+// Each map that this tab has edited has a history of its own.
+var histories = Map<MapId, History<Level>>()
 
 // How the map would look if the drag that's under way ended now.
 var draft: Level? = none
@@ -22,14 +27,15 @@ pub live outlook = Forecast(@layout)
 pub live chokepoints = @outlook.chokepoints()
 pub live advances = territory.advances(@outlook.race)
 
-pub live can_undo = @history.can_undo()
-pub live can_redo = @history.can_redo()
+pub live can_undo = @histories.get(library.open_id)?.can_undo() else false
+pub live can_redo = @histories.get(library.open_id)?.can_redo() else false
 
 // Makes an edit as one step of the history. If any of it is refused, it changes nothing, says why,
 // and returns false.
 pub fn change(make_change: fn(edit Level) fails Refusal) -> ignorable Bool {
   var changed = copy @saved
-  @history.change(edit changed, make_change) catch refusal {
+  edit history = @histories.get_or_insert(library.open_id, History<Level>.new(undo_steps))
+  history.change(edit changed, make_change) catch refusal {
     toasts.show(refusal.message, kind: :warning)
     return false
   }
@@ -49,15 +55,19 @@ pub fn drop_preview() { @draft = none }
 
 pub fn step_back() {
   var changed = copy @saved
-  if @history.undo(edit changed) { save(changed) }
+  if edit @histories.get(library.open_id) is some(history) and history.undo(edit changed) {
+    save(changed)
+  }
 }
 
 pub fn step_forward() {
   var changed = copy @saved
-  if @history.redo(edit changed) { save(changed) }
+  if edit @histories.get(library.open_id) is some(history) and history.redo(edit changed) {
+    save(changed)
+  }
 }
 
-pub fn forget_history() { @history.clear() }
+pub fn forget_history(id: MapId) { _ = @histories.swap_remove(id) }
 
 fn save(changed: Level) {
   drop_preview()

@@ -1,6 +1,6 @@
 // Several tabs of one browser, each with its own open map and its own Undo.
 import random
-import test_tabs { BrowserTab, css, open_tab }
+import test_tabs { BrowserTab, css, open_tab, wait }
 import ../helpers {
   choose, from_menu, mine, open_saved, saved_titles, set_west_hall, showing, theirs,
 }
@@ -65,6 +65,102 @@ test "another tab's deletion moves this tab only if it takes this tab's map, and
   expect showing(first) == "Theirs at 3 s" and first.is_disabled("Undo")
   expect saved_titles(first) == ["Theirs"] and saved_titles(second) == ["Theirs"]
   expect second.count(css(".toast")) == 0
+}
+
+test "Undo outlasts one link after another in the same tab" {
+  tab = open_saved([mine], 0)
+  set_west_hall(tab, "6")
+  for map in [theirs, foundry] {
+    tab.visit("/#map={exchange.to_code(map)}")
+    expect tab.value("Map name") == map.name and tab.address() == "/"
+  }
+
+  from_menu(tab, ["Maps", "Mine", "Undo"])
+  expect showing(tab) == "Mine at 7 s"
+}
+
+test "deleting a map that's just like this tab's leaves this tab alone" {
+  first = open_saved([helpers.duel("Mine", 6, 10), mine], 1)
+  set_west_hall(first, "6")
+  from_menu(open_tab("/"), [
+    "Maps", css("[role=menuitemradio]:first-child"), "Maps", "Delete this map…", "Delete map",
+  ])
+  expect saved_titles(first) == ["Mine"] and first.count(css(".toast")) == 0
+  first.click("Undo")
+  expect showing(first) == "Mine at 7 s"
+}
+
+test "a tab whose map is deleted gives what's being typed to no other, and its notice waits" {
+  first = open_saved(each([mine].list(), [mine, theirs]), 0)
+  second = open_tab("/")
+  first.type("Map name", "Half")
+  from_menu(second, ["Maps", "Delete this map…", "Delete map"])
+  wait(10m)
+  expect first.has_text(css(".toast"), "“Mine” was deleted")
+  first.reload()
+  expect saved_titles(first) is ["Untitled map" | "Theirs"]
+}
+
+test "work on other maps leaves this tab's selection, view and typing alone" {
+  first = open_saved([foundry, mine, theirs], 1)
+  first.press_in(css("#map"), "+")
+  view = first.attribute(css("#map > g"), "transform")
+  choose(first, "Hall")
+  first.type("Room name", "Lobby")
+  second = open_tab("/")
+  from_menu(second, ["Maps", "Foundry", "Maps", "Delete this map…", "Delete map", "Maps", "Theirs"])
+  set_west_hall(second, "3")
+  expect first.value("Room name") == "Lobby"
+  expect first.attribute(css("#map > g"), "transform") == view
+}
+
+test "a map that another tab edits while its deletion is being confirmed is kept" {
+  (first, second) = (open_saved([mine, theirs], 0), open_tab("/"))
+  from_menu(first, ["Maps", "Delete this map…"])
+  set_west_hall(second, "6")
+  first.click("Delete map")
+  expect showing(first) == "Mine at 8 s" and first.has_text(css(".toast"), "wasn’t deleted")
+}
+
+// Changes the stored text as another tab would, just before this one hears of it.
+fn cross(tab: BrowserTab, from: Str, to: Str) {
+  text = tab.stored(:unsent, "maps") else panic("something was saved")
+  expect text.contains(from)
+  tab.store(:unsent, "maps", text.replace(from, to), is_heard: false)
+}
+
+test "edits that cross in different maps each stay in their own, and Undo is kept" {
+  tab = open_saved([mine, theirs], 0)
+  set_west_hall(tab, "6")
+  cross(tab, `"time":2.00`, `"time":3.00`)
+  set_west_hall(tab, "8")
+  from_menu(tab, ["Undo", "Undo"])
+  expect showing(tab) == "Mine at 7 s" and saved_titles(tab) == ["Mine", "Theirs"]
+  from_menu(tab, ["Maps", "Theirs"])
+  expect showing(tab) == "Theirs at 3.5 s"
+}
+
+test "an edit or an Undo that crosses an edit of the same map becomes a map of its own" {
+  tab = open_saved([mine, theirs], 0)
+  set_west_hall(tab, "6")
+  cross(tab, `"name":"Mine"`, `"name":"Ours"`)
+  (button, figure) = each(("Undo", "7 s"), ("Seconds: more", "8.25 s"))
+  tab.click(button)
+  expect showing(tab) == "Mine at {figure}" and saved_titles(tab) == ["Ours", "Theirs", "Mine"]
+  from_menu(tab, ["Maps", "Ours"])
+  expect showing(tab) == "Ours at 8 s" and tab.is_disabled("Undo")
+}
+
+test "each map keeps 200 steps" {
+  set_time_limit(120s)
+  tab = open_saved([mine, theirs], 0)
+  choose(tab, "Corridor from West to Hall")
+  for _ in 0..201 { tab.click("Seconds: more") }
+  from_menu(tab, ["Maps", "Theirs"])
+  set_west_hall(tab, "3")
+  from_menu(tab, ["Maps", "Mine"])
+  for _ in 0..200 { tab.click("Undo") }
+  expect showing(tab) == "Mine at 7.25 s" and tab.is_disabled("Undo")
 }
 
 // A plain model of what the tabs should show. Its maps are duels that differ in one time, so many
