@@ -1,4 +1,6 @@
 // Stored text that can't be read, in whole or in part.
+import json
+import random
 import test_tabs { BrowserTab, css, open_tab }
 import ../helpers { from_menu, mine, open_saved, saved_titles, set_west_hall, showing, theirs }
 import ../rules/examples { foundry }
@@ -69,4 +71,85 @@ test "text that the first version of the page set aside is offered too" {
   from_menu(tab, ["Discard", "Discard for good"])
   tab.reload()
   expect showing(tab) == "Mine at 7 s" and not has_notice(tab)
+}
+
+type Harm =
+  | zero_time
+  | missing_room
+  | repeated_field
+  | not_a_map
+  | cut_short
+  | stray_letter
+  | bad_field
+
+type Discovery = heard | reloaded | saved_over
+
+// Returns the harmed text, and the part of it that can no longer be read, if there is one.
+fn harmed(text: Str, map: Str, harm: Harm, edit dice: random.Rng) -> (Text, Text?) {
+  spoiled: Text = match harm {
+    :zero_time => map.replace(`"time":`, `"time":0,"was":`)
+    :missing_room => map.replace(`"attackers":1`, `"attackers":99`)
+    :repeated_field => map.replace(`"rooms":`, `"rooms":[],"rooms":`)
+    :not_a_map => "[{map}]"
+    :cut_short | :stray_letter => {
+      whole: Text = if harm == :cut_short {
+        text.first_bytes(dice.below(text.size))
+      } else {
+        "{text}x"
+      }
+
+      return (whole, whole)
+    }
+    :bad_field => {
+      field = ["open_at", "ids", "next_id"][dice.below(3)]
+      value = ["-1", "99", "null", `"x"`, "[0,0]"][dice.below(5)]
+      var tree = json.parse(text).tree()
+      _ = tree.put(field, json.parse(value).tree())
+      return (tree.json(), none)
+    }
+  }
+
+  expect text.contains(map) and spoiled != map
+  (text.replace(map, spoiled), spoiled)
+}
+
+test "through any run of damage, each readable map stays listed and all the rest can be downloaded" {
+  set_time_limit(120s)
+  (first_harm, discovery) = (each(Harm.all), each(Discovery.all))
+  var dice = random.new(u64(Int(first_harm) * 3 + Int(discovery)))
+  tab = open_saved(["A", "B", "C"].map(name => helpers.duel(name, 4, 10)), dice.below(3))
+  var unreadable = List<Text>()
+  for round in 0..4 {
+    // The stored text is then sound again, with a map whose name is new.
+    tab.visit("/#map={exchange.to_code(helpers.duel("Round {round}", 4, 10))}")
+    var titles = saved_titles(tab)
+    text = stored_text(tab)
+    maps = json.parse(text).at("maps").list(it => it.json())
+    victim = dice.below(maps.size)
+    harm = if round == 0 { first_harm } else { Harm.all[dice.below(Harm.all.size)] }
+    (damaged, part) = harmed(text, maps[victim], harm, edit dice)
+    if part == damaged {
+      titles = ["Foundry"]
+    } else if part is not none {
+      _ = titles.remove(victim)
+    }
+
+    if part is some(lost) { unreadable.push(lost) }
+
+    tab.store(:unsent, "maps", damaged, is_heard: discovery == :heard)
+    match discovery {
+      :heard => {}
+      :reloaded => tab.reload()
+      :saved_over => {
+        from_menu(tab, ["Maps", "Duplicate this map"])
+        titles.push("Round {round} copy")
+      }
+    }
+
+    expect saved_titles(tab) == titles and has_notice(tab) == not unreadable.is_empty()
+    if has_notice(tab) {
+      file = downloaded(tab)
+      expect unreadable.all(lost => file.contains(lost))
+    }
+  }
 }
