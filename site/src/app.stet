@@ -4,6 +4,7 @@ import widgets/shortcuts
 import widgets/toasts
 import widgets/tooltips
 import ./board/board { Board }
+import ./panels/damage_notice { DamageNotice }
 import ./panels/inspector { Inspector }
 import ./panels/report { Report }
 import ./panels/timeline { Timeline }
@@ -11,7 +12,13 @@ import ./panels/toolbar { Toolbar }
 import ./panels/top_bar { TopBar }
 import ./state/commands
 import ./state/library
+import ./state/set_aside
 import ./state/sharing
+
+// Saved work goes only once that's been confirmed.
+claim before library.remove(_, _) { dialog.confirm returned true }
+claim before library.discard(_) { dialog.confirm returned true }
+claim before set_aside.remove(_) { dialog.confirm returned true }
 
 view Page() {
   var keys = shortcuts.Listener()
@@ -25,11 +32,7 @@ view Page() {
   <div class="app dark" on.keydown={run_shortcut(event)}>
     <TopBar/>
     <main class="workbench">
-      if library.is_unreadable {
-        <p class="alert warning" role="alert">
-          "Your saved maps couldn’t be read, so this is the example."
-        </p>
-      }
+      if not library.damaged.is_empty() { <DamageNotice/> }
       <Toolbar/>
       <uploads.DropZone
         class="board-holder"

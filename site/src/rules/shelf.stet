@@ -1,5 +1,7 @@
 // All the maps that are saved in this browser, one of which is open.
-import json { Json }
+import json { Json, RawJson }
+import ./examples
+import ./exchange
 import ./level { Level }
 
 // Tells a map from the others, even one that's just like it, through any edits and deletions.
@@ -12,9 +14,12 @@ pub type Shelf {
   pub readonly open_at: Int,
   pub readonly ids: List<MapId> = [],
   pub readonly next_id: MapId = 0,
+  // Stored text that couldn't be read. It's saved with the maps until there's a copy elsewhere.
+  pub readonly damaged: List<Text> = [],
 }
   claim 0 <= @open_at < @maps.size
   claim @ids.size == @maps.size and are_in_order(@ids, @next_id)
+  claim every method except [drop_damaged] { @damaged == old @damaged }
 
 pub Shelf is Json
 
@@ -29,14 +34,87 @@ pub fn Shelf.new(first: Level) -> Shelf {
   Shelf { maps: [first], open_at: 0, ids: [0], next_id: 1 }
 }
 
-// What the page saved before maps had ids. Every tab numbers these in the same way.
-data Unnumbered is Json { maps: List<Level>, open_at: Int }
+// The stored text, split into parts that can each be read or not. Older text has no ids.
+data Parts is Json {
+  maps: List<RawJson>,
+  open_at: RawJson? = none,
+  ids: RawJson? = none,
+  next_id: RawJson? = none,
+  damaged: RawJson? = none,
+}
 
-pub fn from_text(text: Str) -> Shelf? {
-  if json.try_decode<Shelf>(text) is some(shelf) { return shelf }
-  Unnumbered { maps, open_at } = try json.try_decode<Unnumbered>(text)
-  if not (0 <= open_at < maps.size) { return none }
-  Shelf { maps, open_at, ids: List.filled_by(maps.size, at => at), next_id: maps.size }
+fn read_part<T: Json + Owned>(part: RawJson?) -> T? { json.try_decode<T>((try part).text()) }
+
+// Reads any stored text. If no map in it can be read, the example stands in.
+pub fn from_text(text: Str) -> Shelf {
+  claim if json.try_decode<Shelf>(text) is some(sound) {
+    identical(result, sound)
+  } else if json.try_decode<Parts>(text) is some(parts) and not parts.maps.is_empty() {
+    every part in parts.maps { keeps(result.maps, result.damaged, part.text()) }
+  } else {
+    result.damaged == [text]
+  }
+
+  if json.try_decode<Shelf>(text) is some(sound) { return sound }
+  if json.try_decode<Parts>(text) is some(parts) and not parts.maps.is_empty() {
+    return salvaged(parts)
+  }
+
+  Shelf { ..Shelf(examples.foundry), damaged: [text] }
+}
+
+spec fn keeps(maps: [Level], damaged: [Text], text: Str) -> Bool {
+  if exchange.from_file(text) is some(map) { maps.has(map) } else { damaged.has(text) }
+}
+
+fn salvaged(parts: Parts) -> Shelf {
+  claim every part in parts.maps { keeps(result.maps, result.damaged, part.text()) }
+
+  (all_ids, next_id) = numbering(parts)
+  var maps = List<Level>(), ids = List<MapId>(), damaged = List<Text>()
+  if parts.damaged is some(part) { damaged = read_part<List<Text>>(part) else [part.json()] }
+  for at, part in parts.maps {
+    if exchange.from_file(part.text()) is some(map) {
+      maps.push(map)
+      ids.push(all_ids[at])
+    } else {
+      damaged.push(part.text())
+    }
+  }
+
+  if maps.is_empty() {
+    return Shelf {
+      maps: [examples.foundry],
+      open_at: 0,
+      ids: [next_id],
+      next_id: next_id + 1,
+      damaged,
+    }
+  }
+
+  var found = Shelf { maps, open_at: 0, ids, next_id, damaged }
+  if read_part<Int>(parts.open_at) is some(at) and all_ids.get(at) is some(id) { found.open(id) }
+  found
+}
+
+// Maps that have no sound ids are numbered by their places, so that every tab agrees on them.
+fn numbering(parts: Parts) -> (List<MapId>, MapId) {
+  claim result.0.size == parts.maps.size and are_in_order(result.0, result.1)
+
+  count = parts.maps.size
+  if read_part<List<MapId>>(parts.ids) is some(ids)
+      and read_part<MapId>(parts.next_id) is some(next_id) {
+    if ids.size == count and are_in_order(ids, next_id) { return (ids, next_id) }
+  }
+
+  (List.filled_by(count, at => at), count)
+}
+
+pub fn Shelf.drop_damaged(edit self, texts: [Text]) {
+  claim identical(self, Shelf { ..old self, damaged: @damaged })
+  claim every text in old @damaged { @damaged.has(text) != texts.has(text) }
+
+  @damaged.retain(text => not texts.has(text))
 }
 
 pub fn Shelf.get(self, id: MapId) -> read Level? { @maps[try @ids.find(id)] }

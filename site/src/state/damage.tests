@@ -73,6 +73,71 @@ test "text that the first version of the page set aside is offered too" {
   expect showing(tab) == "Mine at 7 s" and not has_notice(tab)
 }
 
+test "a repaired download opens as a file" {
+  tab = open_saved([mine, theirs], 1)
+  reload_with(tab, with_zero(stored_text(tab)))
+  repaired = downloaded(tab).replace(`"time":0,`, `"time":4,`)
+  tab.add_file("repaired.json", "application/json", repaired.bytes)
+  tab.type(css("input[type=file]"), "repaired.json")
+  expect showing(tab) == "Theirs at 3 s" and has_notice(tab)
+}
+
+test "damage outlasts more damage with no save between, and so does text that was set aside" {
+  tab = open_saved([mine, theirs], 1)
+  tab.store(:unsent, "maps.unread", "earlier")
+  reload_with(tab, with_zero(stored_text(tab)))
+  reload_with(tab, "later")
+  set_aside = ["earlier", with_zero(exchange.to_file(theirs)), "later"].join("\n")
+  expect downloaded(tab) == set_aside
+  from_menu(tab, ["Maps", "New map"])
+  tab.reload()
+  expect downloaded(tab) == set_aside
+}
+
+test "every tab offers the damage until one discards it, and none calls it a deletion" {
+  (first, second) = (open_saved([mine, theirs], 1), open_tab("/"))
+  first.store(:unsent, "maps", with_zero(stored_text(first)))
+  for tab in [first, second] {
+    expect showing(tab) == "Mine at 7 s" and tab.count(css(".toast")) == 0
+    expect downloaded(tab) == with_zero(exchange.to_file(theirs))
+  }
+
+  from_menu(first, ["Discard", "Discard for good"])
+  set_west_hall(second, "6")
+  expect not has_notice(first) and not has_notice(second) and not has_notice(open_tab("/"))
+}
+
+test "damage that's found while Discard is being confirmed is kept" {
+  tab = open_saved([mine, theirs], 1)
+  reload_with(tab, with_zero(stored_text(tab)))
+  tab.click("Discard")
+  tab.store(:unsent, "maps", "later")
+  tab.click("Discard for good")
+  tab.reload()
+  expect downloaded(tab) == "later"
+}
+
+test "damage that there was no room to set aside is saved with the maps" {
+  tab = open_saved([mine, theirs], 1)
+  tab.store(:unsent, "maps", with_zero(stored_text(tab)), is_heard: false)
+  tab.set_storage_full(true)
+  tab.reload()
+  expect has_notice(tab)
+  tab.set_storage_full(false)
+  set_west_hall(tab, "6")
+  expect not tab.stored_keys(:unsent).any(key => key.starts_with("maps.unread"))
+  tab.reload()
+  expect showing(tab) == "Mine at 8 s"
+  expect downloaded(tab) == with_zero(exchange.to_file(theirs))
+}
+
+test "the notice fits a phone" {
+  tab = open_saved([mine], 0)
+  reload_with(tab, "later")
+  tab.resize(390, 800)
+  expect has_notice(tab) and not tab.overflows_horizontally(css("html"))
+}
+
 type Harm =
   | zero_time
   | missing_room

@@ -7,6 +7,7 @@ import ../rules/shelf { MapId, Shelf }
 import ./camera
 import ./commands
 import ./playback
+import ./set_aside
 import ./sketch
 
 // The tabs share this, and its open map is the one that was last opened in any of them. Its area,
@@ -14,17 +15,24 @@ import ./sketch
 live slot = storage.slot(
   "maps",
   Shelf(examples.foundry),
-  from_text: shelf.from_text,
+  from_text: read_shelf,
   area: :unsent,
   on.outside_change: catch_up(),
 )
+
+// This never gives none, since the slot would then overwrite the text that it last set aside.
+fn read_shelf(text: Str) -> Shelf? { shelf.from_text(text) }
 
 const tab_key = "open-map"
 
 // The same maps, with this tab's own open.
 pub var stored = opened_at(Storage.get(:session, tab_key)?.to_int() else @slot.value.open_id())
 pub live open_id = @stored.open_id()
-pub live is_unreadable = @slot.is_unreadable
+
+// All the saved work that couldn't be read.
+pub live damaged = set_aside.texts + @stored.damaged.filter(text => not set_aside.texts.has(text))
+
+task set_aside_at_start { set_aside.add(@stored.damaged) }
 
 task remember_for_reload {
   restart on @open_id
@@ -41,12 +49,12 @@ fn opened_at(id: MapId) -> Shelf {
 
 pub fn save(before: Level, after: Level) {
   id = @open_id
-  saved_as = @slot.change(it => it.save(id, before, after))
+  saved_as = change(it => it.save(id, before, after))
   @stored = opened_at(saved_as)
 }
 
 pub fn open(id: MapId) {
-  if id == @open_id { @slot.change(it => it.open(id)) } else { switch_maps(it => it.open(id)) }
+  if id == @open_id { change(it => it.open(id)) } else { switch_maps(it => it.open(id)) }
 }
 
 pub fn bring_in(map: Level) { switch_maps(it => it.bring_in(map)) }
@@ -71,8 +79,23 @@ pub fn duplicate() {
   switch_maps(it => it.add(twin))
 }
 
+pub fn discard(texts: [Text]) {
+  change(it => it.drop_damaged(texts))
+  @stored = opened_at(@open_id)
+  set_aside.remove(texts)
+}
+
+// Damaged text leaves the shelf once it has been set aside, and not before.
+fn change<R: Owned>(make_change: pure fn(edit Shelf) -> R) -> R {
+  safe = copy set_aside.texts
+  @slot.change(it => {
+    it.drop_damaged(safe)
+    make_change(edit it)
+  })
+}
+
 fn switch_maps(make_change: pure fn(edit Shelf)) {
-  @slot.change(make_change)
+  change(make_change)
   @stored = @slot.value
   start_afresh()
 }
@@ -80,14 +103,17 @@ fn switch_maps(make_change: pure fn(edit Shelf)) {
 // Takes in what other tabs have done. If this tab hadn't heard of that when it makes a change of
 // its own, this runs first.
 fn catch_up() {
+  known_damage = copy @damaged
   before = replace(edit @stored, opened_at(@open_id))
+  set_aside.add(@stored.damaged)
   for at, id in before.ids {
     if @stored.get(id) == before.maps[at] { continue }
     sketch.forget_history(id)
     if at == before.open_at { start_afresh() }
   }
 
-  if @open_id != before.open_id() {
+  // A map that has just been damaged is missing too, and has a notice of its own.
+  if @open_id != before.open_id() and @damaged.all(text => known_damage.has(text)) {
     toasts.show(
       "“{before.open_map().title()}” was deleted in another tab.",
       kind: :warning,
