@@ -26,7 +26,8 @@ pub fn corridor_name(map: Level, corridor: Corridor) -> Text {
   "{corridor.kind.label} from {map.room_name(corridor.from)} to {map.room_name(corridor.to)}"
 }
 
-pub fn corridor_times(corridor: Corridor) -> Text {
+pub fn corridor_label(corridor: Corridor) -> Text {
+  if corridor.is_closed { return "closed" }
   if corridor.kind != :ladder { return seconds(corridor.time.units) }
   "↑{figure(corridor.time.units)} ↓{seconds(corridor.time_down.units)}"
 }

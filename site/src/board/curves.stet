@@ -36,6 +36,10 @@ fn Curve.blend(self, first: F64, second: F64) -> Point {
   @start.toward(@bend, first).toward(@bend.toward(@end, first), second)
 }
 
+pub fn Curve.moved(self, direction: Point, distance: F64) -> Curve {
+  Curve { start: @start.moved(direction, distance), bend: @bend.moved(direction, distance), end: @end.moved(direction, distance) }
+}
+
 pub fn Curve.reversed(self) -> Curve { Curve { start: @end, bend: @bend, end: @start } }
 
 pub fn Curve.direction_at(self, share: F64) -> Point {

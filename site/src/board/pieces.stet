@@ -9,6 +9,7 @@ import ../state/tools
 import ../wording
 import ./drawing { CorridorShape, RoomShape, room_height }
 import ./front { Paint, color_class }
+import ./times
 
 view Selectable(piece: Piece, children: view(), ...g) {
   <g
@@ -25,8 +26,7 @@ view Selectable(piece: Piece, children: view(), ...g) {
 }
 
 pub view CorridorPiece(shape: CorridorShape) {
-  times = wording.corridor_times(shape.corridor)
-  label = shape.beside(shape.curve.at(0.5), times, 17.0)
+  label = times.center(shape)
 
   <Selectable
     piece={:corridor(shape.id)}
@@ -38,12 +38,11 @@ pub view CorridorPiece(shape: CorridorShape) {
     <path class="floor" d={shape.curve.svg()}/>
     <Paint shape={shape}/>
     <path class="markings" d={shape.markings()}/>
-    <text x={label.x} y={label.y}>
-      if shape.corridor.is_closed { "closed" } else { {times} }
-    </text>
+    <text x={label.x} y={label.y}>{wording.corridor_label(shape.corridor)}</text>
   </Selectable>
 }
 
+// times.stet keeps the corridors' times clear of all that this draws.
 pub view RoomPiece(shape: RoomShape) {
   live color: Literal = match sketch.outlook.race.first_arrival(shape.id) {
     some(arrival) if arrival.time <= playback.now => color_class(arrival.team)

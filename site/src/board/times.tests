@@ -3,6 +3,8 @@ import random
 import test_tabs { BoundingBox, css }
 import ../helpers { open_saved }
 import ../rules/corridors { Corridor, Kind }
+import ../rules/examples
+import ../rules/forecast { Forecast }
 import ../rules/level { Level, Spot }
 import ../rules/model { hall }
 import ./curves { Point }
@@ -24,6 +26,39 @@ test "a room that a corridor passes close to covers none of its time" {
   expect tab.texts(css(".way text")) == ["8 s"]
   time = tab.bounding_box(css(".way text"))
   expect not tab.bounding_boxes(css(".room")).any(room => room.overlaps(time))
+}
+
+// Where the first corridor's time is written, if it joins rooms that are 600 apart.
+fn written_past(others: [Spot]) -> Text {
+  var map = with_rooms([Spot { x: 0, y: 0 }, Spot { x: 600, y: 0 }] + others)
+  map.add_corridor(hall(1, 2, 8))
+  center(uncovered(map, []).corridors[1]).svg()
+}
+
+fn row_of_rooms(y: level.Coordinate) -> List<Spot> {
+  List.filled_by(5, at => Spot { x: 100 + at * 100, y })
+}
+
+test "a time stays in the middle, or slides along, or changes sides, or has nowhere to go" {
+  expect written_past([Spot { x: 300, y: 40 }]) == "300.0 -24.0"
+
+  // This room's wall is at 266, so a time 30 wide and 8 away from it is at 243 or just before.
+  expect written_past([Spot { x: 320, y: -40 }]) == "242.8 -24.0"
+  expect written_past(row_of_rooms(-40)) == "300.0 24.0"
+  expect written_past(row_of_rooms(-40) + row_of_rooms(40)) == "300.0 -24.0"
+}
+
+test "a time that moves doesn't land on another" {
+  var map = with_rooms([
+    Spot { x: 0, y: 0 },
+    Spot { x: 600, y: 0 },
+    Spot { x: 320, y: -40 },
+    Spot { x: 200, y: -220 },
+    Spot { x: 200, y: 180 },
+  ])
+  for corridor in [hall(1, 2, 8), hall(4, 5, 8)] { map.add_corridor(corridor) }
+  [moved, other] = open_saved([map], 0).bounding_boxes(css(".way text")) else panic("it has two")
+  expect not moved.overlaps(other)
 }
 
 // Its first two rooms are at opposite corners, and the rest anywhere between.
@@ -71,8 +106,9 @@ test "each time is beside its corridor, and no part of a room covers it if there
     time = times[at]
     var is_beside = false, has_clear_place = false
     for step in 0..=400 {
-      for gap in [17.0, -17.0] {
-        place = origin.moved(shape.beside(shape.curve.at(F64(step) / 400.0), texts[at], gap), scale)
+      for side in [17.0, -17.0] {
+        place =
+          origin.moved(shape.beside(shape.curve.at(F64(step) / 400.0), texts[at], side), scale)
         if place.distance_to(middle(time)) < 14.0 * scale { is_beside = true }
 
         // The page can only estimate a text's size, so a place has to have some room to spare.
@@ -85,4 +121,17 @@ test "each time is beside its corridor, and no part of a room covers it if there
     expect is_beside
     expect not (has_clear_place and parts.any(part => part.overlaps(time)))
   }
+}
+
+test "the examples' times are all in the middle of their corridors" {
+  map = each(examples.all)
+  shapes = uncovered(map, Forecast(map.layout()).chokepoints().keys())
+  expect shapes.corridors.values().map(center) == Drawing(map).corridors.values().map(center)
+}
+
+// The largest map, with its rooms in one unbroken row, so that no time has anywhere to go.
+fn wall_of_rooms() -> Level {
+  var map = with_rooms(List.filled_by(120, at => Spot { x: at * 120 - 7000, y: 0 }))
+  for at in 0..300 { map.add_corridor(hall(at % 20 + 1, 120 - at / 20)) }
+  map
 }

@@ -1,7 +1,7 @@
 // The map that's open, its history, and all that follows from it.
 import extra/undo { History }
 import widgets/toasts
-import ../board/drawing { Drawing }
+import ../board/times
 import ../rules/forecast { Forecast }
 import ../rules/level { Level, Refusal }
 import ../rules/shelf { MapId }
@@ -19,7 +19,7 @@ var histories = Map<MapId, History<Level>>()
 var draft: Level? = none
 
 pub live map = @draft else @saved
-pub live shapes = Drawing(@map)
+pub live shapes = times.uncovered(@map, @chokepoints.keys())
 
 // Moving or renaming a room leaves the layout as it was, so the forecast isn't worked out again.
 pub live layout = @map.layout()
