@@ -37,7 +37,11 @@ fn Curve.blend(self, first: F64, second: F64) -> Point {
 }
 
 pub fn Curve.moved(self, direction: Point, distance: F64) -> Curve {
-  Curve { start: @start.moved(direction, distance), bend: @bend.moved(direction, distance), end: @end.moved(direction, distance) }
+  Curve {
+    start: @start.moved(direction, distance),
+    bend: @bend.moved(direction, distance),
+    end: @end.moved(direction, distance),
+  }
 }
 
 pub fn Curve.reversed(self) -> Curve { Curve { start: @end, bend: @bend, end: @start } }

@@ -13,7 +13,13 @@ pub data RoomShape { key id: RoomId, label: Text, center: Point, width: F64 }
 
 // The curve runs from wall to wall. Its time is written `label_share` of the way along, on the side
 // that `label_side` points to.
-pub data CorridorShape { key id: CorridorId, corridor: Corridor, curve: Curve, label_side: Point, label_share: F64 = 0.5 }
+pub data CorridorShape {
+  key id: CorridorId,
+  corridor: Corridor,
+  curve: Curve,
+  label_side: Point,
+  label_share: F64 = 0.5,
+}
 
 pub data Drawing { rooms: Map<RoomId, RoomShape>, corridors: Map<CorridorId, CorridorShape> }
 

@@ -131,6 +131,8 @@ pub fn Shelf.open_map(self) -> read Level {
 pub fn Shelf.open(edit self, id: MapId) {
   claim identical(self, Shelf { ..old self, open_at: @open_at })
   claim if @ids.has(id) { @open_id() == id }
+  claim @ids[..@open_at].all(earlier => earlier < id)
+  claim @open_id() >= id or @open_at == @ids.size - 1
 
   @open_at = @ids.find_where(other => other >= id) else @ids.size - 1
 }

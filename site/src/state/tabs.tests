@@ -93,12 +93,16 @@ test "deleting a map that's just like this tab's leaves this tab alone" {
 test "a tab whose map is deleted gives what's being typed to no other, and its notice waits" {
   first = open_saved(each([mine].list(), [mine, theirs]), 0)
   second = open_tab("/")
-  first.type("Map name", "Half")
+  (piece, field) =
+    each(("Hall", "Map name"), ("Hall", "Room name"), ("Corridor from West to Hall", "Seconds"))
+  choose(first, piece)
+  first.type(field, "77")
   from_menu(second, ["Maps", "Delete this map…", "Delete map"])
   wait(10m)
   expect first.has_text(css(".toast"), "“Mine” was deleted")
   first.reload()
   expect saved_titles(first) is ["Untitled map" | "Theirs"]
+  expect first.stored(:unsent, "maps")?.contains("77") == false
 }
 
 test "work on other maps leaves this tab's selection, view and typing alone" {
