@@ -1,4 +1,6 @@
 import test_tabs { css, open_tab }
+import ../helpers
+import ../rules/model
 
 with test_tabs
 
@@ -29,4 +31,12 @@ test "each room has the color of the team that's there first, and a chokepoint i
 test "a meeting at a drop is marked just short of the wall of the lower room" {
   tab = open_tab("/")
   expect tab.attribute(css(".mark", text: "3"), "transform") == "translate(638.3 96.5)"
+}
+
+test "teams that tie in a room meet there, and not in a slower corridor into it" {
+  var map = helpers.duel("Tie", 3, 3)
+  map.add_corridor(model.hall(1, 2, 10))
+  tab = helpers.open_saved([map], 0)
+  expect helpers.first_contact(tab) == "3 s: Both teams reach Hall together"
+  expect tab.texts(css(".meeting .when")) == ["3 s"]
 }
