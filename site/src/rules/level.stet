@@ -2,10 +2,12 @@
 import json { Json }
 import ./corridors { Corridor, CorridorId, RoomId, Step, is_legal, way_down }
 import ./race { Team }
+import ./sightlines { Sightline, SightlineId }
 
 // The forecast is worked out again after each edit, so these limits bound how long that takes.
 pub const max_rooms = 120
 pub const max_corridors = 300
+pub const max_sightlines = 200
 pub const max_objectives = 6
 pub const max_coordinate = 10_000
 
@@ -16,9 +18,12 @@ pub data Room is Json { name: Text = "", spot: Spot }
 pub table Refusal     | message: Str {
   too_many_rooms      | "A map can have up to {max_rooms} rooms."
   too_many_corridors  | "A map can have up to {max_corridors} corridors."
+  too_many_sightlines | "A map can have up to {max_sightlines} sightlines."
   too_many_objectives | "A map can have up to {max_objectives} objectives."
   no_such_room        | "That room is no longer on the map."
   bad_corridor        | "A corridor has to join two different rooms."
+  bad_sightline       | "A sightline has to join two different rooms."
+  second_sightline    | "Those two rooms already have a sightline."
 }
 
 // All that the predictions depend on. Names and positions make no difference to them.
@@ -27,6 +32,7 @@ pub data Layout {
   attackers: RoomId?,
   defenders: RoomId?,
   objectives: List<RoomId>,
+  sightlines: Map<SightlineId, Sightline> = Map(),
 }
 
 pub type Level {
@@ -36,6 +42,7 @@ pub type Level {
   pub readonly attackers: RoomId? = none,
   pub readonly defenders: RoomId? = none,
   pub readonly objectives: List<RoomId> = [],
+  pub readonly sightlines: Map<SightlineId, Sightline> = Map(),
 }
   // Nothing refers to a room that's gone.
   claim every _, corridor in @corridors { joins_two_rooms(corridor, @rooms) }
@@ -47,6 +54,14 @@ pub type Level {
   // allow(slow-guard): The claim above keeps this list short.
   claim every later in 0..@objectives.size {
     every earlier in 0..later { @objectives[earlier] != @objectives[later] }
+  }
+  claim @sightlines.size <= max_sightlines
+  claim every _, line in @sightlines {
+    line.from != line.to and @rooms.has(line.from) and @rooms.has(line.to)
+  }
+  // allow(slow-guard): The limit above keeps them few.
+  claim every id, line in @sightlines {
+    every other_id, other in @sightlines { id == other_id or not other.joins(line.from, line.to) }
   }
 
 pub Level is Json
@@ -75,12 +90,14 @@ pub fn Level.new(name: Str) -> Level { Level { name, rooms: Map(), corridors: Ma
 pub fn Level.layout(self) -> Layout {
   claim identical(result.corridors, @corridors) and result.objectives == @objectives
   claim result.attackers == @attackers and result.defenders == @defenders
+  claim identical(result.sightlines, @sightlines)
 
   Layout {
     corridors: @corridors,
     attackers: @attackers,
     defenders: @defenders,
     objectives: @objectives,
+    sightlines: @sightlines,
   }
 }
 
@@ -152,7 +169,7 @@ pub fn Level.rename_room(edit self, id: RoomId, name: Str) {
   @rooms[id].name = name
 }
 
-// The room takes its own corridors with it, and no others.
+// The room takes its own corridors and sightlines with it, and no others.
 pub fn Level.remove_room(edit self, id: RoomId) {
   claim every key: RoomId {
     @rooms.get(key) == if key == id { none } else { (old @rooms).get(key) }
@@ -160,6 +177,10 @@ pub fn Level.remove_room(edit self, id: RoomId) {
 
   claim every key, corridor in old @corridors {
     corridor.from == id or corridor.to == id or @corridors.get(key) == corridor
+  }
+
+  claim every key, line in old @sightlines {
+    @sightlines.get(key) == if line.from == id or line.to == id { none } else { some(line) }
   }
 
   claim @objectives == (old @objectives).filter(room => room != id)
@@ -172,6 +193,7 @@ pub fn Level.remove_room(edit self, id: RoomId) {
   }
 
   @corridors.retain((_, corridor) => not corridor.touches(id))
+  @sightlines.retain((_, line) => not line.touches(id))
   @objectives.retain(room => room != id)
   if @attackers == id { @attackers = none }
   if @defenders == id { @defenders = none }
@@ -220,6 +242,47 @@ pub fn Level.remove_corridor(edit self, id: CorridorId) {
   claim changes_only_corridor(old self, self, id) and not @corridors.has(id)
 
   @corridors.retain((key, _) => key != id)
+}
+
+pub fn Level.add_sightline(edit self, from: RoomId, to: RoomId) -> ignorable SightlineId {
+  spec is_new = every _, line in old @sightlines { not line.joins(from, to) }
+  spec are_two_rooms = from != to and (old @rooms).has(from) and (old @rooms).has(to)
+  claim succeeds == (old @sightlines.size < max_sightlines and are_two_rooms and is_new)
+  claim if fails {
+    identical(self, old self)
+  } else {
+    changes_only_sightline(old self, self, result)
+      and not (old @sightlines).has(result)
+      and @sightlines.get(result) == Sightline { from, to, is_blocked: false }
+  }
+
+  if @sightlines.size >= max_sightlines { fail Refusal.too_many_sightlines }
+  if from == to or not @rooms.has(from) or not @rooms.has(to) { fail Refusal.bad_sightline }
+  if @sightlines.any((_, line) => line.joins(from, to)) { fail Refusal.second_sightline }
+  id = unused_id(@sightlines)
+  @sightlines[id] = Sightline { from, to }
+  id
+}
+
+pub spec fn changes_only_sightline(before: Level, after: Level, id: SightlineId) -> Bool {
+  identical(after, Level { ..before, sightlines: after.sightlines }) and every key: SightlineId {
+    key == id or after.sightlines.get(key) == before.sightlines.get(key)
+  }
+}
+
+pub fn Level.toggle_blocked(edit self, id: SightlineId) {
+  claim changes_only_sightline(old self, self, id)
+  claim @sightlines.get(id)
+    == (old @sightlines).get(id).map(line => Sightline { ..line, is_blocked: not line.is_blocked })
+
+  if not @sightlines.has(id) { fail Refusal.bad_sightline }
+  @sightlines[id].is_blocked = not @sightlines[id].is_blocked
+}
+
+pub fn Level.remove_sightline(edit self, id: SightlineId) {
+  claim changes_only_sightline(old self, self, id) and not @sightlines.has(id)
+
+  @sightlines.retain((key, _) => key != id)
 }
 
 // Moves the team's start to this room, or takes it away if it's already there.

@@ -52,3 +52,31 @@ test "a map reads back from JSON, unless it breaks a rule" {
   expect json.try_decode<Level>(saved.replace(`"to":2`, `"to":7`)) is none
   expect json.try_decode<Level>(saved.replace("6.25", "-1")) is none
 }
+
+test "a pair of rooms can have one sightline, whichever way it's drawn and even if it's blocked" {
+  var level = with_rooms(3)
+  id = level.add_sightline(1, 2)
+  if each(false, true) { level.toggle_blocked(id) }
+  expect level.add_sightline(1, 2) fails Refusal.second_sightline
+  expect level.add_sightline(2, 1) fails Refusal.second_sightline
+  expect level.add_sightline(3, 3) fails Refusal.bad_sightline
+  expect level.add_sightline(3, 4) fails Refusal.bad_sightline
+  level.remove_sightline(id)
+  level.add_sightline(2, 1)
+  expect level.sightlines.values() == [Sightline { from: 2, to: 1 }]
+}
+
+test "removing a room removes the sightlines from it and to it" {
+  var level = with_rooms(3)
+  level.add_sightline(1, 2)
+  kept = level.add_sightline(2, 3)
+  level.add_sightline(3, 1)
+  level.remove_room(1)
+  expect level.sightlines.keys() == [kept]
+}
+
+test "a map can have 200 sightlines" {
+  var level = with_rooms(102)
+  for at in 0..200 { level.add_sightline(1 + at / 100, 3 + at % 100) }
+  expect level.add_sightline(1, 2) fails Refusal.too_many_sightlines
+}
