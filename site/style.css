@@ -10,6 +10,7 @@
   --contact: #ffe55c;
   --chokepoint: #ff6b9a;
   --objective: #7cf0b2;
+  --sight: #c4f542;
   --ground: #0c121b;
   --panel: #131b27;
   --raised: #1b2635;

@@ -5,7 +5,7 @@ import ./rules/exchange
 import ./rules/level { Level, Spot }
 import ./rules/model
 
-// A room or a corridor on the board.
+// A room, a corridor or a sightline on the board.
 pub fn piece(name: Str) -> Text { css("#map [aria-label='{name}']") }
 
 pub fn walls(room: Str) -> Text { css("#map [aria-label='{room}'] .walls") }
@@ -59,6 +59,39 @@ pub fn duel(name: Str, west_hall: TravelTime, hall_east: TravelTime) -> Level {
 
 pub const mine: Level = duel("Mine", 4, 10)
 pub const theirs: Level = duel("Theirs", 2, 4)
+
+fn built(name: Str, rooms: [(Str, Spot)], halls: [(Int, Int, TravelTime)]) -> Level {
+  var map = Level(name)
+  for (room, spot) in rooms { _ = map.add_room(spot, room) }
+  for (from, to, time) in halls { map.add_corridor(model.hall(from, to, time)) }
+  map
+}
+
+fn at(x: level.Coordinate, y: level.Coordinate) -> Spot { Spot { x, y } }
+
+// It has no sightlines until they're drawn.
+pub fn depot() -> Level {
+  var map = built(
+    "Depot",
+    [
+      ("South", at(0, 300)), ("Ramp", at(200, 100)), ("Doors", at(500, 100)), ("Base", at(800, 100)),
+      ("Site", at(560, 400)), ("Back", at(860, 400)), ("Tunnel", at(200, 500)),
+    ],
+    [(1, 2, 4), (2, 3, 8), (3, 4, 3), (3, 5, 4), (4, 6, 5), (6, 5, 6), (1, 7, 6), (7, 5, 12)],
+  )
+  map.toggle_start(:attackers, 1)
+  map.toggle_start(:defenders, 4)
+  map.toggle_objective(5)
+  map
+}
+
+pub fn open_map(map: Level) -> BrowserTab { test_tabs.open_tab("/#map={exchange.to_code(map)}") }
+
+pub fn draw_sightline(tab: BrowserTab, from: Str, to: Str) {
+  tab.click("Sightline tool")
+  for room in [from, to] { choose(tab, room) }
+  tab.click("Select tool")
+}
 
 pub fn set_west_hall(tab: BrowserTab, seconds: Str) {
   choose(tab, "Corridor from West to Hall")

@@ -4,6 +4,7 @@ import ./rules/forecast { CutOff, HeadStart }
 import ./rules/level { Level }
 import ./rules/meetings { Fraction, Place }
 import ./rules/race { Team }
+import ./rules/sightlines { Sightline }
 import ./rules/warnings { Problem }
 
 // A time in seconds, with no more decimals than it needs.
@@ -30,6 +31,10 @@ pub fn corridor_label(corridor: Corridor) -> Text {
   if corridor.is_closed { return "closed" }
   if corridor.kind != :ladder { return seconds(corridor.time.units) }
   "↑{figure(corridor.time.units)} ↓{seconds(corridor.time_down.units)}"
+}
+
+pub fn sightline_name(map: Level, line: Sightline) -> Text {
+  "Sightline between {map.room_name(line.from)} and {map.room_name(line.to)}"
 }
 
 pub fn place(map: Level, where_they_meet: Place) -> Text {

@@ -7,7 +7,7 @@ import ../state/spotlight
 import ../state/tools
 import ./framing { frame_height, frame_width }
 import ./front { MeetingMarks, Runners }
-import ./pieces { CorridorPiece, RoomPiece }
+import ./pieces { CorridorPiece, RoomPiece, SightlinePiece }
 import ./tracing { Trails }
 
 pub view Board() {
@@ -31,6 +31,7 @@ pub view Board() {
     >
       <g transform="translate({camera.place.x} {camera.place.y}) scale({camera.place.scale})">
         <Grid/>
+        for shape in sketch.shapes.sightlines { <SightlinePiece shape={shape}/> }
         for id, shape in sketch.shapes.corridors key id { <CorridorPiece shape={shape}/> }
         <Trails/>
         <NewLink/>

@@ -1,6 +1,7 @@
-// Where each room and corridor of a map is drawn.
+// Where each room, corridor and sightline of a map is drawn.
 import ../rules/corridors { Corridor, CorridorId, RoomId, Step }
 import ../rules/level { Coordinate, Level, Spot, max_coordinate }
+import ../rules/sightlines { Sightline, SightlineId }
 import ./curves { Curve, Point }
 
 pub const grid_step = 20.0
@@ -8,6 +9,7 @@ pub const room_height = 52.0
 const least_room_width = 108.0
 const letter_width = 9.2
 const most_letters = 22
+const lane_gap = 100.0
 
 pub data RoomShape { key id: RoomId, label: Text, center: Point, width: F64 }
 
@@ -21,7 +23,14 @@ pub data CorridorShape {
   label_share: F64 = 0.5,
 }
 
-pub data Drawing { rooms: Map<RoomId, RoomShape>, corridors: Map<CorridorId, CorridorShape> }
+// The curve runs from the middle of one room to the middle of the other, behind their walls.
+pub data SightlineShape { key id: SightlineId, line: Sightline, curve: Curve }
+
+pub data Drawing {
+  rooms: Map<RoomId, RoomShape>,
+  corridors: Map<CorridorId, CorridorShape>,
+  sightlines: List<SightlineShape> = [],
+}
 
 pub fn point_of(spot: Spot) -> Point { Point { x: F64(spot.x), y: F64(spot.y) } }
 
@@ -36,14 +45,30 @@ pub fn Drawing.new(map: Level) -> Drawing {
   rooms =
     Map.of_pairs(map.rooms.map((id, room) => (id, room_shape(id, map.room_name(id), room.spot))))
   var drawing = Drawing { rooms, corridors: Map() }
-  for _, bundle in bundles(map) {
+  by_rooms = bundles(map)
+  for _, bundle in by_rooms {
     for place, id in bundle {
       lane = F64(place) - F64(bundle.size - 1) / 2.0
       drawing.corridors[id] = drawing.corridor_shape(id, map.corridors[id], lane)
     }
   }
 
+  for id, line in map.sightlines {
+    (first, second) = (min(line.from, line.to), max(line.from, line.to))
+    curve =
+      arc(rooms[first].center, rooms[second].center, by_rooms.get((first, second))?.size else 0)
+    drawing.sightlines.push(SightlineShape { id, line, curve })
+  }
+
   drawing
+}
+
+// A straight sightline would be hidden by the corridors that it looks along. So it bows out past
+// any that join its own rooms, and past a meeting's time, across from a lone corridor's own.
+fn arc(start: Point, end: Point, corridor_count: Int) -> Curve {
+  lane = F64(max(corridor_count, 1) - 1) / 2.0 + 1.3
+  side = end.direction_to(start).turned_left()
+  Curve { start, bend: start.toward(end, 0.5).moved(side, lane * lane_gap), end }
 }
 
 fn room_shape(id: RoomId, name: Str, spot: Spot) -> RoomShape {
@@ -80,7 +105,7 @@ fn Drawing.corridor_shape(self, id: CorridorId, corridor: Corridor, lane: F64) -
 
   along = if lane < 0.0 { second.direction_to(first) } else { first.direction_to(second) }
   side = along.turned_left()
-  bend = first.toward(second, 0.5).moved(side, lane.abs() * 100.0)
+  bend = first.toward(second, 0.5).moved(side, lane.abs() * lane_gap)
   whole = Curve { start: from.center, bend, end: to.center }
   curve = whole.between(from.share_inside(whole), 1.0 - to.share_inside(whole.reversed()))
   CorridorShape { id, corridor, curve, label_side: side }

@@ -25,3 +25,14 @@ test "a drop's arrowheads point the way that it goes" {
   expect two_rooms(140, [model.drop(1, 2)]).corridors[1].markings()
     == "M 61.0 -8.0 L 70.0 0.0 L 61.0 8.0"
 }
+
+test "a sightline bows out past the corridors between its rooms, and moves none of them" {
+  (count, middle) = each((0, "200.0 65.0"), (1, "200.0 65.0"), (2, "200.0 90.0"))
+  list = List.filled(count, hall(1, 2))
+  var map = Level("")
+  for x in [0, 400] { _ = map.add_room(Spot { x, y: 0 }) }
+  for corridor in list { map.add_corridor(corridor) }
+  if each(true, false) { map.add_sightline(1, 2) } else { map.add_sightline(2, 1) }
+  expect Drawing(map).sightlines[0].curve.at(0.5).svg() == middle
+  expect Drawing(map).corridors == two_rooms(400, list).corridors
+}

@@ -7,6 +7,13 @@
 .way.closed .floor { stroke-dasharray: 5 7 }
 .way.closed .markings { opacity: 0.25 }
 
+.sightline { --ray: var(--quiet) }
+.sightline path { fill: none; stroke-linecap: round; stroke-linejoin: round }
+.ray { stroke: var(--ray); stroke-width: 2; stroke-dasharray: 2 7 }
+.eye path { fill: var(--ground); stroke: var(--ray); stroke-width: 2 }
+.eye circle { fill: var(--ray) }
+.sightline.blocked .ray { opacity: 0.45 }
+
 .walls {
   fill: color-mix(in oklab, var(--team, var(--raised)) 16%, var(--panel));
   stroke: var(--team, #4a5d78);
@@ -27,12 +34,12 @@
 .chokepoint { --team: var(--chokepoint) }
 .cordon { fill: none; stroke: var(--chokepoint); stroke-width: 2.5; stroke-dasharray: 7 5 }
 
-.room, .way { cursor: pointer; outline: none }
+.room, .way, .sightline { cursor: pointer; outline: none }
 
 /* A halo shows what's pointed at or selected, and makes a thin corridor easy to hit. */
 .halo { fill: none; stroke: white; stroke-width: 2.5; stroke-opacity: 0 }
-.way .halo { stroke-width: 30; stroke-linecap: round }
+.way .halo, .sightline .halo { stroke-width: 30; stroke-linecap: round }
 :is(:hover, :focus-visible) > .halo { stroke-opacity: 0.45 }
-.way:is(:hover, :focus-visible) > .halo { stroke-opacity: 0.12 }
+:is(.way, .sightline):is(:hover, :focus-visible) > .halo { stroke-opacity: 0.12 }
 .room.selected > .halo { stroke-opacity: 1 }
-.way.selected > .halo { stroke-opacity: 0.3 }
+:is(.way, .sightline).selected > .halo { stroke-opacity: 0.3 }

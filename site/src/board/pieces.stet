@@ -1,4 +1,4 @@
-// The rooms and corridors on the board.
+// The rooms, corridors and sightlines on the board.
 import ../rules/corridors { RoomId }
 import ../rules/race { Team }
 import ../state/editor { Piece }
@@ -7,7 +7,7 @@ import ../state/pointer
 import ../state/sketch
 import ../state/tools
 import ../wording
-import ./drawing { CorridorShape, RoomShape, room_height }
+import ./drawing { CorridorShape, RoomShape, SightlineShape, room_height }
 import ./front { Paint, color_class }
 import ./times
 
@@ -39,6 +39,23 @@ pub view CorridorPiece(shape: CorridorShape) {
     <Paint shape={shape}/>
     <path class="markings" d={shape.markings()}/>
     <text x={label.x} y={label.y}>{wording.corridor_label(shape.corridor)}</text>
+  </Selectable>
+}
+
+// The eye is struck out while the sightline is blocked.
+pub view SightlinePiece(shape: SightlineShape) {
+  <Selectable
+    piece={:sightline(shape.id)}
+    class="sightline"
+    class.blocked={shape.line.is_blocked}
+    aria-label={wording.sightline_name(sketch.map, shape.line)}
+  >
+    <path class="halo" d={shape.curve.svg()}/>
+    <path class="ray" d={shape.curve.svg()}/>
+    <g class="eye" transform="translate({shape.curve.at(0.5).svg()})">
+      <path d="M -14 0 Q 0 -16 14 0 Q 0 16 -14 0 Z"/>
+      if shape.line.is_blocked { <path d="M -10 10 L 10 -10"/> } else { <circle r="4"/> }
+    </g>
   </Selectable>
 }
 

@@ -1,11 +1,13 @@
-// The strip below the board, which edits the selected room or corridor.
+// The strip below the board, which edits the selected room, corridor or sightline.
 import icons { Icon }
 import widgets/toasts
 import ../rules/corridors { CorridorId, Kind, RoomId, Seconds, TravelTime }
 import ../rules/race { Team }
+import ../rules/sightlines { SightlineId }
 import ../state/editor
 import ../state/sketch
 import ../state/tools
+import ../wording
 import ./toolbar
 import ./typed_time
 
@@ -16,6 +18,7 @@ pub view Inspector() {
     match @shown {
       some(:room(id)) => <RoomFields key={id} id={id}/>
       some(:corridor(id)) => <CorridorFields key={id} id={id}/>
+      some(:sightline(id)) => <SightlineFields key={id} id={id}/>
       none => <Hint/>
     }
     if @shown is not none {
@@ -131,6 +134,20 @@ view CorridorFields(id: CorridorId) {
     on.click={editor.change_corridor(id, it => it.is_closed = not it.is_closed)}
   >
     "Close off"
+  </button>
+}
+
+view SightlineFields(id: SightlineId) {
+  line = sketch.map.sightlines.get(id) else return
+
+  <span class="ends sightline-name">{wording.sightline_name(sketch.map, line)}</span>
+  <button
+    class="toggle"
+    aria-pressed={line.is_blocked}
+    data-tip="See how the map plays with smoke across it"
+    on.click={sketch.change(it => it.toggle_blocked(id))}
+  >
+    "Block"
   </button>
 }
 

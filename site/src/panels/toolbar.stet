@@ -6,7 +6,7 @@ import ../state/tools { Tool }
 pub view Toolbar() {
   <div class="toolbar" role="group" aria-label="Tools">
     for tool in Tool.all {
-      if tool == :room or tool == :attackers { <span class="divider"></span> }
+      if tool is :room | :attackers | :sightline { <span class="divider"></span> }
       <button
         class="ghost tool tool-{tool.name}"
         aria-label="{tool.label} tool"
@@ -33,6 +33,7 @@ view ToolIcon(tool: Tool) {
       :attackers => icons.swords
       :defenders => icons.shield
       :objective => icons.flag
+      :sightline => icons.eye
     }}
   />
 }
@@ -46,4 +47,5 @@ pub table instructions(tool: Tool) -> Str {
   :attackers => "Click the room where the attackers start."
   :defenders => "Click the room where the defenders start."
   :objective => "Click a room to make it an objective, or again to clear it."
+  :sightline => "Drag between two rooms that can see each other, or click each in turn."
 }

@@ -2,9 +2,10 @@
 import ../board/curves { Point }
 import ../board/drawing
 import ../rules/corridors { Corridor, CorridorId, RoomId }
+import ../rules/sightlines { SightlineId }
 import ./sketch
 
-pub type Piece = room(RoomId) | corridor(CorridorId)
+pub type Piece = room(RoomId) | corridor(CorridorId) | sightline(SightlineId)
 
 var chosen: Piece? = none
 
@@ -12,6 +13,7 @@ var chosen: Piece? = none
 pub live selection: Piece? = match @chosen {
   some(:room(id)) if sketch.map.rooms.has(id) => @chosen
   some(:corridor(id)) if sketch.map.corridors.has(id) => @chosen
+  some(:sightline(id)) if sketch.map.sightlines.has(id) => @chosen
   else => none
 }
 
@@ -31,6 +33,7 @@ pub fn remove_selection() {
   match piece {
     :room(id) => sketch.change(it => it.remove_room(id))
     :corridor(id) => sketch.change(it => it.remove_corridor(id))
+    :sightline(id) => sketch.change(it => it.remove_sightline(id))
   }
 
   select(none)

@@ -47,7 +47,7 @@ pub fn press(event: PointerEvent) {
 }
 
 fn grab(room: RoomId, point: Point) -> Gesture {
-  if tools.tool.kind is not none { return :linking(room) }
+  if tools.tool.joins_rooms() { return :linking(room) }
   center = sketch.shapes.rooms[room].center
   :moving(room, Point { x: point.x - center.x, y: point.y - center.y })
 }

@@ -94,7 +94,7 @@ test "the keyboard can bring a room back into sight without zooming out" {
 test "Tab reaches the map, whose keys move the view and leave the rooms alone" {
   tab = open_tab("/")
   whole = tab.attribute(css("#map > g"), "transform")
-  tab.press_in("Objective tool", "tab")
+  tab.press_in("Sightline tool", "tab")
   expect tab.is_focused(css("#map"))
   tab.press(each("left", "right", "up", "down", "-"))
   expect tab.attribute(css("#map > g"), "transform") != whole and tab.is_disabled("Undo")

@@ -14,11 +14,14 @@ pub table Tool | label: Str  | kind: Kind? {
   attackers    | "Attackers" | none
   defenders    | "Defenders" | none
   objective    | "Objective" | none
+  sightline    | "Sightline" | none
 }
+
+pub fn Tool.joins_rooms(self) -> Bool { @kind is not none or self == :sightline }
 
 pub var tool = Tool.select
 
-// The room that a new corridor starts from, while its other end is being chosen.
+// The room that a new corridor or sightline starts from, while its other end is being chosen.
 pub var first_end: RoomId? = none
 
 pub fn pick(chosen: Tool) { (@tool, @first_end) = (chosen, none) }
@@ -30,7 +33,7 @@ pub fn use_on(piece: Piece) {
   :room(room) = piece else return start_link(none)
   match @tool {
     :select | :room => {}
-    :corridor | :drop | :ladder => if @first_end is none {
+    :corridor | :drop | :ladder | :sightline => if @first_end is none {
       start_link(room)
     } else {
       link_to(:room(room))
@@ -61,23 +64,26 @@ pub fn add_room(spot: Spot) {
 
 pub type End = room(RoomId) | new_room(Spot)
 
-// Finishes the corridor that was started. Ending it where it began calls it off.
+// Finishes the corridor or sightline that was started. Ending it where it began calls it off.
 pub fn link_to(end: End) {
   from = @first_end.take() else return
-  kind = @tool.kind else return
-  if end == :room(from) { return }
+  if end == :room(from) or not @tool.joins_rooms() { return }
 
-  var id = 0
+  var made: Piece? = none
   is_linked = sketch.change(it => {
     to = match end {
       :room(room) => room
       :new_room(spot) => it.add_room(spot)
     }
 
-    id = it.add_corridor(Corridor { from, to, kind, time: guess_time(it, from, to, kind) })
+    made = if @tool.kind is some(kind) {
+      :corridor(it.add_corridor(Corridor { from, to, kind, time: guess_time(it, from, to, kind) }))
+    } else {
+      :sightline(it.add_sightline(from, to))
+    }
   })
 
-  if is_linked { editor.select(:corridor(id)) }
+  if is_linked { editor.select(made) }
 }
 
 // A new corridor takes a second for each square of the grid, to the nearest half second.
