@@ -7,6 +7,7 @@ import ./level { Layout }
 import ./meetings { Meeting, covers, has_met_by, has_them_all, is_at_the_front, is_real }
 import ./race { Race, Team, is_fastest }
 import ./routes { Route, is_best, is_passable, leads }
+import ./sightings { Sighting, are_all_sightings, shows_at }
 
 // How one team can get to one objective.
 pub data Access {
@@ -27,6 +28,7 @@ pub type Forecast {
   pub readonly meetings: List<Meeting>,
   pub readonly objectives: List<Objective>,
   pub readonly rotations: List<Rotation>,
+  pub readonly sightings: List<Sighting>,
 }
   claim every step: Step { @race.steps.has(step) == is_legal(@layout.corridors, step) }
   claim is_fastest(@race.steps, @layout.attackers, @race.attackers)
@@ -41,6 +43,7 @@ pub type Forecast {
   claim every at in 1..@meetings.size { @meetings[at - 1].time <= @meetings[at].time }
   claim every room: RoomId { covers(@race, @meetings, room) }
   claim are_all_rotations(@race.steps, @layout.objectives, @rotations)
+  claim are_all_sightings(@race, @layout.sightlines, @sightings)
 
 pub spec fn keeps_the_rules(steps: [Step], start: RoomId?, end: RoomId, access: Access) -> Bool {
   from = start else return access == Access {}
@@ -88,6 +91,7 @@ pub fn Forecast.new(layout: Layout) -> Forecast {
     layout,
     meetings: meetings.meetings(both),
     rotations: rotations_among(both.steps, layout.objectives),
+    sightings: sightings.sightings(both, layout.sightlines),
     objectives,
     race: both,
   }
@@ -178,6 +182,35 @@ pub fn Forecast.first_contact(self) -> Hundredths? {
   first = try @meetings.first()
   proof contact.a_meeting_is_a_touch(@race, first)
   first.time
+}
+
+pub type FirstSight = along(Sighting) | at_contact(Hundredths)
+
+pub fn FirstSight.time(self) -> Hundredths {
+  match self {
+    :along(sighting) => sighting.time()
+    :at_contact(time) => time
+  }
+}
+
+// It's none if the teams can neither see each other nor meet.
+pub fn Forecast.first_sight(self) -> FirstSight? {
+  claim match result {
+    some(:along(it)) => @sightings.has(it) and not can_touch_before(@race, it.time() + 1)
+    some(:at_contact(time)) => @first_contact() == time
+    none => @first_contact() is none
+  }
+
+  claim if @first_contact() is some(contact) { result is some(first) and first.time() <= contact }
+  claim every _, line in @layout.sightlines {
+    every moment: Int {
+      if shows_at(@race, line, moment) { result is some(first) and first.time() <= moment }
+    }
+  }
+
+  contact = @first_contact()
+  earliest = @sightings.first() else return :at_contact(try contact)
+  if contact is some(time) and time <= earliest.time() { :at_contact(time) } else { :along(earliest) }
 }
 
 pub fn Objective.access(self, team: Team) -> read Access {

@@ -1,6 +1,7 @@
 // Small maps for the tests, and a slow model that finds its answers by trying every path.
 import ./corridors { Corridor, CorridorId, Kind, RoomId, Seconds, TravelTime }
 import ./level { Layout }
+import ./sightlines { Sightline, SightlineId }
 
 pub fn hall(from: RoomId, to: RoomId, time: TravelTime = 1) -> Corridor {
   Corridor { from, to, time }
@@ -59,6 +60,22 @@ pub data Sketch {
   attackers: SmallRoom?,
   defenders: SmallRoom?,
   objectives: List<SmallRoom>,
+  sightlines: List<SightSample>,
+}
+
+pub data SightSample { from: SmallRoom, to: SmallRoom, is_blocked: Bool }
+
+// Leaves out the samples that a map would refuse.
+fn drawable(samples: [SightSample]) -> Map<SightlineId, Sightline> {
+  var lines = Map<SightlineId, Sightline>(), pairs = Set<(Int, Int)>()
+  for id, it in samples {
+    pair: (Int, Int) = (min(it.from, it.to), max(it.from, it.to))
+    if it.from == it.to or pairs.has(pair) { continue }
+    pairs.add(pair)
+    lines[id] = Sightline { from: it.from, to: it.to, is_blocked: it.is_blocked }
+  }
+
+  lines
 }
 
 pub fn Sketch.list(self) -> List<Corridor> {
@@ -88,6 +105,7 @@ pub fn Sketch.layout(self) -> Layout {
     attackers: @attackers.map(room => Int(room)),
     defenders: @defenders.map(room => Int(room)),
     objectives,
+    sightlines: drawable(@sightlines),
   }
 }
 
@@ -95,6 +113,20 @@ pub fn Sketch.layout(self) -> Layout {
 pub fn times_from(list: [Corridor], start: RoomId?) -> List<Int?> {
   from = start else return List.filled_by(room_count, _ => none)
   List.filled_by(room_count, room => least_time(list, from, room))
+}
+
+// Nothing changes between arrivals, so this looks along the sightline at each of those.
+pub fn sight_time(line: Sightline, attack: [Int?], defense: [Int?]) -> Int? {
+  if line.is_blocked { return none }
+  for now in (attack + defense).filter_map(time => time).sorted() {
+    for (ours, theirs) in [(line.from, line.to), (line.to, line.from)] {
+      if attack[ours] is some(a) and defense[theirs] is some(d) and a <= now and d <= now {
+        return now
+      }
+    }
+  }
+
+  none
 }
 
 pub data Walk { rooms: List<RoomId>, used: List<CorridorId> = [], time: Int = 0 }
