@@ -24,6 +24,10 @@ pub fn first_contact(tab: BrowserTab) -> Text {
   tab.texts(css(".first-contact strong, .first-contact p")).join(": ")
 }
 
+pub fn first_sight(tab: BrowserTab) -> Text {
+  tab.texts(css(".first-sight strong, .first-sight p")).join(": ")
+}
+
 pub fn from_menu(tab: BrowserTab, items: [Str]) {
   for item in items { tab.click(item) }
 }
@@ -83,6 +87,28 @@ pub fn depot() -> Level {
   map.toggle_start(:defenders, 4)
   map.toggle_objective(5)
   map
+}
+
+pub fn moat() -> Level {
+  var map = built(
+    "Moat",
+    [
+      ("Start", at(0, 300)), ("Lawn", at(240, 200)), ("Gate", at(500, 300)), ("Side", at(240, 460)),
+      ("Goal", at(760, 300)), ("Tower", at(240, 0)), ("Post", at(560, 0)),
+    ],
+    [(1, 2, 2), (2, 3, 2), (1, 4, 3), (4, 3, 3), (3, 5, 1), (6, 7, 5)],
+  )
+  map.add_sightline(6, 2)
+  map.add_sightline(7, 3)
+  map.toggle_start(:attackers, 1)
+  map.toggle_start(:defenders, 6)
+  map.toggle_objective(5)
+  map
+}
+
+pub fn set_time(tab: BrowserTab, from: Str, to: Str, seconds: Str) {
+  choose(tab, "Corridor from {from} to {to}")
+  enter(tab, "Seconds", seconds)
 }
 
 pub fn open_map(map: Level) -> BrowserTab { test_tabs.open_tab("/#map={exchange.to_code(map)}") }

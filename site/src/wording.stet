@@ -4,6 +4,7 @@ import ./rules/forecast { CutOff, HeadStart }
 import ./rules/level { Level }
 import ./rules/meetings { Fraction, Place }
 import ./rules/race { Team }
+import ./rules/sightings { Sighting }
 import ./rules/sightlines { Sightline }
 import ./rules/warnings { Problem }
 
@@ -35,6 +36,16 @@ pub fn corridor_label(corridor: Corridor) -> Text {
 
 pub fn sightline_name(map: Level, line: Sightline) -> Text {
   "Sightline between {map.room_name(line.from)} and {map.room_name(line.to)}"
+}
+
+pub fn posts(map: Level, sighting: Sighting) -> Text {
+  (attack, defense) = (sighting.attackers.room, sighting.defenders.room)
+  "Attackers in {map.room_name(attack)}, defenders in {map.room_name(defense)}"
+}
+
+pub fn lead(first: (Team, Hundredths)?) -> Text {
+  (team, margin) = first else return "They get there together"
+  head_start(:ahead(team, margin))
 }
 
 pub fn place(map: Level, where_they_meet: Place) -> Text {

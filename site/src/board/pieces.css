@@ -12,6 +12,9 @@
 .ray { stroke: var(--ray); stroke-width: 2; stroke-dasharray: 2 7 }
 .eye path { fill: var(--ground); stroke: var(--ray); stroke-width: 2 }
 .eye circle { fill: var(--ray) }
+.sightline.lit { --ray: var(--sight) }
+.sightline.lit .ray { stroke-dasharray: none }
+.sightline.traced .ray { stroke-width: 5 }
 .sightline.blocked .ray { opacity: 0.45 }
 
 .walls {

@@ -5,6 +5,7 @@ import ../state/editor { Piece }
 import ../state/playback
 import ../state/pointer
 import ../state/sketch
+import ../state/spotlight
 import ../state/tools
 import ../wording
 import ./drawing { CorridorShape, RoomShape, SightlineShape, room_height }
@@ -44,9 +45,13 @@ pub view CorridorPiece(shape: CorridorShape) {
 
 // The eye is struck out while the sightline is blocked.
 pub view SightlinePiece(shape: SightlineShape) {
+  live is_lit = sketch.sight_times.get(shape.id) is some(time) and time <= playback.now
+
   <Selectable
     piece={:sightline(shape.id)}
     class="sightline"
+    class.lit={@is_lit}
+    class.traced={spotlight.topic == :sighting(shape.id)}
     class.blocked={shape.line.is_blocked}
     aria-label={wording.sightline_name(sketch.map, shape.line)}
   >

@@ -6,10 +6,14 @@
   border-inline-start: 1px solid var(--line);
 }
 
-.first-contact { margin-bottom: 12px }
-.first-contact strong { display: block; color: var(--contact); font-size: 40px; line-height: 1.1 }
-.first-contact .pending { color: var(--quiet) }
-.first-contact p { margin: 2px 0 0 }
+.firsts { display: flex; flex-wrap: wrap; gap: 12px; margin-bottom: 12px }
+.firsts section { flex: 1 }
+.firsts strong { display: block; color: var(--contact); font-size: 40px; line-height: 1.1; white-space: nowrap }
+.first-sight strong { color: var(--sight) }
+.firsts .pending { color: var(--quiet) }
+.firsts p { margin: 2px 0 0 }
+
+.report :global([role="tablist"]) { flex-wrap: wrap; justify-content: space-between; gap: 0 6px }
 
 .sections { display: flex; flex-direction: column; gap: 12px; margin-top: 12px; padding: 0 }
 

@@ -7,11 +7,13 @@ import ../wording
 import ./arrivals { Arrivals }
 import ./finding { Details, Finding }
 import ./objectives { Objectives }
+import ./sightline_list { SightlineList }
 import ./warning_list { WarningList }
 
 table Section | label: Str {
   objectives  | "Objectives"
   front_line  | "Front line"
+  sightlines  | "Sightlines"
   rooms       | "Rooms"
   warnings    | "Warnings"
 }
@@ -25,7 +27,10 @@ pub view Report() {
   }
 
   <aside class="report" aria-label="Forecast">
-    <FirstContact/>
+    <div class="firsts">
+      <FirstContact/>
+      if not sketch.map.sightlines.is_empty() { <FirstSight/> }
+    </div>
     <tabs.Tabs
       id="report"
       aria-label="Forecast"
@@ -42,6 +47,7 @@ pub view Report() {
       match @section {
         :objectives => <Objectives/>
         :front_line => <FrontLine/>
+        :sightlines => <SightlineList/>
         :rooms => <Arrivals/>
         :warnings => <WarningList/>
       }
@@ -63,14 +69,37 @@ view FirstContact() {
           ", tied with {others.with_noun("other place", "other places")}"
         }
       </p>
-    } else if Team.all.first_where(team => sketch.map.start(team) is none) is some(team) {
-      <strong class="pending">"Not yet"</strong>
-      <p>"Give the {team.name} a starting room."</p>
     } else {
-      <strong class="pending">"Never"</strong>
-      <p>"There’s no room that both teams can reach."</p>
+      <NoTime why_never="There’s no room that both teams can reach."/>
     }
   </section>
+}
+
+view FirstSight() {
+  <section class="first-sight" role="status">
+    <h2 class="caption">"First sight"</h2>
+    if sketch.first_sight is some(first) {
+      <strong>{wording.seconds(first.time())}</strong>
+      <p>
+        match first {
+          :along(sighting) => "{wording.posts(sketch.map, sighting)}"
+          :at_contact(_) => "At first contact. No sightline is sooner."
+        }
+      </p>
+    } else {
+      <NoTime why_never="The teams can’t meet, or see each other."/>
+    }
+  </section>
+}
+
+view NoTime(why_never: Str) {
+  if Team.all.first_where(team => sketch.map.start(team) is none) is some(team) {
+    <strong class="pending">"Not yet"</strong>
+    <p>"Give the {team.name} a starting room."</p>
+  } else {
+    <strong class="pending">"Never"</strong>
+    <p>{why_never}</p>
+  }
 }
 
 view FrontLine() {

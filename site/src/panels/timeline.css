@@ -16,3 +16,6 @@
 .ticks { position: relative; margin-inline: 8px }
 .ticks span { position: absolute; top: -7px; width: 7px; height: 7px; translate: -50%; rotate: 45deg; background: var(--ink) }
 .ticks .first { background: var(--contact); scale: 1.3 }
+
+/* It's a ring, so that first contact shows through it when they're at the same moment. */
+.ticks .sight { top: -12px; width: 17px; height: 17px; border: 2px solid var(--sight); border-radius: 50%; background: none }

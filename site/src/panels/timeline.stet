@@ -1,5 +1,6 @@
 // The controls that play the spread, or stop it at any moment.
 import icons { Icon }
+import ../rules/corridors { Hundredths }
 import ../state/playback { Speed }
 import ../state/sketch
 import ../wording
@@ -14,7 +15,7 @@ pub view Timeline() {
       }
     </button>
     <div class="track">
-      <MeetingTicks/>
+      <Ticks/>
       <input
         type="range"
         aria-label="Time since the start"
@@ -39,13 +40,18 @@ pub view Timeline() {
   </div>
 }
 
-view MeetingTicks() {
+view Ticks() {
   <div class="ticks" aria-hidden="true">
     for index, meeting in sketch.outlook.meetings key index {
       <span
         class.first={meeting.time == sketch.outlook.first_contact()}
-        style.left="{100.0 * F64(meeting.time) / F64(max(playback.end, 1))}%"
+        style.left="{percent_along(meeting.time, playback.end)}%"
       ></span>
+    }
+    if sketch.first_sight is some(first) {
+      <span class="sight" style.left="{percent_along(first.time(), playback.end)}%"></span>
     }
   </div>
 }
+
+fn percent_along(time: Hundredths, end: Hundredths) -> F64 { 100.0 * F64(time) / F64(max(end, 1)) }

@@ -36,13 +36,15 @@ fn Advance.end_time(self) -> Hundredths {
   @arrival.time + (@limit * F64(@step.time)).round().to_int_clamped(0, @step.time)
 }
 
-// The moment when the last ground is covered, and the last team gets to the last objective.
+// The moment when the last ground is covered, the last team gets to the last objective, and the
+// last sightline lights up.
 pub fn end_of_spread(outlook: Forecast) -> Hundredths {
   var ends = advances(outlook.race).values().flat_map(list => list.map(it => it.end_time()))
   for objective in outlook.objectives {
     ends += Team.all.filter_map(team => objective.access(team).route?.time)
   }
 
+  ends += outlook.sightings.map(it => it.time())
   ends.max() else 0
 }
 

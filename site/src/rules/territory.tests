@@ -25,10 +25,11 @@ test "the colors fill each corridor, and change just where a meeting is" (sample
 }
 
 // The board shows only what has happened by the timeline's moment, which is never past its end.
-test "the timeline is long enough to show every meeting and arrival" (sketch: Sketch) {
+test "the timeline is long enough to show every meeting, sighting and arrival" (sketch: Sketch) {
   outlook = Forecast(sketch.layout())
   end = end_of_spread(outlook)
   expect outlook.meetings.all(it => it.time <= end)
+  expect outlook.sightings.all(it => it.time() <= end)
   for room in 0..model.room_count {
     expect (outlook.race.first_arrival(room)?.time else 0) <= end
   }

@@ -4,6 +4,7 @@ import ./forecast { Access, Forecast }
 import ./meetings { Meeting, is_reverse }
 import ./race { Race, Team }
 import ./routes { Route }
+import ./sightlines { SightlineId }
 
 pub type Topic =
   | fastest(team: Team, objective: RoomId)
@@ -11,6 +12,7 @@ pub type Topic =
   | rotation(from: RoomId, to: RoomId)
   | chokepoint(RoomId)
   | meeting(index: Int)
+  | sighting(SightlineId)
 
 // A trail to a meeting may end partway along its last step.
 pub data Trail { team: Team, steps: List<Step>, time: Hundredths, last_share: F64 = 1.0 }
@@ -33,6 +35,10 @@ pub fn behind(outlook: Forecast, topic: Topic) -> List<Trail> {
       cuts.flat_map(cut => along(cut.team, access_to(outlook, cut.team, cut.objective).route))
     }
     :meeting(index) => to_meeting(outlook.race, outlook.meetings.get(index) else return [])
+    :sighting(id) => {
+      sighting = outlook.sightings.first_where(it => it.sightline == id) else return []
+      Team.all.flat_map(team => along(team, outlook.race.route_to(team, sighting.post(team).room)))
+    }
   }
 }
 

@@ -82,3 +82,24 @@ test "a chokepoint has a trail through it for each team and objective that it cu
     expect traced.all(trail => trail.steps.any(step => step.to == room))
   }
 }
+
+test "each team's trail to a sightline runs from its start to its own end" (sketch: Sketch) {
+  outlook = Forecast(sketch.layout())
+  for id, _ in outlook.layout.sightlines {
+    traced = behind(outlook, :sighting(id))
+    sighting = outlook.sightings.first_where(it => it.sightline == id) else {
+      expect traced.is_empty()
+      continue
+    }
+
+    for team in Team.all {
+      (post, start) = (sighting.post(team), start_of(sketch, team))
+      ends = traced.filter(it => it.team == team).map(it => (follow(it, start), it.time))
+      expect if start == post.room {
+        ends.is_empty()
+      } else {
+        ends == [(some(post.room), post.time)]
+      }
+    }
+  }
+}

@@ -26,6 +26,10 @@ pub live layout = @map.layout()
 pub live outlook = Forecast(@layout)
 pub live chokepoints = @outlook.chokepoints()
 pub live advances = territory.advances(@outlook.race)
+pub live sight_times = Map.of(@outlook.sightings, it => (it.sightline, it.time()))
+
+// A map with no sightlines says nothing of first sight.
+pub live first_sight = if @layout.sightlines.is_empty() { none } else { @outlook.first_sight() }
 
 pub live can_undo = @histories.get(library.open_id)?.can_undo() else false
 pub live can_redo = @histories.get(library.open_id)?.can_redo() else false

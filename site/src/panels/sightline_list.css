@@ -1,0 +1,1 @@
+.lead { display: block; color: var(--team); font-size: 13px }
