@@ -3,6 +3,7 @@ import ./approaches { Approaches, are_all_there_are, separate_approaches }
 import ./chokepoints { is_chokepoint }
 import ./contact { can_touch_before }
 import ./corridors { Hundredths, RoomId, Step, is_legal, legal_steps }
+import ./cover { Cover }
 import ./level { Layout }
 import ./meetings { Meeting, covers, has_met_by, has_them_all, is_at_the_front, is_real }
 import ./race { Race, Team, is_fastest }
@@ -29,6 +30,8 @@ pub type Forecast {
   pub readonly objectives: List<Objective>,
   pub readonly rotations: List<Rotation>,
   pub readonly sightings: List<Sighting>,
+  pub readonly attackers_cover: Map<RoomId, Cover>,
+  pub readonly defenders_cover: Map<RoomId, Cover>,
 }
   claim every step: Step { @race.steps.has(step) == is_legal(@layout.corridors, step) }
   claim is_fastest(@race.steps, @layout.attackers, @race.attackers)
@@ -87,11 +90,14 @@ pub fn Forecast.new(layout: Layout) -> Forecast {
     defenders: access_to(both.steps, layout.defenders, room),
   })
 
+  (lines, goals) = (layout.sightlines, layout.objectives)
   Forecast {
     layout,
     meetings: meetings.meetings(both),
     rotations: rotations_among(both.steps, layout.objectives),
-    sightings: sightings.sightings(both, layout.sightlines),
+    sightings: sightings.sightings(both, lines),
+    attackers_cover: cover.covers(both, lines, :attackers, layout.attackers, goals),
+    defenders_cover: cover.covers(both, lines, :defenders, layout.defenders, goals),
     objectives,
     race: both,
   }
@@ -211,6 +217,14 @@ pub fn Forecast.first_sight(self) -> FirstSight? {
   contact = @first_contact()
   earliest = @sightings.first() else return :at_contact(try contact)
   if contact is some(time) and time <= earliest.time() { :at_contact(time) } else { :along(earliest) }
+}
+
+// It's none if the team can't get to that objective, or the map has no sightlines.
+pub fn Forecast.cover(self, team: Team, objective: RoomId) -> read Cover? {
+  match team {
+    :attackers => @attackers_cover.get(objective)
+    :defenders => @defenders_cover.get(objective)
+  }
 }
 
 pub fn Objective.access(self, team: Team) -> read Access {

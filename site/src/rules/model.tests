@@ -129,7 +129,30 @@ pub fn sight_time(line: Sightline, attack: [Int?], defense: [Int?]) -> Int? {
   none
 }
 
-pub data Walk { rooms: List<RoomId>, used: List<CorridorId> = [], time: Int = 0 }
+// `times` has the moment at which each of the rooms is entered.
+pub data Walk {
+  rooms: List<RoomId>,
+  times: List<Int> = [0],
+  used: List<CorridorId> = [],
+  time: Int = 0,
+}
+
+// Each time that a walk is seen between its two ends, with the room and the one it's seen from.
+pub fn exposures(walk: Walk, layout: Layout, enemy: [Int?]) -> List<(Int, RoomId, RoomId)> {
+  var found = List<(Int, RoomId, RoomId)>()
+  for at in 1..walk.rooms.size - 1 {
+    for _, line in layout.sightlines {
+      for (room, watcher) in [(line.from, line.to), (line.to, line.from)] {
+        if line.is_blocked or room != walk.rooms[at] { continue }
+        if enemy[watcher] is some(time) and time <= walk.times[at] {
+          found.push((walk.times[at], room, watcher))
+        }
+      }
+    }
+  }
+
+  found
+}
 
 // Every way from `start` to `end` that visits no room twice.
 pub fn every_walk(list: [Corridor], start: RoomId, end: RoomId) -> List<Walk> {
@@ -153,6 +176,7 @@ fn walks_after(list: [Corridor], walk: Walk, here: RoomId, end: RoomId) -> List<
 
     longer = Walk {
       rooms: walk.rooms + [next],
+      times: walk.times + [walk.time + time.units],
       used: walk.used + [id],
       time: walk.time + time.units,
     }

@@ -62,11 +62,50 @@ pub spec fn is_consistent(allowed: [Step], spread: Spread) -> Bool {
   }
 }
 
-// This is the Bellman-Ford search: it takes shortcuts until there are none left.
 pub fn spread_from(allowed: [Step], start: RoomId) -> Spread {
   claim is_walkable(allowed, start, result)
   claim is_unbeaten(allowed, start, result)
   claim is_consistent(allowed, result)
+  claim terminates
+
+  spread_in_time(allowed, start, Deadlines())
+}
+
+// A route can go on from a room only if it gets there before that room's deadline.
+pub type Deadlines = Map<RoomId, Hundredths>
+
+pub spec fn is_too_late(deadlines: Deadlines, room: RoomId, time: Int) -> Bool {
+  deadlines.get(room) is some(deadline) and deadline <= time
+}
+
+pub spec fn is_in_time(deadlines: Deadlines, path: [Step]) -> Bool {
+  last = path.last() else return true
+  before = path[..path.size - 1]
+  is_in_time(deadlines, before) and not is_too_late(deadlines, last.from, duration(before))
+}
+
+// Wherever any path leads in time, the spread gets there too, and no later.
+pub spec fn is_unbeaten_in_time(
+  allowed: [Step],
+  start: RoomId,
+  deadlines: Deadlines,
+  spread: Spread,
+) -> Bool {
+  every path: List<Step> {
+    every room: RoomId {
+      if leads(allowed, path, start, room) and is_in_time(deadlines, path) {
+        arrives_by(spread, room, duration(path))
+      }
+    }
+  }
+}
+
+// This is the Bellman-Ford search: it takes shortcuts until there are none left.
+pub fn spread_in_time(allowed: [Step], start: RoomId, deadlines: Deadlines) -> Spread {
+  claim is_walkable(allowed, start, result)
+  claim every _, route in result.routes { is_in_time(deadlines, route.steps) }
+  claim is_unbeaten_in_time(allowed, start, deadlines, result)
+  claim if deadlines.is_empty() { is_consistent(allowed, result) }
   claim terminates
 
   var spread = Spread {}
@@ -90,7 +129,7 @@ pub fn spread_from(allowed: [Step], start: RoomId) -> Spread {
       }
 
       spec so_far = spread
-      if spread.take_shortcut(step) {
+      if spread.take_shortcut(step, deadlines) {
         proof shortcut_is_better(allowed, spread, so_far, step)
         has_improved = true
       }
@@ -117,11 +156,12 @@ pub fn fastest(allowed: [Step], start: RoomId, end: RoomId) -> Route? {
   spread_from(allowed, start).routes.get(end)
 }
 
-// Returns false, and changes nothing, if the step doesn't get anywhere sooner.
-fn Spread.take_shortcut(edit self, step: Step) -> Bool {
+// Returns false, and changes nothing, if the step doesn't get anywhere sooner, or comes too late.
+fn Spread.take_shortcut(edit self, step: Step, deadlines: Deadlines) -> Bool {
   before = @routes.get(step.from) else return false
   time = before.time + step.time
   if @time_to(step.to) is some(best) and best <= time { return false }
+  if deadlines.get(step.from) is some(deadline) and deadline <= before.time { return false }
   @routes[step.to] = Route { steps: before.steps + [step], time }
   true
 }
