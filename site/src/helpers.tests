@@ -119,6 +119,12 @@ pub fn draw_sightline(tab: BrowserTab, from: Str, to: Str) {
   tab.click("Select tool")
 }
 
+pub fn depot_with(from: Str, to: Str) -> BrowserTab {
+  tab = open_map(depot())
+  draw_sightline(tab, from, to)
+  tab
+}
+
 pub fn set_west_hall(tab: BrowserTab, seconds: Str) {
   choose(tab, "Corridor from West to Hall")
   enter(tab, "Seconds", seconds)

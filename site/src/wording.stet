@@ -1,5 +1,6 @@
 // How the page words its figures.
 import ./rules/corridors { Corridor, Hundredths, Step }
+import ./rules/cover { Cover, Exposure }
 import ./rules/forecast { CutOff, HeadStart }
 import ./rules/level { Level }
 import ./rules/meetings { Fraction, Place }
@@ -74,6 +75,21 @@ pub fn head_start(lead: HeadStart) -> Text {
     :only(team) => "{team.label} only"
     :nobody => "Out of reach"
   }
+}
+
+pub fn cover_line(map: Level, found: Cover) -> Text {
+  match found {
+    :covered(_) => "Covered"
+    :detour(exposure, route, delay) => {
+      longer = "{seconds(route.time)}, which is {seconds(delay)} longer"
+      "{exposed(map, exposure)}. A covered route takes {longer}."
+    }
+    :uncovered(exposure) => "{exposed(map, exposure)}, with no covered route."
+  }
+}
+
+fn exposed(map: Level, it: Exposure) -> Text {
+  "Exposed in {map.room_name(it.room)} at {seconds(it.time)} from {map.room_name(it.watcher)}"
 }
 
 pub fn cut_off(map: Level, cuts: [CutOff]) -> Text {

@@ -8,7 +8,7 @@ import ../state/tools
 import ./framing { frame_height, frame_width }
 import ./front { MeetingMarks, Runners }
 import ./pieces { CorridorPiece, RoomPiece, SightlinePiece }
-import ./tracing { Trails }
+import ./tracing { ExposureMark, Trails }
 
 pub view Board() {
   <div
@@ -36,6 +36,7 @@ pub view Board() {
         <Trails/>
         <NewLink/>
         for id, shape in sketch.shapes.rooms key id { <RoomPiece shape={shape}/> }
+        <ExposureMark/>
         <MeetingMarks/>
         <Runners/>
       </g>

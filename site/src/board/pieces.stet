@@ -46,12 +46,14 @@ pub view CorridorPiece(shape: CorridorShape) {
 // The eye is struck out while the sightline is blocked.
 pub view SightlinePiece(shape: SightlineShape) {
   live is_lit = sketch.sight_times.get(shape.id) is some(time) and time <= playback.now
+  live is_traced = spotlight.topic == :sighting(shape.id)
+    or (spotlight.exposure is some(it) and shape.line.joins(it.room, it.watcher))
 
   <Selectable
     piece={:sightline(shape.id)}
     class="sightline"
     class.lit={@is_lit}
-    class.traced={spotlight.topic == :sighting(shape.id)}
+    class.traced={@is_traced}
     class.blocked={shape.line.is_blocked}
     aria-label={wording.sightline_name(sketch.map, shape.line)}
   >
@@ -112,7 +114,7 @@ view ArrivalTime(team: Team, room: RoomId) {
   <text class="arrival {team.name}" class.long={figure.size > 5} x={x} y="12">{figure}</text>
 }
 
-view Outline(shape: RoomShape, padding: F64, ...rect) {
+pub view Outline(shape: RoomShape, padding: F64, ...rect) {
   (width, height) = (shape.width + 2.0 * padding, room_height + 2.0 * padding)
   <rect ... x={-width / 2.0} y={-height / 2.0} width={width} height={height} rx={8.0 + padding}/>
 }

@@ -3,6 +3,9 @@ import ../rules/corridors { Step }
 import ../rules/trails { Topic, Trail }
 import ../state/sketch
 import ../state/spotlight
+import ../wording
+import ./drawing { room_height }
+import ./pieces { Outline }
 
 const lane_colors: List<Literal> = ["lane-1", "lane-2", "lane-3", "lane-4", "lane-5"]
 
@@ -46,4 +49,15 @@ view Gate(step: Step) {
     class="gate"
     d="M {middle.moved(across, 15.0).svg()} L {middle.moved(across, -15.0).svg()}"
   />
+}
+
+// Rings the room where the fastest route is first seen. Its words clear that room's tags.
+pub view ExposureMark() {
+  exposure = spotlight.exposure else return
+  room = sketch.shapes.rooms.get(exposure.room) else return
+
+  <g class="exposure" transform="translate({room.center.svg()})">
+    <Outline class="ring" shape={room} padding={11.0}/>
+    <text y={-room_height / 2.0 - 32.0}>"Exposed at {wording.seconds(exposure.time)}"</text>
+  </g>
 }

@@ -9,6 +9,10 @@
 .team { flex: none; width: 4.8em }
 .team-row .approaches { flex: none; justify-content: end; width: 8em; white-space: nowrap }
 
+.objective .cover { align-items: start; gap: 6px; padding-block: 3px; color: var(--quiet); font-size: 13px; white-space: normal }
+.objective .exposed { color: var(--ink) }
+.cover :global(svg) { flex: none; margin-top: 2px; color: var(--team) }
+
 .bar span { display: block; height: 8px; border-radius: 4px; background: var(--team); transition: width 0.3s }
 
 .letter {

@@ -1,4 +1,5 @@
 // The race to each objective, the rotations between them, and the chokepoints on the way.
+import icons { Icon }
 import ../rules/corridors { RoomId }
 import ../rules/forecast { Objective }
 import ../rules/race { Team }
@@ -72,6 +73,18 @@ view TeamRow(objective: Objective, team: Team) {
   </div>
   <Details topic={:fastest(team, objective.room)}/>
   <Details topic={:approaches(team, objective.room)}/>
+  <CoverRow team={team} objective={objective.room}/>
+}
+
+view CoverRow(team: Team, objective: RoomId) {
+  cover = sketch.outlook.cover(team, objective) else return
+  is_exposed = cover is not :covered(_)
+
+  <Finding class="cover {team.name}" class.exposed={is_exposed} topic={:cover(team, objective)}>
+    <Icon name={if is_exposed { icons.eye } else { icons.eye_closed }}/>
+    <span class="grows">{wording.cover_line(sketch.map, cover)}</span>
+  </Finding>
+  <Details topic={:cover(team, objective)}/>
 }
 
 view Rotations() {

@@ -1,17 +1,11 @@
 // First sight, the list of sightlines, and their times on the board and the timeline.
 import test_tabs { BrowserTab, css }
 import ../helpers { choose, depot, draw_sightline, first_contact, first_sight, moat, open_map }
-import ../helpers { set_time }
+import ../helpers { depot_with, set_time }
 
 with test_tabs
 
 const at_contact = "At first contact. No sightline is sooner."
-
-fn depot_with(from: Str, to: Str) -> BrowserTab {
-  tab = open_map(depot())
-  draw_sightline(tab, from, to)
-  tab
-}
 
 // Each row, as in "4 s: Attackers in Ramp, defenders in Doors. Defenders first by 1 s".
 fn listed(tab: BrowserTab) -> List<Text> {

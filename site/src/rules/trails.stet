@@ -1,5 +1,6 @@
 // The routes behind each figure in the report, for the board to trace.
 import ./corridors { Hundredths, RoomId, Step }
+import ./cover { Exposure }
 import ./forecast { Access, Forecast }
 import ./meetings { Meeting, is_reverse }
 import ./race { Race, Team }
@@ -9,6 +10,7 @@ import ./sightlines { SightlineId }
 pub type Topic =
   | fastest(team: Team, objective: RoomId)
   | approaches(team: Team, objective: RoomId)
+  | cover(team: Team, objective: RoomId)
   | rotation(from: RoomId, to: RoomId)
   | chokepoint(RoomId)
   | meeting(index: Int)
@@ -25,6 +27,7 @@ pub fn behind(outlook: Forecast, topic: Topic) -> List<Trail> {
       found = access_to(outlook, team, objective).approaches
       found.routes.flat_map(route => along(team, route))
     }
+    :cover(team, objective) => along(team, (outlook.cover(team, objective) else return []).route())
     :rotation(from, to) => {
       rotation = outlook.rotations.first_where(it => it.from == from and it.to == to) else return []
       along(:defenders, rotation.route)
@@ -45,6 +48,11 @@ pub fn behind(outlook: Forecast, topic: Topic) -> List<Trail> {
 pub fn gates(outlook: Forecast, topic: Topic) -> List<Step> {
   :approaches(team, objective) = topic else return []
   access_to(outlook, team, objective).approaches.gates
+}
+
+pub fn exposure(outlook: Forecast, topic: Topic) -> Exposure? {
+  :cover(team, objective) = topic else return none
+  (try outlook.cover(team, objective)).exposure()
 }
 
 fn access_to(outlook: Forecast, team: Team, room: RoomId) -> Access {
