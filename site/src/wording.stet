@@ -111,9 +111,11 @@ pub fn rooms_along(map: Level, steps: [Step]) -> Text {
 
 pub fn problem(kind: Problem) -> Text {
   match kind {
+    :starts_in_sight => "has a sightline to the defenders’ start, so the starts see each other."
     :out_of_reach(team) => "can’t be reached by the {team.name}."
     :attackers_first => "is reached by the attackers before anyone can defend it."
     :one_approach => "has just one approach for the attackers."
+    :defenders_exposed => "has no covered route for the defenders."
     :pit => "is a trap. Whoever drops in can’t get to any start or objective."
     :unused => "can’t be reached by either team."
   }

@@ -15,6 +15,9 @@ pub view WarningList() {
     <p class="note">
       "None. The page looks for traps, rooms that are out of reach, and objectives that the "
       "attackers reach first or by just one approach."
+      if not sketch.map.sightlines.is_empty() {
+        " It also looks for starts that see each other, and for defenders with no covered route."
+      }
     </p>
   }
   <ul class="rows warnings">

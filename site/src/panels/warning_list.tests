@@ -1,5 +1,5 @@
 import test_tabs { css, open_tab }
-import ../helpers { choose, open_example }
+import ../helpers { choose, depot_with, open_example, set_time }
 
 with test_tabs
 
@@ -29,4 +29,27 @@ test "rooms that are cut off are reported" {
   expect tab.texts(css(".warnings .grows")) == ["Catwalk can’t be reached by either team."]
   tab.click("Defenders start here")
   expect tab.texts(css(".warnings .grows")) == ["Catwalk can’t be reached by the attackers."]
+}
+
+test "there's a warning while the starts see each other" {
+  (from, to) = each(("South", "Base"), ("Base", "South"))
+  tab = depot_with(from, to)
+  tab.click("Warnings (1)")
+  expect tab.texts(css(".warnings .grows"))
+    == ["South has a sightline to the defenders’ start, so the starts see each other."]
+  choose(tab, "Sightline between {from} and {to}")
+  tab.click("Block")
+  expect tab.count(css(".warnings li")) == 0
+}
+
+test "there's a warning while the defenders have no covered route" {
+  tab = depot_with("Ramp", "Doors")
+  set_time(tab, "South", "Ramp", "3")
+  tab.click("Warnings")
+  expect tab.count(css(".warnings li")) == 0
+  choose(tab, "Corridor from Back to Site")
+  tab.click("Close off")
+  expect tab.texts(css(".warnings .grows")) == ["Site has no covered route for the defenders."]
+  set_time(tab, "South", "Ramp", "3.01")
+  expect tab.count(css(".warnings li")) == 0
 }

@@ -5,7 +5,14 @@ import ./level { Layout }
 import ./race { Team }
 import ./routes { spread_from }
 
-pub type Problem = out_of_reach(Team) | attackers_first | one_approach | pit | unused
+pub type Problem =
+  | starts_in_sight
+  | out_of_reach(Team)
+  | attackers_first
+  | one_approach
+  | defenders_exposed
+  | pit
+  | unused
 
 pub data Warning { room: RoomId, problem: Problem }
 
@@ -13,7 +20,12 @@ pub data Warning { room: RoomId, problem: Problem }
 // warnings.
 pub fn warnings_for(rooms: [RoomId], layout: Layout, outlook: Forecast) -> List<Warning> {
   (some(attackers), some(defenders)) = (layout.attackers, layout.defenders) else return []
-  var found = outlook.objectives.flat_map(it => problems_of(it)
+  var found = List<Warning>()
+  if layout.sightlines.any((_, line) => not line.is_blocked and line.joins(attackers, defenders)) {
+    found.push(Warning { room: attackers, problem: :starts_in_sight })
+  }
+
+  found += outlook.objectives.flat_map(it => problems_of(outlook, it)
     .map(problem => Warning { room: it.room, problem }))
   with_way_out = rooms_that_lead_to(layout.objectives + [attackers, defenders], outlook.race.steps)
   for room in rooms {
@@ -27,7 +39,7 @@ pub fn warnings_for(rooms: [RoomId], layout: Layout, outlook: Forecast) -> List<
   found
 }
 
-fn problems_of(objective: Objective) -> List<Problem> {
+fn problems_of(outlook: Forecast, objective: Objective) -> List<Problem> {
   var problems: List<Problem> = match objective.head_start() {
     :only(team) => [:out_of_reach(team.other())]
     :ahead(:attackers, _) => [:attackers_first]
@@ -35,6 +47,10 @@ fn problems_of(objective: Objective) -> List<Problem> {
   }
 
   if objective.attackers.approaches.routes.size == 1 { problems.push(:one_approach) }
+  if outlook.cover(:defenders, objective.room) is some(:uncovered(_)) {
+    problems.push(:defenders_exposed)
+  }
+
   problems
 }
 
