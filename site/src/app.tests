@@ -65,3 +65,20 @@ test "random use breaks nothing" {
   set_time_limit(120s)
   open_tab("/").run_random_steps(80)
 }
+
+test "the help explains sightlines, and the harbor shows what blocking one does" {
+  tab = helpers.open_example("Harbor")
+  tab.click("Help")
+  for term in ["Sightline", "Exposed", "Sightline tool"] {
+    expect tab.count(css("dialog *", text: term)) > 0
+  }
+
+  tab.click("Close")
+  expect helpers.first_sight(tab) == "4 s: Attackers in Quay, defenders in Office"
+  exposed = "Exposed in Quay at 4 s from Office"
+  expect tab.texts(css(".cover"))
+    == ["{exposed}. A covered route takes 16 s, which is 3 s longer.", "Covered"]
+  helpers.choose(tab, "Sightline between Boathouse and Crane")
+  tab.click("Block")
+  expect tab.texts(css(".cover")) == ["{exposed}, with no covered route.", "Covered"]
+}

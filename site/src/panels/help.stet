@@ -11,6 +11,10 @@ table Term   | word: Str      | meaning: Str {
   chokepoint | "Chokepoint"   | "A room whose removal would cut a team off from an objective."
   drop       | "Drop"         | "It goes one way only, in the direction of its arrows."
   ladder     | "Ladder"       | "It has a time up and a time down, and narrows toward its top."
+  sightline  | "Sightline"    | "The arc with an eye. Its two rooms see each other, but nobody walks along it."
+  sight      | "First sight"  | "When the teams can first see each other, along a sightline or at first contact."
+  exposed    | "Exposed"      | "In a room that the other team can be watching by then. A team’s start and its objective don’t count."
+  covered    | "Covered"      | "A route on which the team is exposed nowhere."
   tie        | "Violet"       | "Ground that both teams reach at the same moment."
 }
 
@@ -24,6 +28,10 @@ pub view Help(on.close) {
       "Sketch your map as rooms joined by corridors, drops and ladders, and give each of those its "
       "travel time. Place both teams and some objectives, and the forecast follows every edit. "
       "Your maps are saved in this browser."
+    </p>
+    <p>
+      "A sightline lights up once the teams can be at its two ends. Block one to see what smoke "
+      "would do, as in the Harbor example."
     </p>
     <p>"The arrow keys move the room that has the focus, or pan if the map itself has it."</p>
     <div class="columns">

@@ -3,7 +3,7 @@ import ./corridors { Corridor, RoomId, TravelTime }
 import ./level { Coordinate, Level, Spot }
 
 pub const foundry: Level = sketch_foundry()
-pub const all: List<Level> = [foundry, sketch_belfry(), sketch_mountain_pass()]
+pub const all: List<Level> = [foundry, sketch_belfry(), sketch_mountain_pass(), sketch_harbor()]
 
 // Two sites and three lanes. The vault has two approaches, and still has a chokepoint.
 fn sketch_foundry() -> Level {
@@ -77,6 +77,30 @@ fn sketch_mountain_pass() -> Level {
     corridor(court, armory, 6.5), corridor(court, keep, 5), corridor(armory, keep, 4),
   ])
   place(edit map, camp, keep, [mill, court, armory])
+  map
+}
+
+// The defenders watch the quick way in, and only smoke keeps the slow one covered.
+fn sketch_harbor() -> Level {
+  var map = Level("Harbor")
+  pier = room(edit map, "Pier", 0, 340)
+  quay = room(edit map, "Quay", 160, 100)
+  containers = room(edit map, "Containers", 380, 340)
+  boathouse = room(edit map, "Boathouse", 140, 580)
+  warehouse = room(edit map, "Warehouse", 560, 580)
+  office = room(edit map, "Office", 700, 40)
+  crane = room(edit map, "Crane", 660, 300)
+  customs = room(edit map, "Customs", 900, 340)
+  connect(edit map, [
+    corridor(pier, quay, 4), corridor(quay, containers, 5), corridor(containers, warehouse, 4),
+    corridor(pier, boathouse, 7), corridor(boathouse, warehouse, 9), corridor(quay, office, 12),
+    corridor(customs, office, 2.5), ladder(office, crane, 4, 2), corridor(customs, warehouse, 8),
+  ])
+  map.add_sightline(quay, office)
+  map.add_sightline(containers, crane)
+  smoked = map.add_sightline(boathouse, crane)
+  map.toggle_blocked(smoked)
+  place(edit map, pier, customs, [warehouse])
   map
 }
 
