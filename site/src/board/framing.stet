@@ -14,10 +14,12 @@ const margin = 34.0
 // Shows the whole map, without blowing up a small one.
 pub fn fitted(shapes: Drawing) -> Placement {
   rooms = shapes.rooms.values()
-  left = rooms.map(it => it.center.x - it.width / 2.0).min() else 0.0
-  right = rooms.map(it => it.center.x + it.width / 2.0).max() else 0.0
-  top = rooms.map(it => it.center.y - room_height / 2.0).min() else 0.0
-  bottom = rooms.map(it => it.center.y + room_height / 2.0).max() else 0.0
+  eyes = shapes.sightlines.map(it => it.curve.at(0.5))
+  (xs, ys) = (eyes.map(it => it.x), eyes.map(it => it.y))
+  left = (xs + rooms.map(it => it.center.x - it.width / 2.0)).min() else 0.0
+  right = (xs + rooms.map(it => it.center.x + it.width / 2.0)).max() else 0.0
+  top = (ys + rooms.map(it => it.center.y - room_height / 2.0)).min() else 0.0
+  bottom = (ys + rooms.map(it => it.center.y + room_height / 2.0)).max() else 0.0
   across = frame_width / (right - left + 2.0 * margin)
   down = frame_height / (bottom - top + 2.0 * margin)
   scale = min(across, down).clamp(least_scale, 1.0)

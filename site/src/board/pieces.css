@@ -46,3 +46,6 @@
 :is(.way, .sightline):is(:hover, :focus-visible) > .halo { stroke-opacity: 0.12 }
 .room.selected > .halo { stroke-opacity: 1 }
 :is(.way, .sightline).selected > .halo { stroke-opacity: 0.3 }
+
+/* A sightline's halo is faint and in its own color, or it would pass for a corridor. */
+.sightline .halo { stroke: var(--sight); opacity: 0.5 }

@@ -20,7 +20,7 @@
 .field :is(input, select) { color: var(--ink); font-size: var(--font-size) }
 .kind { flex: 0 1 170px; min-width: 110px }
 .ends { overflow: hidden; text-overflow: ellipsis }
-.sightline-name { max-width: 100%; padding-block: 7px; white-space: nowrap }
+.sightline-name { flex: 1; max-width: max-content; padding-block: 7px; white-space: nowrap }
 
 .stepper { display: flex; flex: none; align-items: end; gap: 3px }
 .stepper .field { grid-template-columns: 68px; justify-items: center }

@@ -14,6 +14,7 @@
 .firsts p { margin: 2px 0 0 }
 
 .report :global([role="tablist"]) { flex-wrap: wrap; justify-content: space-between; gap: 0 6px }
+.report :global([role="tab"]) { font-size: 13px }
 
 .sections { display: flex; flex-direction: column; gap: 12px; margin-top: 12px; padding: 0 }
 

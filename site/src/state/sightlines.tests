@@ -78,6 +78,15 @@ test "a map with 200 sightlines opens, and another is refused with the limit" {
   expect tab.count(css(".sightline")) == 200
 }
 
+test "the whole map includes a sightline that bows out past its last room" {
+  var map = Level("Tall")
+  for (x, y) in [(0, 0), (0, 900), (400, 900)] { _ = map.add_room(Spot { x, y }) }
+  map.add_sightline(2, 3)
+  tab = open_map(map)
+  (board, eye) = (tab.bounding_box(css(".board")), tab.bounding_box(css(".eye")))
+  expect eye.y + eye.height <= board.y + board.height
+}
+
 test "all nine tools fit, with their names, on a phone and at any other width" {
   set_time_limit(60s)
   tab = open_tab("/")
