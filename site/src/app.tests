@@ -43,6 +43,10 @@ fn largest_map() -> Level {
   }
 
   for at in 0..300 { map.add_corridor(model.hall(at % 119 + 1, at % 119 + 2)) }
+  for at in 0..200 {
+    map.add_sightline(at % 100 + 1, at % 100 + 11 + at / 100 * 10)
+  }
+
   for room in [20, 40, 60, 80, 100, 119] { map.toggle_objective(room) }
   map.toggle_start(:attackers, 1)
   map.toggle_start(:defenders, 120)
@@ -54,6 +58,11 @@ test "the largest map can be opened and edited" {
   tab = open_tab("/#map={exchange.to_code(largest_map())}")
   expect helpers.first_contact(tab).starts_with("59.5 s: 50% of the way from Room 60 to Room 61")
   expect tab.count(css(".tag.chokepoint")) == 118
+
+  // Room 51 is 50 s from the attackers, and sees Room 71, which is 49 s from the defenders.
+  expect helpers.first_sight(tab).starts_with("50 s") and tab.count(css(".sightline")) == 200
+  expect tab.texts(css(".cover.attackers"))[1..3]
+    == ["Covered", "Exposed in Room 51 at 50 s from Room 71, with no covered route."]
   helpers.choose(tab, "Room 2")
   tab.click("Attackers start here")
   expect helpers.first_contact(tab) == "59 s: Both teams reach Room 61 together"

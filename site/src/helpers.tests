@@ -78,8 +78,9 @@ pub fn depot() -> Level {
   var map = built(
     "Depot",
     [
-      ("South", at(0, 300)), ("Ramp", at(200, 100)), ("Doors", at(500, 100)), ("Base", at(800, 100)),
-      ("Site", at(560, 400)), ("Back", at(860, 400)), ("Tunnel", at(200, 500)),
+      ("South", at(0, 300)), ("Ramp", at(200, 100)), ("Doors", at(500, 100)),
+      ("Base", at(800, 100)), ("Site", at(560, 400)), ("Back", at(860, 400)),
+      ("Tunnel", at(200, 500)),
     ],
     [(1, 2, 4), (2, 3, 8), (3, 4, 3), (3, 5, 4), (4, 6, 5), (6, 5, 6), (1, 7, 6), (7, 5, 12)],
   )

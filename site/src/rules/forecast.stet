@@ -216,7 +216,11 @@ pub fn Forecast.first_sight(self) -> FirstSight? {
 
   contact = @first_contact()
   earliest = @sightings.first() else return :at_contact(try contact)
-  if contact is some(time) and time <= earliest.time() { :at_contact(time) } else { :along(earliest) }
+  if contact is some(time) and time <= earliest.time() {
+    :at_contact(time)
+  } else {
+    :along(earliest)
+  }
 }
 
 // It's none if the team can't get to that objective, or the map has no sightlines.

@@ -4,6 +4,7 @@ import ./corridors { Corridor, Seconds, TravelTime }
 import ./forecast { Forecast }
 import ./level { Layout }
 import ./model { hall }
+import ./sightlines { Sightline, SightlineId }
 
 fn tenths(count: Int) -> TravelTime {
   TravelTime.of(Seconds.units(10 * count)) else panic("it's in range")
@@ -12,7 +13,23 @@ fn tenths(count: Int) -> TravelTime {
 // Both teams start at one end, so every route is long.
 fn forecast_of(list: [Corridor]) -> Forecast {
   objectives: List<Int> = [114, 115, 116, 117, 118, 119]
-  Forecast(Layout { corridors: model.numbered(list), attackers: 0, defenders: 1, objectives })
+  Forecast(Layout {
+    corridors: model.numbered(list),
+    attackers: 0,
+    defenders: 1,
+    objectives,
+    sightlines: far_sightlines(),
+  })
+}
+
+// Only the far half of the line is watched, so the search for covered routes goes a long way too.
+fn far_sightlines() -> Map<SightlineId, Sightline> {
+  var lines = Map<SightlineId, Sightline>()
+  for id in 0..level.max_sightlines {
+    lines[id] = Sightline { from: 60 + id / 10, to: 100 + id % 10 }
+  }
+
+  lines
 }
 
 // A line of rooms that was drawn from its far end, with slower corridors that skip a room or two.

@@ -10,7 +10,12 @@ var hovered: Topic? = none
 pub live topic: Topic? = if @hovered is none { @pinned } else { @hovered }
 pub live traced: List<Trail> = @topic.map(it => trails.behind(sketch.outlook, it)) else []
 pub live gates: List<Step> = @topic.map(it => trails.gates(sketch.outlook, it)) else []
-pub live exposure: Exposure? = if @topic is some(it) { trails.exposure(sketch.outlook, it) } else { none }
+
+pub live exposure: Exposure? = if @topic is some(it) {
+  trails.exposure(sketch.outlook, it)
+} else {
+  none
+}
 
 pub fn hover(over: Topic?) { @hovered = over }
 
