@@ -3,7 +3,7 @@ import ./approaches { Approaches, are_all_there_are, separate_approaches }
 import ./chokepoints { is_chokepoint }
 import ./contact { can_touch_before }
 import ./corridors { Hundredths, RoomId, Step, is_legal, legal_steps }
-import ./cover { Cover }
+import ./cover { Cover, are_all_covers }
 import ./level { Layout }
 import ./meetings { Meeting, covers, has_met_by, has_them_all, is_at_the_front, is_real }
 import ./race { Race, Team, is_fastest }
@@ -47,6 +47,12 @@ pub type Forecast {
   claim every room: RoomId { covers(@race, @meetings, room) }
   claim are_all_rotations(@race.steps, @layout.objectives, @rotations)
   claim are_all_sightings(@race, @layout.sightlines, @sightings)
+  claim are_all_covers(
+    @race, @layout.sightlines, :attackers, @layout.attackers, @layout.objectives, @attackers_cover,
+  )
+  claim are_all_covers(
+    @race, @layout.sightlines, :defenders, @layout.defenders, @layout.objectives, @defenders_cover,
+  )
 
 pub spec fn keeps_the_rules(steps: [Step], start: RoomId?, end: RoomId, access: Access) -> Bool {
   from = start else return access == Access {}
@@ -193,6 +199,8 @@ pub fn Forecast.first_contact(self) -> Hundredths? {
 pub type FirstSight = along(Sighting) | at_contact(Hundredths)
 
 pub fn FirstSight.time(self) -> Hundredths {
+  claim if self is :along(it) { result == it.time() } else { self == :at_contact(result) }
+
   match self {
     :along(sighting) => sighting.time()
     :at_contact(time) => time

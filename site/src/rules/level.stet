@@ -77,6 +77,15 @@ pub proof fn no_corridor_dangles(map: Level) {
   }
 }
 
+// The same goes for `joins`.
+pub proof fn no_pair_has_two_sightlines(map: Level) {
+  claim every id, a in map.sightlines {
+    every other, b in map.sightlines {
+      id == other or ((a.from, a.to) != (b.from, b.to) and (a.from, a.to) != (b.to, b.from))
+    }
+  }
+}
+
 fn unused_id<T>(taken: Map<Int, T>) -> Int {
   claim not taken.has(result)
 

@@ -68,6 +68,7 @@ pub fn spread_from(allowed: [Step], start: RoomId) -> Spread {
   claim is_consistent(allowed, result)
   claim terminates
 
+  prove every path: List<Step> { is_in_time(Deadlines(), path) } by { never_late(path) }
   spread_in_time(allowed, start, Deadlines())
 }
 
@@ -82,6 +83,19 @@ pub spec fn is_in_time(deadlines: Deadlines, path: [Step]) -> Bool {
   last = path.last() else return true
   before = path[..path.size - 1]
   is_in_time(deadlines, before) and not is_too_late(deadlines, last.from, duration(before))
+}
+
+proof fn never_late(path: [Step]) {
+  claim is_in_time(Deadlines(), path)
+
+  if path.size > 0 { never_late(path[..path.size - 1]) }
+}
+
+// The step is no shortcut, or else it can't be taken in time.
+spec fn is_spent(deadlines: Deadlines, spread: Spread, step: Step) -> Bool {
+  is_settled(spread, step)
+    or (spread.routes.get(step.from) is some(route)
+      and is_too_late(deadlines, step.from, route.time))
 }
 
 // Wherever any path leads in time, the spread gets there too, and no later.
@@ -125,7 +139,7 @@ pub fn spread_in_time(allowed: [Step], start: RoomId, deadlines: Deadlines) -> S
       }
 
       invariant if not has_improved {
-        every done in allowed[..at] { is_settled(spread, done) }
+        every done in allowed[..at] { is_spent(deadlines, spread, done) }
       }
 
       spec so_far = spread
@@ -136,7 +150,7 @@ pub fn spread_in_time(allowed: [Step], start: RoomId, deadlines: Deadlines) -> S
     }
 
     if not has_improved {
-      proof settled_is_unbeaten(allowed, start, spread)
+      proof settled_is_unbeaten(allowed, start, deadlines, spread)
       return spread
     }
   }
@@ -198,27 +212,38 @@ proof fn shortcut_is_better(allowed: [Step], after: Spread, before: Spread, step
   }
 }
 
-proof fn settled_is_unbeaten(allowed: [Step], start: RoomId, spread: Spread) {
+proof fn settled_is_unbeaten(allowed: [Step], start: RoomId, deadlines: Deadlines, spread: Spread) {
   require arrives_by(spread, start, 0)
-  require every step in allowed { is_settled(spread, step) }
-  claim is_unbeaten(allowed, start, spread)
+  require every step in allowed { is_spent(deadlines, spread, step) }
+  claim is_unbeaten_in_time(allowed, start, deadlines, spread)
 
   prove every path: List<Step> {
     every room: RoomId {
-      if leads(allowed, path, start, room) { arrives_by(spread, room, duration(path)) }
+      if leads(allowed, path, start, room) and is_in_time(deadlines, path) {
+        arrives_by(spread, room, duration(path))
+      }
     }
   } by {
-    keeps_pace(allowed, start, spread, path, room)
+    keeps_pace(allowed, start, deadlines, spread, path, room)
   }
 }
 
-proof fn keeps_pace(allowed: [Step], start: RoomId, spread: Spread, path: [Step], end: RoomId) {
+proof fn keeps_pace(
+  allowed: [Step],
+  start: RoomId,
+  deadlines: Deadlines,
+  spread: Spread,
+  path: [Step],
+  end: RoomId,
+) {
   require arrives_by(spread, start, 0)
-  require every step in allowed { is_settled(spread, step) }
-  claim if leads(allowed, path, start, end) { arrives_by(spread, end, duration(path)) }
+  require every step in allowed { is_spent(deadlines, spread, step) }
+  claim if leads(allowed, path, start, end) and is_in_time(deadlines, path) {
+    arrives_by(spread, end, duration(path))
+  }
 
   if path.last() is some(last) {
-    keeps_pace(allowed, start, spread, path[..path.size - 1], last.from)
+    keeps_pace(allowed, start, deadlines, spread, path[..path.size - 1], last.from)
   }
 }
 

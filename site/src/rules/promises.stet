@@ -1,0 +1,116 @@
+// What a designer relies on about sightlines, said in terms of the paths that players could take,
+// and not of the arrival times that the forecast works from. Nothing here runs.
+import ./corridors { RoomId, Step }
+import ./cover { Threat, is_best_covered, is_covered, is_watched, threat_to }
+import ./forecast { Forecast }
+import ./level { Layout }
+import ./race { Team }
+import ./routes { duration, is_passable, leads }
+import ./sightlines { Sightline, SightlineId }
+
+pub spec fn start_of(outlook: Forecast, team: Team) -> RoomId? {
+  if team == :attackers { outlook.layout.attackers } else { outlook.layout.defenders }
+}
+
+pub spec fn takes(outlook: Forecast, team: Team, path: [Step], room: RoomId) -> Bool {
+  start_of(outlook, team) is some(start) and leads(outlook.race.steps, path, start, room)
+}
+
+pub spec fn are_in_sight(outlook: Forecast, one: RoomId, other: RoomId) -> Bool {
+  any _, line in outlook.layout.sightlines {
+    not line.is_blocked
+      and ((line.from, line.to) == (one, other) or (line.to, line.from) == (one, other))
+  }
+}
+
+// However the teams get to the two ends of a sightline, one of them isn't there before first sight.
+pub proof fn nobody_is_seen_before_first_sight(
+  outlook: Forecast,
+  attack: List<Step>,
+  attackers_room: RoomId,
+  defense: List<Step>,
+  defenders_room: RoomId,
+) {
+  require takes(outlook, :attackers, attack, attackers_room)
+  require takes(outlook, :defenders, defense, defenders_room)
+  require are_in_sight(outlook, attackers_room, defenders_room)
+  claim outlook.first_sight() is some(first)
+    and first.time() <= max(duration(attack), duration(defense))
+}
+
+// However the enemy gets to a room that overlooks a covered route, the team has gone by.
+pub proof fn nobody_sees_a_covered_route(
+  outlook: Forecast,
+  team: Team,
+  objective: RoomId,
+  enemy_path: List<Step>,
+  watcher: RoomId,
+) {
+  require takes(outlook, team.other(), enemy_path, watcher)
+  claim if outlook.cover(team, objective) is some(found) and found.route() is some(route) {
+    every at, step in route.steps {
+      step.to == objective
+        or start_of(outlook, team) == step.to
+        or not are_in_sight(outlook, watcher, step.to)
+        or duration(route.steps[..at + 1]) < duration(enemy_path)
+    }
+  }
+
+  if outlook.cover(team, objective) is some(found)
+      and found.route() is some(route)
+      and start_of(outlook, team) is some(start) {
+    spec threat = threat_to(outlook.race, outlook.layout.sightlines, team)
+    is_covered_throughout(threat, route.steps, start, objective)
+  }
+}
+
+proof fn is_covered_throughout(threat: Threat, path: [Step], start: RoomId, goal: RoomId) {
+  require is_covered(threat, path, start, goal)
+  claim every at, step in path {
+    step.to == start or step.to == goal or not is_watched(threat, step.to, duration(path[..at + 1]))
+  }
+
+  if path.size > 0 {
+    is_covered_throughout(threat, path[..path.size - 1], start, goal)
+  }
+}
+
+// The route that's traced can be walked, and it's missing only if no path is covered.
+pub proof fn no_covered_route_is_missed(
+  outlook: Forecast,
+  team: Team,
+  objective: RoomId,
+  path: List<Step>,
+) {
+  require outlook.layout.objectives.has(objective) and not outlook.layout.sightlines.is_empty()
+  require takes(outlook, team, path, objective)
+
+  spec threat = threat_to(outlook.race, outlook.layout.sightlines, team)
+  claim outlook.cover(team, objective) is some(found)
+    and start_of(outlook, team) is some(start)
+    and is_best_covered(outlook.race.steps, threat, found.route(), start, objective)
+    and if found.route() is some(route) { is_passable(outlook.layout.corridors, route.steps) }
+
+  if outlook.cover(team, objective) is some(found)
+      and found.route() is some(route)
+      and start_of(outlook, team) is some(start) {
+    routes.never_climbs_a_drop(
+      outlook.layout.corridors, outlook.race.steps, route.steps, start, objective,
+    )
+  }
+}
+
+// Head starts, approaches and chokepoints are all part of the objectives.
+pub proof fn sightlines_change_no_other_figure(
+  layout: Layout,
+  others: Map<SightlineId, Sightline>,
+) {
+  claim if Forecast(layout) returns before {
+    if Forecast(Layout { ..layout, sightlines: others }) returns after {
+      after.race == before.race
+        and after.meetings == before.meetings
+        and after.objectives == before.objectives
+        and after.rotations == before.rotations
+    }
+  }
+}
