@@ -291,17 +291,6 @@ spec fn are_deadlines(deadlines: Deadlines, threat: Threat, start: RoomId) -> Bo
     }
 }
 
-proof fn late_is_watched(
-  deadlines: Deadlines,
-  threat: Threat,
-  start: RoomId,
-  room: RoomId,
-  moment: Int,
-) {
-  require are_deadlines(deadlines, threat, start)
-  claim is_too_late(deadlines, room, moment) == (room != start and is_watched(threat, room, moment))
-}
-
 proof fn hidden_is_best(
   steps: [Step],
   threat: Threat,
@@ -343,7 +332,6 @@ proof fn in_time_is_covered(
   require end == goal or not is_too_late(deadlines, end, duration(path))
   claim is_covered(threat, path, start, goal)
 
-  late_is_watched(deadlines, threat, start, end, duration(path))
   if path.last() is some(last) {
     in_time_is_covered(steps, threat, deadlines, path[..path.size - 1], start, goal, last.from)
   }
@@ -368,7 +356,6 @@ proof fn covered_is_in_time(
       and is_in_time(deadlines, path)
       and not is_too_late(deadlines, end, duration(path)))
 
-  late_is_watched(deadlines, threat, start, end, duration(path))
   if path.last() is some(last) {
     covered_is_in_time(
       steps,

@@ -68,7 +68,7 @@ pub fn spread_from(allowed: [Step], start: RoomId) -> Spread {
   claim is_consistent(allowed, result)
   claim terminates
 
-  prove every path: List<Step> { is_in_time(Deadlines(), path) } by { never_late(path) }
+  prove every path: List<Step> { is_in_time(Deadlines(), path) }
   spread_in_time(allowed, start, Deadlines())
 }
 
@@ -83,12 +83,6 @@ pub spec fn is_in_time(deadlines: Deadlines, path: [Step]) -> Bool {
   last = path.last() else return true
   before = path[..path.size - 1]
   is_in_time(deadlines, before) and not is_too_late(deadlines, last.from, duration(before))
-}
-
-proof fn never_late(path: [Step]) {
-  claim is_in_time(Deadlines(), path)
-
-  if path.size > 0 { never_late(path[..path.size - 1]) }
 }
 
 // The step is no shortcut, or else it can't be taken in time.
