@@ -46,7 +46,7 @@ pub view CorridorPiece(shape: CorridorShape) {
 // The eye is struck out while the sightline is blocked.
 pub view SightlinePiece(shape: SightlineShape) {
   live is_lit = sketch.sight_times.get(shape.id) is some(time) and time <= playback.now
-  live is_traced = spotlight.topic == :sighting(shape.id)
+  live is_traced = (spotlight.topic == :sighting(shape.id) and sketch.sight_times.has(shape.id))
     or (spotlight.exposure is some(it) and shape.line.joins(it.room, it.watcher))
 
   <Selectable

@@ -104,6 +104,9 @@ test "clicking a sightline in the list traces both teams' routes to it" {
   expect tab.texts(css(".details .attackers > *")) == ["South → Ramp → Doors → Site", "16 s"]
   expect tab.texts(css(".details .defenders > *")) == ["Base → Back", "5 s"]
   expect tab.count(css(".trail")) == 2 and tab.count(css(".sightline.traced")) == 1
+  choose(tab, "Sightline between Back and Site")
+  tab.click("Block")
+  expect tab.count(css(".trail, .sightline.traced")) == 0
 }
 
 test "a sightline lights up from its time, and the timeline marks first sight" {
