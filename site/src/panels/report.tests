@@ -70,6 +70,11 @@ fn level_of(layout: Layout) -> Level {
     map.add_corridor(Corridor { ..way, from: way.from + 1, to: way.to + 1 })
   }
 
+  for _, line in layout.sightlines {
+    id = map.add_sightline(line.from + 1, line.to + 1)
+    if line.is_blocked { map.toggle_blocked(id) }
+  }
+
   for room in layout.objectives { map.toggle_objective(room + 1) }
   if layout.attackers is some(room) { map.toggle_start(:attackers, room + 1) }
   if layout.defenders is some(room) { map.toggle_start(:defenders, room + 1) }
@@ -106,8 +111,35 @@ fn expect_figures(tab: BrowserTab, list: [Corridor], layout: Layout) {
   expect tab.texts(css(".rotations b")) == rotations
 }
 
+// The tests of the rules check the exposures. This checks that each line is about the right route.
+fn expect_cover(tab: BrowserTab, list: [Corridor], layout: Layout) {
+  var endings = List<Text>()
+  for goal in layout.objectives {
+    for (start, other) in [
+      (layout.attackers, layout.defenders),
+      (layout.defenders, layout.attackers),
+    ] {
+      if layout.sightlines.is_empty() { continue }
+      walks = model.every_walk(list, start else continue, goal)
+      least = walks.map(it => it.time).min() else continue
+      enemy = model.times_from(list, other)
+      hidden = walks.filter(it => model.exposures(it, layout, enemy).is_empty())
+      endings.push(match hidden.map(it => it.time).min() {
+        none => "no covered route."
+        some(time) if time == least => "Covered"
+        some(time) => "{wording.seconds(time)}, which is {wording.seconds(time - least)} longer."
+      })
+    }
+  }
+
+  lines = tab.texts(css(".cover"))
+  expect lines.size == endings.size
+  for at, line in lines { expect line.ends_with(endings[at]) }
+}
+
 test "the figures of any map that's opened match the model" (drawn: Sketch) {
   set_time_limit(180s)
   tab = open_tab("/#map={exchange.to_code(level_of(drawn.layout()))}")
   expect_figures(tab, drawn.list(), drawn.layout())
+  expect_cover(tab, drawn.list(), drawn.layout())
 }

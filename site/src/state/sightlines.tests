@@ -1,6 +1,8 @@
 // Drawing, blocking and deleting sightlines, and keeping them.
+import codec
 import test_tabs { css, open_tab }
 import ../helpers { choose, depot, draw_sightline, from_menu, open_map, piece, walls }
+import ../rules/exchange
 import ../rules/level { Level, Spot }
 
 with test_tabs
@@ -65,6 +67,32 @@ test "a blocked sightline is still blocked after a reload, and in the map's file
   filed.add_file("depot.json", "application/json", tab.downloads()[0].body)
   filed.type(css("input[type=file]"), "depot.json")
   for it in [tab, linked, filed] { expect it.count(css(".sightline.blocked")) == 1 }
+}
+
+test "a map from before sightlines opens with none, whether it was saved or linked" {
+  older = exchange.to_file(depot()).replace(`,"sightlines":[]`, "")
+  expect not older.contains("sightlines")
+  tab = open_tab("/")
+  if each(true, false) {
+    tab.store(
+      :unsent,
+      "maps",
+      "\{\"maps\":[{older}],\"open_at\":0,\"ids\":[0],\"next_id\":1}",
+      is_heard: false,
+    )
+    tab.reload()
+  } else {
+    tab.visit("/#map={codec.base64_url(older)}")
+  }
+
+  expect helpers.showing(tab) == "Depot at 7.5 s" and tab.count(css(".sightline, .alert")) == 0
+}
+
+test "a link with a sightline to a missing room is refused as damaged" {
+  file =
+    exchange.to_file(depot()).replace(`"sightlines":[]`, `"sightlines":[[1,{"from":1,"to":8}]]`)
+  tab = open_tab("/#map={codec.base64_url(file)}")
+  expect tab.has_text(css(".toast"), "damaged") and tab.value("Map name") == "Foundry"
 }
 
 test "a map with 200 sightlines opens, and another is refused with the limit" {
