@@ -190,3 +190,10 @@ fn walks_after(list: [Corridor], walk: Walk, here: RoomId, end: RoomId) -> List<
 pub fn least_time(list: [Corridor], start: RoomId, end: RoomId) -> Int? {
   every_walk(list, start, end).map(walk => walk.time).min()
 }
+
+// The time home after going out by the corridors `used`. That's back along each of them, or by the
+// best of all walks if one of them is a drop.
+pub fn time_home(list: [Corridor], used: [CorridorId], start: RoomId, goal: RoomId) -> Int? {
+  if used.any(id => list[id].kind == :drop) { return least_time(list, goal, start) }
+  every_walk(list, goal, start).first_where(walk => walk.used == used.reversed())?.time
+}
