@@ -28,6 +28,12 @@ pub fn first_sight(tab: BrowserTab) -> Text {
   tab.texts(css(".first-sight strong, .first-sight p")).join(": ")
 }
 
+// Each line, as in "A Site, attackers: 16 s out, 16 s home: 32 s".
+pub fn round_trips(tab: BrowserTab) -> List<Text> {
+  parts = tab.texts(css(".trip-name, .legs, .round-trips .finding > b"))
+  parts.chunks(3).map(line => line.join(": "))
+}
+
 pub fn from_menu(tab: BrowserTab, items: [Str]) {
   for item in items { tab.click(item) }
 }
@@ -104,6 +110,19 @@ pub fn moat() -> Level {
   map.toggle_start(:attackers, 1)
   map.toggle_start(:defenders, 6)
   map.toggle_objective(5)
+  map
+}
+
+pub fn mill() -> Level {
+  var map = built(
+    "Mill",
+    [("Yard", at(0, 300)), ("Hall", at(300, 300)), ("Roof", at(300, 0)), ("Nest", at(600, 0))],
+    [(1, 2, 3), (3, 4, 1.5)],
+  )
+  map.add_corridor(model.ladder(2, 3, 6, 2))
+  map.toggle_start(:attackers, 1)
+  map.toggle_start(:defenders, 4)
+  for room in [3, 2] { map.toggle_objective(room) }
   map
 }
 

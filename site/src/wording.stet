@@ -5,6 +5,7 @@ import ./rules/forecast { CutOff, HeadStart }
 import ./rules/level { Level }
 import ./rules/meetings { Fraction, Place }
 import ./rules/race { Team }
+import ./rules/round_trips { RoundTrip }
 import ./rules/sightings { Sighting }
 import ./rules/sightlines { Sightline }
 import ./rules/warnings { Problem }
@@ -90,6 +91,16 @@ pub fn cover_line(map: Level, found: Cover) -> Text {
 
 fn exposed(map: Level, it: Exposure) -> Text {
   "Exposed in {map.room_name(it.room)} at {seconds(it.time)} from {map.room_name(it.watcher)}"
+}
+
+pub fn legs(trip: RoundTrip) -> Text {
+  out = "{seconds(trip.out.time)} out"
+  match trip.home {
+    :same_way(home) => "{out}, {seconds(home.time)} home"
+    :other_way(home) =>
+      "{out}, {seconds(home.time)} home by another way, as a drop can’t be climbed"
+    :no_way => "{out}, down a drop that can’t be climbed"
+  }
 }
 
 pub fn cut_off(map: Level, cuts: [CutOff]) -> Text {

@@ -31,3 +31,6 @@
 
 .sites { word-spacing: 1px }
 .chokepoints .chokepoint-name { max-width: 40%; flex: none; color: var(--chokepoint); white-space: normal }
+
+.trip-team { color: var(--team) }
+.legs { display: block }

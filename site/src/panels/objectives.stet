@@ -1,4 +1,4 @@
-// The race to each objective, the rotations between them, and the chokepoints on the way.
+// The race to each objective, the rotations between them, the chokepoints and the round trips.
 import icons { Icon }
 import ../rules/corridors { RoomId }
 import ../rules/forecast { Objective }
@@ -22,6 +22,7 @@ pub view Objectives() {
     for objective in sketch.outlook.objectives { <ObjectiveCard objective={objective}/> }
     <Rotations/>
     <Chokepoints/>
+    <RoundTrips/>
     <p class="note">"Click any of these to trace its routes on the map."</p>
   }
 }
@@ -123,6 +124,32 @@ view Chokepoints() {
             <span class="grows note">{wording.cut_off(sketch.map, cuts)}</span>
           </Finding>
           <Details topic={:chokepoint(room)}/>
+        </li>
+      }
+    </ul>
+  </section>
+}
+
+view RoundTrips() {
+  if sketch.trips.is_empty() { return }
+  <section>
+    <h2 class="caption">"Round trips"</h2>
+    <ul class="rows round-trips">
+      for trip in sketch.trips key (trip.objective, trip.team) {
+        <li>
+          <Finding topic={:round_trip(trip.team, trip.objective)}>
+            <span class="grows">
+              <span class="trip-name">
+                <Site room={trip.objective}/>", "
+                <span class="trip-team {trip.team.name}">{trip.team.name}</span>
+              </span>
+              <span class="legs note">{wording.legs(trip)}</span>
+            </span>
+            <b>
+              if trip.time() is some(time) { {wording.seconds(time)} } else { "no way home" }
+            </b>
+          </Finding>
+          <Details topic={:round_trip(trip.team, trip.objective)}/>
         </li>
       }
     </ul>

@@ -4,6 +4,7 @@ import ./cover { Exposure }
 import ./forecast { Access, Forecast }
 import ./meetings { Meeting, is_reverse }
 import ./race { Race, Team }
+import ./round_trips
 import ./routes { Route }
 import ./sightlines { SightlineId }
 
@@ -11,6 +12,7 @@ pub type Topic =
   | fastest(team: Team, objective: RoomId)
   | approaches(team: Team, objective: RoomId)
   | cover(team: Team, objective: RoomId)
+  | round_trip(team: Team, objective: RoomId)
   | rotation(from: RoomId, to: RoomId)
   | chokepoint(RoomId)
   | meeting(index: Int)
@@ -28,6 +30,11 @@ pub fn behind(outlook: Forecast, topic: Topic) -> List<Trail> {
       found.routes.flat_map(route => along(team, route))
     }
     :cover(team, objective) => along(team, (outlook.cover(team, objective) else return []).route())
+    :round_trip(team, room) => {
+      objective = outlook.objectives.first_where(it => it.room == room) else return []
+      trip = round_trips.to(outlook, team, objective) else return []
+      along(team, trip.out) + along(team, trip.home.route())
+    }
     :rotation(from, to) => {
       rotation = outlook.rotations.first_where(it => it.from == from and it.to == to) else return []
       along(:defenders, rotation.route)

@@ -4,6 +4,7 @@ import widgets/toasts
 import ../board/times
 import ../rules/forecast { Forecast }
 import ../rules/level { Level, Refusal }
+import ../rules/round_trips
 import ../rules/shelf { MapId }
 import ../rules/territory
 import ./library
@@ -25,6 +26,7 @@ pub live shapes = times.uncovered(@map, @chokepoints.keys())
 pub live layout = @map.layout()
 pub live outlook = Forecast(@layout)
 pub live chokepoints = @outlook.chokepoints()
+pub live trips = round_trips.all(@outlook)
 pub live advances = territory.advances(@outlook.race)
 pub live sight_times = Map.of(@outlook.sightings, it => (it.sightline, it.time()))
 

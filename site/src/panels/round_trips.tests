@@ -1,0 +1,144 @@
+// The round trips at the end of the Objectives tab.
+import test_tabs { BrowserTab, css, open_tab }
+import ../helpers {
+  choose, depot, depot_with, first_contact, mill, open_map, round_trips, set_time,
+}
+import ../rules/level { Level, Spot }
+import ../rules/model
+
+with test_tabs
+
+const attack = "A Site, attackers: 16 s out, 16 s home: 32 s"
+const defense = "A Site, defenders: 7 s out, 7 s home: 14 s"
+
+const by_doors: List<Text> = [
+  "South → Ramp → Doors → Site",
+  "16 s",
+  "Site → Doors → Ramp → South",
+  "16 s",
+]
+
+fn click_line(tab: BrowserTab, number: Int) {
+  tab.click(css(".round-trips li:nth-child({number}) .finding"))
+}
+
+fn spelled_out(tab: BrowserTab) -> List<Text> { tab.texts(css(".details .route > *")) }
+
+test "each team has a line, which spells out both ways and changes no other figure" {
+  tab = open_map(depot())
+  expect tab.texts(css(".sections h2")).last() == "Round trips"
+  expect round_trips(tab) == [attack, defense]
+  click_line(tab, 1)
+  expect spelled_out(tab) == by_doors and tab.count(css(".trail.attackers")) == 2
+  expect first_contact(tab).starts_with("7.5 s:") and tab.texts(css(".clock")) == ["16.00 s"]
+  expect tab.texts(css(".head-start, .team-row b")) == ["Defenders first by 9 s", "16 s", "7 s"]
+
+  click_line(tab, 2)
+  expect spelled_out(tab) == ["Base → Doors → Site", "7 s", "Site → Doors → Base", "7 s"]
+  expect tab.count(css(".trail")) == 2 and tab.count(css(".trail.defenders")) == 2
+}
+
+test "the lines, and the trip that's traced, follow each edit and Undo" {
+  tab = open_map(depot())
+  click_line(tab, 1)
+  choose(tab, "Corridor from Ramp to Doors")
+  tab.click("Close off")
+  expect round_trips(tab) == ["A Site, attackers: 18 s out, 18 s home: 36 s", defense]
+  expect spelled_out(tab) == ["South → Tunnel → Site", "18 s", "Site → Tunnel → South", "18 s"]
+  tab.click("Undo")
+  expect round_trips(tab) == [attack, defense] and spelled_out(tab) == by_doors
+  set_time(tab, "South", "Ramp", "4.01")
+  expect round_trips(tab) == ["A Site, attackers: 16.01 s out, 16.01 s home: 32.02 s", defense]
+}
+
+test "a ladder's two times count, and the lines are in the objectives' order" {
+  tab = open_map(mill())
+  expect round_trips(tab) == [
+    "A Roof, attackers: 9 s out, 5 s home: 14 s",
+    "A Roof, defenders: 1.5 s out, 1.5 s home: 3 s",
+    "B Hall, attackers: 3 s out, 3 s home: 6 s",
+    "B Hall, defenders: 3.5 s out, 7.5 s home: 11 s",
+  ]
+  click_line(tab, 4)
+  expect spelled_out(tab) == ["Nest → Roof → Hall", "3.5 s", "Hall → Roof → Nest", "7.5 s"]
+}
+
+test "a team has no line if it starts on the objective, can't reach it, or has no start" {
+  var map = depot()
+  _ = map.add_room(Spot { x: 900, y: 600 }, "Island")
+  tab = open_map(map)
+  choose(tab, "Site")
+  tab.click("Defenders start here")
+  expect round_trips(tab) == [attack]
+  choose(tab, "Island")
+  tab.click("Objective here")
+  expect tab.count(css(".objective")) == 2 and round_trips(tab) == [attack]
+
+  click_line(tab, 1)
+  expect tab.is_visible("Round trips")
+  choose(tab, "South")
+  tab.click("Attackers start here")
+  expect not tab.is_visible("Round trips") and tab.count(css(".round-trips, .trail")) == 0
+}
+
+test "of two routes that tie, a trip takes the one that the team's time traces" {
+  tab = open_map(depot())
+  set_time(tab, "Tunnel", "Site", "10")
+  expect round_trips(tab) == [attack, defense]
+  tab.click(css(".team-row.attackers .finding:first-child"))
+  out = spelled_out(tab)[0]
+  click_line(tab, 1)
+  home = out.split_text(" → ").list().reversed().join(" → ")
+  expect spelled_out(tab) == [out, "16 s", home, "16 s"]
+}
+
+test "sightlines make no difference" {
+  tab = depot_with("Ramp", "Doors")
+  expect tab.has_text(css(".cover.attackers"), "A covered route takes 18 s")
+  expect round_trips(tab) == [attack, defense]
+  click_line(tab, 1)
+  expect spelled_out(tab) == by_doors
+}
+
+test "a team that drops on its way out comes home by another way, and the line says so" {
+  tab = open_tab("/")
+  expect round_trips(tab)[0]
+    == "A Furnace, attackers: 12.5 s out, 16.5 s home by another way, as a drop can’t be climbed: 29 s"
+  click_line(tab, 1)
+  expect spelled_out(tab) == [
+    "Yard → Market → Catwalk → Furnace",
+    "12.5 s",
+    "Furnace → Crossing → Market → Yard",
+    "16.5 s",
+  ]
+}
+
+test "with no way home, a line has no whole time, and traces just the way out" {
+  tab = open_map(mill())
+  choose(tab, "Corridor from Yard to Hall")
+  tab.type("Kind", "Drop")
+  expect round_trips(tab)[0]
+    == "A Roof, attackers: 9 s out, down a drop that can’t be climbed: no way home"
+  click_line(tab, 1)
+  expect spelled_out(tab) == ["Yard → Hall → Roof", "9 s"] and tab.count(css(".trail")) == 1
+}
+
+test "the longest trip fits a phone" {
+  set_time_limit(120s)
+  var map = Level("Longest")
+  for at in 0..120 {
+    _ = map.add_room(Spot { x: at % 12 * 220, y: at / 12 * 160 })
+  }
+
+  for room in 1..120 { map.add_corridor(model.hall(room, room + 1, 600)) }
+  map.toggle_start(:attackers, 1)
+  map.toggle_objective(120)
+  tab = open_map(map)
+  tab.resize(390, 800)
+  expect round_trips(tab) == ["A Room 120, attackers: 71400 s out, 71400 s home: 142800 s"]
+  click_line(tab, 1)
+  expect tab.texts(css(".details b")) == ["71400 s", "71400 s"]
+  for part in ["html", ".report", ".round-trips"] {
+    expect not tab.overflows_horizontally(css(part))
+  }
+}
