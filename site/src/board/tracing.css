@@ -1,6 +1,8 @@
 .trail, .gate { fill: none; stroke-linecap: round; pointer-events: none }
 .band { stroke: var(--team); stroke-width: 13 }
 .footsteps { stroke: var(--ground); stroke-width: 5; stroke-dasharray: 0 16 }
+.leg .band { stroke-width: 8 }
+.leg .footsteps { stroke-width: 4 }
 .gate { stroke: var(--ink); stroke-width: 6; filter: drop-shadow(0 0 2px black) }
 
 .exposure { pointer-events: none }

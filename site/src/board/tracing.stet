@@ -9,6 +9,9 @@ import ./pieces { Outline }
 
 const lane_colors: List<Literal> = ["lane-1", "lane-2", "lane-3", "lane-4", "lane-5"]
 
+// Each leg of a round trip keeps this far to its own left, or the way home would hide the way out.
+const leg_offset = 5.0
+
 // Approaches all belong to one team, so they need colors of their own to be told apart.
 pub fn trail_color(topic: Topic?, trail: Trail, index: Int) -> Literal {
   if topic is some(:approaches(_, _)) {
@@ -19,9 +22,11 @@ pub fn trail_color(topic: Topic?, trail: Trail, index: Int) -> Literal {
 }
 
 pub view Trails() {
+  is_leg = spotlight.topic is some(:round_trip(_, _))
+
   for index, trail in spotlight.traced key index {
-    path = trail_path(trail)
-    <g class="trail {trail_color(spotlight.topic, trail, index)}">
+    path = trail_path(trail, is_leg)
+    <g class="trail {trail_color(spotlight.topic, trail, index)}" class.leg={is_leg}>
       <path class="band" d={path}/>
       <path class="footsteps" d={path}/>
     </g>
@@ -29,12 +34,14 @@ pub view Trails() {
   for gate in spotlight.gates key gate.corridor { <Gate step={gate}/> }
 }
 
-fn trail_path(trail: Trail) -> Text {
+fn trail_path(trail: Trail, is_leg: Bool) -> Text {
   var parts = List<Text>()
   for at, step in trail.steps {
     share = if at == trail.steps.size - 1 { trail.last_share } else { 1.0 }
     shape = sketch.shapes.corridors.get(step.corridor) else continue
-    parts.push(shape.along(step).between(0.0, share).svg())
+    var curve = shape.along(step).between(0.0, share)
+    if is_leg { curve = curve.moved(curve.direction_at(0.5).turned_left(), leg_offset) }
+    parts.push(curve.svg())
   }
 
   parts.join(" ")

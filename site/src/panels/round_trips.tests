@@ -63,6 +63,17 @@ test "a ladder's two times count, and the lines are in the objectives' order" {
   expect spelled_out(tab) == ["Nest → Roof → Hall", "3.5 s", "Hall → Roof → Nest", "7.5 s"]
 }
 
+test "the way out and the way home are drawn side by side" {
+  tab = open_map(mill())
+  click_line(tab, 3)
+
+  // The corridor runs from Yard's wall to Hall's, along y = 300.
+  expect tab.attribute(css(".trail:not(.trail + .trail) .band"), "d")
+    == "M 54.0 295.0 Q 150.0 295.0 246.0 295.0"
+  expect tab.attribute(css(".trail + .trail .band"), "d")
+    == "M 246.0 305.0 Q 150.0 305.0 54.0 305.0"
+}
+
 test "a team has no line if it starts on the objective, can't reach it, or has no start" {
   var map = depot()
   _ = map.add_room(Spot { x: 900, y: 600 }, "Island")
