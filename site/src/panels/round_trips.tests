@@ -134,6 +134,13 @@ test "with no way home, a line has no whole time, and traces just the way out" {
   expect spelled_out(tab) == ["Yard → Hall → Roof", "9 s"] and tab.count(css(".trail")) == 1
 }
 
+test "the help explains round trips" {
+  tab = open_tab("/")
+  tab.click("Help")
+  expect tab.texts(css("dialog dt")).has("Round trip")
+  expect tab.has_text(css("dialog"), "home the same way")
+}
+
 test "the longest trip fits a phone" {
   set_time_limit(120s)
   var map = Level("Longest")
