@@ -8,6 +8,7 @@ most=1000000000
 costs=$(stet eval site/src/rules/long_maps.tests --cost <<'END'
 line_with_bypasses().meetings.size
 drawn(each(Order.all), each(1, 2, 4, 30)).meetings.size
+trips_with_a_drop(each(Order.all), each(1, 2, 4, 30))
 END
 )
 

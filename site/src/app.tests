@@ -63,8 +63,10 @@ test "the largest map can be opened and edited" {
   expect helpers.first_sight(tab).starts_with("50 s") and tab.count(css(".sightline")) == 200
   expect tab.texts(css(".cover.attackers"))[1..3]
     == ["Covered", "Exposed in Room 51 at 50 s from Room 71, with no covered route."]
+  expect helpers.round_trips(tab).size == 12
   helpers.choose(tab, "Room 2")
   tab.click("Attackers start here")
+  expect helpers.round_trips(tab)[10] == "F Room 119, attackers: 117 s out, 117 s home: 234 s"
   expect helpers.first_contact(tab) == "59 s: Both teams reach Room 61 together"
   tab.drag(helpers.walls("Room 2"), helpers.walls("Room 50"))
   expect helpers.position(tab, "Room 2") == helpers.position(tab, "Room 50")

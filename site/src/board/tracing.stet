@@ -40,7 +40,10 @@ fn trail_path(trail: Trail, is_leg: Bool) -> Text {
     share = if at == trail.steps.size - 1 { trail.last_share } else { 1.0 }
     shape = sketch.shapes.corridors.get(step.corridor) else continue
     var curve = shape.along(step).between(0.0, share)
-    if is_leg { curve = curve.moved(curve.direction_at(0.5).turned_left(), leg_offset) }
+    if is_leg {
+      curve = curve.moved(curve.direction_at(0.5).turned_left(), leg_offset)
+    }
+
     parts.push(curve.svg())
   }
 

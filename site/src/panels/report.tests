@@ -137,9 +137,34 @@ fn expect_cover(tab: BrowserTab, list: [Corridor], layout: Layout) {
   for at, line in lines { expect line.ends_with(endings[at]) }
 }
 
+// Fastest routes may tie, so a line has to fit one of them.
+fn expect_round_trips(tab: BrowserTab, list: [Corridor], layout: Layout) {
+  var choices = List<List<(Text, Text)>>()
+  for goal in layout.objectives {
+    for (team, place) in [("attackers", layout.attackers), ("defenders", layout.defenders)] {
+      start = place else continue
+      out = model.least_time(list, start, goal) else continue
+      if start == goal { continue }
+      opening = " R{goal}, {team}: {wording.seconds(out)} out, "
+      walks = model.every_walk(list, start, goal).filter(it => it.time == out)
+      choices.push(walks.map(walk => match model.time_home(list, walk.used, start, goal) {
+        some(home) => ("{opening}{wording.seconds(home)} home", ": {wording.seconds(out + home)}")
+        none => ("{opening}down a drop", ": no way home")
+      }))
+    }
+  }
+
+  lines = helpers.round_trips(tab)
+  expect lines.size == choices.size
+  for at, line in lines {
+    expect choices[at].any(((legs, whole)) => line.contains(legs) and line.ends_with(whole))
+  }
+}
+
 test "the figures of any map that's opened match the model" (drawn: Sketch) {
   set_time_limit(180s)
   tab = open_tab("/#map={exchange.to_code(level_of(drawn.layout()))}")
   expect_figures(tab, drawn.list(), drawn.layout())
   expect_cover(tab, drawn.list(), drawn.layout())
+  expect_round_trips(tab, drawn.list(), drawn.layout())
 }

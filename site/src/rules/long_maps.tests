@@ -4,6 +4,7 @@ import ./corridors { Corridor, Seconds, TravelTime }
 import ./forecast { Forecast }
 import ./level { Layout }
 import ./model { hall }
+import ./round_trips
 import ./sightlines { Sightline, SightlineId }
 
 fn tenths(count: Int) -> TravelTime {
@@ -45,7 +46,20 @@ pub type Order = outward | inward | slowest_first | shuffled
 
 // A line of rooms, and as many more corridors as are allowed, each of which goes up to `reach`
 // rooms further. If that's 1, every room is a chokepoint.
-pub fn drawn(order: Order, reach: Int) -> Forecast {
+pub fn drawn(order: Order, reach: Int) -> Forecast { forecast_of(corridors_drawn(order, reach)) }
+
+// The same with a drop that every fastest route takes, so that each way home has to be searched
+// for.
+pub fn trips_with_a_drop(order: Order, reach: Int) -> Int {
+  var list = corridors_drawn(order, reach)
+  spare = list.find_where(it => it.time != 1) else panic("there are more than the line's")
+  list[spare] = model.drop(1, 4, 0.1)
+  trips = round_trips.all(forecast_of(list))
+  expect trips.count(it => it.home is :other_way(_)) == 12
+  trips.size
+}
+
+fn corridors_drawn(order: Order, reach: Int) -> List<Corridor> {
   var rng = random.new(reach), list = List.filled_by(119, room => hall(room, room + 1))
   while list.size < level.max_corridors {
     from = rng.below(119)
@@ -60,5 +74,5 @@ pub fn drawn(order: Order, reach: Int) -> Forecast {
     :shuffled => rng.shuffle(edit list)
   }
 
-  forecast_of(list)
+  list
 }
