@@ -1,12 +1,14 @@
-// What a designer relies on about sightlines, said in terms of the paths that players could take,
-// and not of the arrival times that the forecast works from. Nothing here runs.
+// What a designer relies on about sightlines and round trips, said in terms of the paths that
+// players could take, and not of the arrival times that the forecast works from. Nothing here runs.
 import ./corridors { RoomId, Step }
 import ./cover { Threat, is_best_covered, is_covered, is_watched, threat_to }
 import ./forecast { Forecast }
 import ./level { Layout }
 import ./race { Team }
+import ./round_trips { RoundTrip }
 import ./routes { duration, is_passable, leads }
 import ./sightlines { Sightline, SightlineId }
+import ./trails
 
 pub spec fn start_of(outlook: Forecast, team: Team) -> RoomId? {
   if team == :attackers { outlook.layout.attackers } else { outlook.layout.defenders }
@@ -112,5 +114,53 @@ pub proof fn sightlines_change_no_other_figure(
         and after.objectives == before.objectives
         and after.rotations == before.rotations
     }
+  }
+}
+
+// However the way home was chosen, both legs can really be walked, and neither climbs a drop.
+pub proof fn no_round_trip_climbs_a_drop(outlook: Forecast, trip: RoundTrip) {
+  require round_trips.all(outlook).has(trip)
+  claim takes(outlook, trip.team, trip.out.steps, trip.objective)
+  claim is_passable(outlook.layout.corridors, trip.out.steps)
+  claim start_of(outlook, trip.team) is some(start) and match trip.home {
+    :same_way(back) | :other_way(back) => leads(
+      outlook.race.steps, back.steps, trip.objective, start,
+    ) and is_passable(outlook.layout.corridors, back.steps)
+    :no_way => every path: List<Step> { not leads(outlook.race.steps, path, trip.objective, start) }
+  }
+
+  if start_of(outlook, trip.team) is some(start) {
+    spec by_id = outlook.layout.corridors
+    routes.never_climbs_a_drop(by_id, outlook.race.steps, trip.out.steps, start, trip.objective)
+    if trip.home.route() is some(back) {
+      routes.never_climbs_a_drop(by_id, outlook.race.steps, back.steps, trip.objective, start)
+    }
+  }
+}
+
+// A line's three times are those of the steps that are traced when it's clicked.
+pub proof fn a_round_trip_adds_up(outlook: Forecast, trip: RoundTrip) {
+  require round_trips.all(outlook).has(trip)
+  claim if trails.behind(outlook, :round_trip(trip.team, trip.objective)) returns traced {
+    traced.size >= 1
+      and traced[0].steps == trip.out.steps
+      and trip.out.time == duration(traced[0].steps)
+      and (every it in traced { it.team == trip.team and it.time == duration(it.steps) })
+      and match trip.home {
+        :same_way(back) | :other_way(back) => traced.size == 2
+          and traced[1].steps == back.steps
+          and back.time == duration(traced[1].steps)
+          and trip.time() is some(time)
+          and time == trip.out.time + back.time
+        :no_way => traced.size == 1 and trip.time() is none
+      }
+  }
+}
+
+// Of several routes that tie, it's the one that the team's time traces.
+pub proof fn a_round_trip_goes_out_as_traced(outlook: Forecast, trip: RoundTrip) {
+  require round_trips.all(outlook).has(trip)
+  claim if trails.behind(outlook, :fastest(trip.team, trip.objective)) returns traced {
+    traced.size == 1 and traced[0].steps == trip.out.steps
   }
 }

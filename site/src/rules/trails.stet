@@ -30,8 +30,7 @@ pub fn behind(outlook: Forecast, topic: Topic) -> List<Trail> {
       found.routes.flat_map(route => along(team, route))
     }
     :cover(team, objective) => along(team, (outlook.cover(team, objective) else return []).route())
-    :round_trip(team, room) => {
-      objective = outlook.objectives.first_where(it => it.room == room) else return []
+    :round_trip(team, objective) => {
       trip = round_trips.to(outlook, team, objective) else return []
       along(team, trip.out) + along(team, trip.home.route())
     }
