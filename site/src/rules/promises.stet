@@ -133,6 +133,7 @@ pub proof fn no_round_trip_climbs_a_drop(outlook: Forecast, trip: RoundTrip) {
     spec by_id = outlook.layout.corridors
     routes.never_climbs_a_drop(by_id, outlook.race.steps, trip.out.steps, start, trip.objective)
     if trip.home.route() is some(back) {
+      // The way home is made of legal steps too, so the same lemma covers it.
       routes.never_climbs_a_drop(by_id, outlook.race.steps, back.steps, trip.objective, start)
     }
   }
