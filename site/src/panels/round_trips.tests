@@ -3,8 +3,9 @@ import test_tabs { BrowserTab, css, open_tab }
 import ../helpers {
   choose, depot, depot_with, first_contact, mill, open_map, round_trips, set_time,
 }
+import ../rules/corridors { Corridor }
 import ../rules/level { Level, Spot }
-import ../rules/model
+import ../rules/model { drop, hall, ladder }
 
 with test_tabs
 
@@ -103,6 +104,63 @@ test "of two routes that tie, a trip takes the one that the team's time traces" 
   expect spelled_out(tab) == [out, "16 s", home, "16 s"]
 }
 
+// The attackers start in the first room, and the second is the objective.
+fn drawn(rooms: [Str], list: [Corridor]) -> Level {
+  var map = Level("Drawn")
+  for at, room in rooms {
+    _ = map.add_room(Spot { x: at / 2 * 300, y: at % 2 * 300 }, room)
+  }
+
+  for corridor in list { map.add_corridor(corridor) }
+  map.toggle_start(:attackers, 1)
+  map.toggle_objective(2)
+  map
+}
+
+// The well, with its corridors drawn in each order that there is.
+fn each_well(list: List<Corridor>, first: List<Corridor> = []) -> List<Level> {
+  if list.is_empty() { return [drawn(["Top", "Flag", "Stair"], first)] }
+  list.flat_map(next => each_well(list.filter(it => it != next), first: first + [next]))
+}
+
+fn traced_arrival(tab: BrowserTab) -> List<Text> {
+  tab.click(css(".team-row.attackers .finding:first-child"))
+  spelled_out(tab)
+}
+
+test "of two routes out that tie, a team takes the one with the quicker trip" {
+  tab = open_map(each_well([ladder(2, 1, 20, 4), hall(1, 3, 2), hall(3, 2, 2)])[each(0..6)])
+  expect round_trips(tab) == ["A Flag, attackers: 4 s out, 4 s home: 8 s"]
+  expect traced_arrival(tab) == ["Top → Stair → Flag", "4 s"]
+}
+
+test "a slower route out isn't taken, however quick its trip" {
+  tab = open_map(each_well([ladder(2, 1, 20, 4), hall(1, 3, 2.01), hall(3, 2, 2)])[0])
+  expect round_trips(tab) == ["A Flag, attackers: 4 s out, 20 s home: 24 s"]
+}
+
+test "a drop that ties with a ladder is taken, since it frees the way home" {
+  list: List<Corridor> = [ladder(2, 1, 20, 4), hall(1, 3, 2.01), hall(3, 2, 2), drop(1, 2, 4)]
+  tab = open_map(each_well(list)[each(0..24)])
+  expect round_trips(tab) == [
+    "A Flag, attackers: 4 s out, 4.01 s home by another way, as a drop can’t be climbed: 8.01 s",
+  ]
+  click_line(tab, 1)
+  expect spelled_out(tab) == ["Top → Flag", "4 s", "Flag → Stair → Top", "4.01 s"]
+}
+
+test "an exposure is on the route that the trip takes" {
+  var map = drawn(
+    ["Top", "Flag", "Stair", "Ledge", "Post"],
+    [hall(1, 4, 2), ladder(2, 4, 20, 2), hall(1, 3, 2), hall(3, 2, 2)],
+  )
+  map.toggle_start(:defenders, 5)
+  for room in [3, 4] { map.add_sightline(5, room) }
+  tab = open_map(map)
+  expect traced_arrival(tab) == ["Top → Stair → Flag", "4 s"]
+  expect tab.texts(css(".cover")) == ["Exposed in Stair at 2 s from Post, with no covered route."]
+}
+
 test "sightlines make no difference" {
   tab = depot_with("Ramp", "Doors")
   expect tab.has_text(css(".cover.attackers"), "A covered route takes 18 s")
@@ -148,7 +206,7 @@ test "the longest trip fits a phone" {
     _ = map.add_room(Spot { x: at % 12 * 220, y: at / 12 * 160 })
   }
 
-  for room in 1..120 { map.add_corridor(model.hall(room, room + 1, 600)) }
+  for room in 1..120 { map.add_corridor(hall(room, room + 1, 600)) }
   map.toggle_start(:attackers, 1)
   map.toggle_objective(120)
   tab = open_map(map)
