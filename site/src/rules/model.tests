@@ -197,3 +197,10 @@ pub fn time_home(list: [Corridor], used: [CorridorId], start: RoomId, goal: Room
   if used.any(id => list[id].kind == :drop) { return least_time(list, goal, start) }
   every_walk(list, goal, start).first_where(walk => walk.used == used.reversed())?.time
 }
+
+// The least time home after going out by any of the fastest walks.
+pub fn least_time_home(list: [Corridor], start: RoomId, goal: RoomId) -> Int? {
+  out = least_time(list, start, goal)
+  tied = every_walk(list, start, goal).filter(walk => walk.time == out)
+  tied.filter_map(walk => time_home(list, walk.used, start, goal)).min()
+}

@@ -5,8 +5,8 @@ import ./cover { Threat, is_best_covered, is_covered, is_watched, threat_to }
 import ./forecast { Forecast }
 import ./level { Layout }
 import ./race { Team }
-import ./round_trips { RoundTrip }
-import ./routes { duration, is_passable, leads }
+import ./round_trips { RoundTrip, WayHome, is_way_home }
+import ./routes { Route, duration, is_passable, is_route, leads }
 import ./sightlines { Sightline, SightlineId }
 import ./trails
 
@@ -164,4 +164,19 @@ pub proof fn a_round_trip_goes_out_as_traced(outlook: Forecast, trip: RoundTrip)
   claim if trails.behind(outlook, :fastest(trip.team, trip.objective)) returns traced {
     traced.size == 1 and traced[0].steps == trip.out.steps
   }
+}
+
+// No other route out that's just as fast gets the team home sooner. With `round_trips.to`'s claims,
+// that leaves a trip just one possible time, which the order of the corridors has no part in.
+pub proof fn no_tied_route_has_a_quicker_trip(
+  outlook: Forecast,
+  trip: RoundTrip,
+  start: RoomId,
+  out: Route,
+  home: WayHome,
+) {
+  require round_trips.all(outlook).has(trip) and start_of(outlook, trip.team) == start
+  require is_route(outlook.race.steps, out, start, trip.objective) and out.time == trip.out.time
+  require is_way_home(outlook, home, out, start, trip.objective)
+  claim if home.route() is some(back) { trip.home.route() is some(own) and own.time <= back.time }
 }

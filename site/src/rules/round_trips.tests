@@ -1,5 +1,7 @@
+import random
+import ./corridors { Kind }
 import ./level { Layout }
-import ./model { Sketch, drop, hall, ladder }
+import ./model { Sample, Sketch, drop, hall, ladder }
 
 // The attackers start in room 0, and room 1 is the objective.
 fn trip_on(list: [Corridor]) -> RoundTrip {
@@ -54,6 +56,7 @@ test "the round trips match the model, in order" (sketch: Sketch) {
       // Of routes that tie, the one that counts is the one that the objective's card traces.
       used = corridors_of(outlook.objectives[at].access(team).route else panic("it has a time"))
       home = model.time_home(list, used, start, goal)
+      expect home == model.least_time_home(list, start, goal)
       is_same_way = used.all(id => list[id].kind != :drop)
       expected.push((goal, team, out, home, home.map(time => out + time), is_same_way))
     }
@@ -69,4 +72,30 @@ test "the round trips match the model, in order" (sketch: Sketch) {
       it.home is :same_way(_),
     )
   )
+}
+
+// Generated maps seldom have a tie that matters, so on these most routes out tie.
+test "on maps full of ties, each trip is the model's quickest, in whatever order it's drawn" {
+  set_time_limit(60s)
+  var dice = random.new(26), choices = 0
+  for _ in 0..1000 {
+    var list = model.sampled(List.filled_by(10, _ => Sample {
+      from: dice.below(6),
+      to: dice.below(6),
+      kind: [Kind.corridor, :ladder, :ladder, :ladder, :drop][dice.below(5)],
+      time: 1 + dice.below(2),
+      time_down: 1 + dice.below(4),
+    }))
+
+    out = model.least_time(list, 0, 1) else continue
+    quickest = model.least_time_home(list, 0, 1).map(home => out + home)
+    tied = model.every_walk(list, 0, 1).filter(walk => walk.time == out)
+    if Set.of(tied.map(walk => model.time_home(list, walk.used, 0, 1))).size > 1 { choices += 1 }
+    for _ in 0..4 {
+      dice.shuffle(edit list)
+      expect trip_on(list).time() == quickest
+    }
+  }
+
+  expect choices > 100
 }
