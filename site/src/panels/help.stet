@@ -9,7 +9,7 @@ table Term   | word: Str      | meaning: Str {
   head_start | "Head start"   | "How much sooner one team reaches an objective than the other."
   approaches | "Approaches"   | "The most routes that share no corridor. They may share a room."
   chokepoint | "Chokepoint"   | "A room whose removal would cut a team off from an objective."
-  round_trip | "Round trip"   | "Out to an objective by the fastest route, and home the same way. A team that went down a drop takes its fastest way home, if it has one."
+  round_trip | "Round trip"   | "Out to an objective by the fastest route, and home the same way. A team that went down a drop takes its fastest way home, if it has one. Of routes out that tie, it takes the one with the quickest trip."
   drop       | "Drop"         | "It goes one way only, in the direction of its arrows."
   ladder     | "Ladder"       | "It has a time up and a time down, and narrows toward its top."
   sightline  | "Sightline"    | "The arc with an eye. Its two rooms see each other, but nobody walks along it."

@@ -2,13 +2,14 @@
 import ./approaches { Approaches, are_all_there_are, separate_approaches }
 import ./chokepoints { is_chokepoint }
 import ./contact { can_touch_before }
-import ./corridors { Hundredths, RoomId, Step, is_legal, legal_steps }
+import ./corridors { Hundredths, RoomId, Step, is_legal }
 import ./cover { Cover, are_all_covers }
 import ./level { Layout }
 import ./meetings { Meeting, covers, has_met_by, has_them_all, is_at_the_front, is_real }
 import ./race { Race, Team, is_fastest }
-import ./routes { Route, is_best, is_passable, leads }
+import ./routes { Route, Spread, is_best, is_passable, leads }
 import ./sightings { Sighting, are_all_sightings, shows_at }
+import ./ties { wins_its_ties }
 
 // How one team can get to one objective.
 pub data Access {
@@ -36,6 +37,17 @@ pub type Forecast {
   claim every step: Step { @race.steps.has(step) == is_legal(@layout.corridors, step) }
   claim is_fastest(@race.steps, @layout.attackers, @race.attackers)
   claim is_fastest(@race.steps, @layout.defenders, @race.defenders)
+  claim if @layout.attackers is some(start) {
+    wins_its_ties(@layout.corridors, @race.steps, start, @race.attackers)
+  }
+  claim if @layout.defenders is some(start) {
+    wins_its_ties(@layout.corridors, @race.steps, start, @race.defenders)
+  }
+  // An arrival time, a round trip and an exposure all go by the same route.
+  claim every it in @objectives {
+    it.attackers.route == @race.attackers.routes.get(it.room)
+      and it.defenders.route == @race.defenders.routes.get(it.room)
+  }
   claim @objectives.map(it => it.room) == @layout.objectives
   claim every it in @objectives {
     keeps_the_rules(@race.steps, @layout.attackers, it.room, it.attackers)
@@ -89,11 +101,11 @@ pub spec fn are_all_rotations(steps: [Step], rooms: [RoomId], list: [Rotation]) 
 pub fn Forecast.new(layout: Layout) -> Forecast {
   claim identical(result.layout, layout)
 
-  both = Race(legal_steps(layout.corridors), layout.attackers, layout.defenders)
+  both = Race(layout.corridors, layout.attackers, layout.defenders)
   objectives = layout.objectives.map(room => Objective {
     room,
-    attackers: access_to(both.steps, layout.attackers, room),
-    defenders: access_to(both.steps, layout.defenders, room),
+    attackers: access_to(both.steps, layout.attackers, both.attackers, room),
+    defenders: access_to(both.steps, layout.defenders, both.defenders, room),
   })
 
   (lines, goals) = (layout.sightlines, layout.objectives)
@@ -109,12 +121,14 @@ pub fn Forecast.new(layout: Layout) -> Forecast {
   }
 }
 
-fn access_to(steps: [Step], start: RoomId?, end: RoomId) -> Access {
-  claim keeps_the_rules(steps, start, end, result)
+fn access_to(steps: [Step], start: RoomId?, spread: Spread, end: RoomId) -> Access {
+  claim if is_fastest(steps, start, spread) {
+    keeps_the_rules(steps, start, end, result) and result.route == spread.routes.get(end)
+  }
 
   from = start else return Access {}
   Access {
-    route: routes.fastest(steps, from, end),
+    route: spread.routes.get(end),
     approaches: if from == end { Approaches {} } else { separate_approaches(steps, from, end) },
     chokepoints: chokepoints.chokepoints(steps, from, end),
   }

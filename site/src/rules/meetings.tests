@@ -2,9 +2,7 @@ import ./corridors { Corridor, legal_steps }
 import ./model { Sample, drop, hall, ladder }
 
 // The attackers start in room 0, and the defenders in room 1.
-fn meetings_in(list: [Corridor]) -> List<Meeting> {
-  meetings(Race(legal_steps(model.numbered(list)), 0, 1))
-}
+fn meetings_in(list: [Corridor]) -> List<Meeting> { meetings(Race(model.numbered(list), 0, 1)) }
 
 test "teams meet partway along a corridor, nearer to the end that's entered later" {
   expect meetings_in([hall(0, 2, 2), hall(1, 2, 8)]) == [
@@ -46,10 +44,10 @@ test "nobody meets halfway down a drop" {
 }
 
 test "teams that start together meet at once, and teams that are apart never do" {
-  steps = legal_steps(model.numbered([hall(0, 2)]))
-  expect meetings(Race(steps, 0, 0)) == [Meeting { time: 0, place: :room(0) }]
-  expect meetings(Race(steps, 0, 1)).is_empty()
-  expect meetings(Race(steps, 0, none)).is_empty()
+  by_id = model.numbered([hall(0, 2)])
+  expect meetings(Race(by_id, 0, 0)) == [Meeting { time: 0, place: :room(0) }]
+  expect meetings(Race(by_id, 0, 1)).is_empty()
+  expect meetings(Race(by_id, 0, none)).is_empty()
 }
 
 // Whether the ground that one team could have covered by this time touches the other's.

@@ -1,6 +1,8 @@
 // Both teams spreading out from their starting rooms at the same moment.
-import ./corridors { Hundredths, RoomId, Step, has_one_time_each_way }
-import ./routes { Spread, is_consistent, is_unbeaten, is_walkable, spread_from }
+import ./corridors { Corridor, CorridorId, Hundredths, RoomId, Step }
+import ./corridors { has_one_time_each_way, is_legal, legal_steps }
+import ./routes { Spread, is_consistent, is_unbeaten, is_walkable }
+import ./ties { best_spread, wins_its_ties }
 
 pub table Team | label: Str {
   attackers    | "Attackers"
@@ -30,16 +32,18 @@ pub spec fn is_fastest(steps: [Step], start: RoomId?, spread: Spread) -> Bool {
   is_walkable(steps, room, spread) and is_unbeaten(steps, room, spread)
 }
 
-pub fn Race.new(steps: List<Step>, attackers: RoomId?, defenders: RoomId?) -> Race {
-  proved require has_one_time_each_way(steps)
-  claim result.steps == steps
-  claim is_fastest(steps, attackers, result.attackers)
-  claim is_fastest(steps, defenders, result.defenders)
+pub fn Race.new(by_id: Map<CorridorId, Corridor>, attackers: RoomId?, defenders: RoomId?) -> Race {
+  claim every step: Step { result.steps.has(step) == is_legal(by_id, step) }
+  claim is_fastest(result.steps, attackers, result.attackers)
+  claim is_fastest(result.steps, defenders, result.defenders)
+  claim if attackers is some(start) { wins_its_ties(by_id, result.steps, start, result.attackers) }
+  claim if defenders is some(start) { wins_its_ties(by_id, result.steps, start, result.defenders) }
 
+  steps = legal_steps(by_id)
   Race {
     steps,
-    attackers: if attackers is some(start) { spread_from(steps, start) } else { Spread {} },
-    defenders: if defenders is some(start) { spread_from(steps, start) } else { Spread {} },
+    attackers: if attackers is some(start) { best_spread(by_id, steps, start) } else { Spread {} },
+    defenders: if defenders is some(start) { best_spread(by_id, steps, start) } else { Spread {} },
   }
 }
 

@@ -4,6 +4,7 @@ import ./corridors { Corridor, CorridorId, Hundredths, RoomId, Step }
 import ./forecast { Forecast }
 import ./race { Team }
 import ./routes { Route, is_best, is_reachable, is_route, leads }
+import ./ties
 
 // A team comes home the way it came, unless that would climb a drop.
 pub type WayHome = same_way(Route) | other_way(Route) | no_way
@@ -81,6 +82,7 @@ pub fn to(outlook: Forecast, team: Team, room: RoomId) -> RoundTrip? {
       and trip.objective == room
       and place is some(from)
       and is_best(outlook.race.steps, trip.out, from, room)
+      and outlook.race.route_to(team, room) == trip.out
       and is_way_home(outlook, trip.home, trip.out, from, room)
   }
 
@@ -117,17 +119,9 @@ fn retraced(outlook: Forecast, path: [Step], start: RoomId, end: RoomId) -> Rout
     invariant retraces(back.steps, path[left..])
     invariant not has_a_drop(outlook.layout.corridors, path[left..])
 
-    used =
-      outlook.layout.corridors.get(step.corridor) else panic("a route keeps to the map's corridors")
-    time = if step.from == used.from { try used.time_back() } else { used.time }
-    back.steps.push(Step {
-      corridor: step.corridor,
-      from: step.to,
-      to: step.from,
-      time: time.units,
-    })
-
-    back.time += time.units
+    time = try ties.time_back(outlook.layout.corridors, step)
+    back.steps.push(Step { corridor: step.corridor, from: step.to, to: step.from, time })
+    back.time += time
   }
 
   back

@@ -1,15 +1,14 @@
-import ./corridors { legal_steps }
 import ./model { Sample, Sketch, hall }
 
 test "a team sets out when it gets to a corridor, and stops at the other team" {
-  both = Race(legal_steps(model.numbered([hall(0, 2, 2), hall(2, 1, 8)])), 0, 1)
+  both = Race(model.numbered([hall(0, 2, 2), hall(2, 1, 8)]), 0, 1)
   [attack, defense] = advances(both)[1] else panic("both teams enter this corridor")
   expect [100, 400, 900].map(now => attack.share_at(now)) == [0.0, 0.25, 0.375]
   expect [100, 400, 900].map(now => defense.share_at(now)) == [0.125, 0.5, 0.625]
 }
 
 test "the colors fill each corridor, and change just where a meeting is" (samples: List<Sample>) {
-  both = Race(legal_steps(model.numbered(model.sampled(samples))), 0, 1)
+  both = Race(model.numbered(model.sampled(samples)), 0, 1)
   found = meetings.meetings(both)
   for id, list in advances(both) {
     expect (list[0].limit + (list.get(1)?.limit else 0.0) - 1.0).abs() < 1e-9
