@@ -161,6 +161,44 @@ test "an exposure is on the route that the trip takes" {
   expect tab.texts(css(".cover")) == ["Exposed in Stair at 2 s from Post, with no covered route."]
 }
 
+fn copied_link(tab: BrowserTab) -> Text {
+  tab.click("Copy link")
+  (_, some(fragment)) = (tab.copied() else "").cut('#') else panic("the link has a map")
+  "/#{fragment}"
+}
+
+// Deletes a corridor and draws it again, which changes only its place in the map's order.
+fn redraw(tab: BrowserTab, from: Str, to: Str, seconds: Str) {
+  choose(tab, "Corridor from {from} to {to}")
+  helpers.from_menu(tab, ["Delete", "Corridor tool"])
+  for room in [from, to] { choose(tab, room) }
+  tab.click("Select tool")
+  set_time(tab, from, to, seconds)
+}
+
+test "a link shows what its sender saw, even if the same map is saved in another order" {
+  (map, from, seconds) = each(
+    (drawn(["Yard", "Roof"], [hall(1, 2, 6), ladder(1, 2, 6, 2)]), "Yard", "6"),
+    (drawn(["Yard", "Roof", "Left", "Right"], two_ways_up), "Left", "2"),
+  )
+  sender = open_map(map)
+  var sent = List<(Text, List<Text>)>()
+  for round in 0..2 {
+    if round == 1 { redraw(sender, from, "Roof", seconds) }
+    expect round_trips(sender)[0].ends_with(": 8 s")
+    sent.push((copied_link(sender), traced_arrival(sender)))
+    sender.press("escape")
+  }
+
+  friend = open_tab("/", browser: "friend")
+  for (link, traced) in sent + sent {
+    friend.visit(link)
+    expect round_trips(friend) == round_trips(sender) and traced_arrival(friend) == traced
+  }
+}
+
+const two_ways_up: List<Corridor> = [hall(1, 3, 2), hall(1, 4, 2), hall(3, 2, 2), hall(4, 2, 2)]
+
 test "sightlines make no difference" {
   tab = depot_with("Ramp", "Doors")
   expect tab.has_text(css(".cover.attackers"), "A covered route takes 18 s")
