@@ -138,7 +138,7 @@ pub fn Shelf.open(edit self, id: MapId) {
 }
 
 pub fn Shelf.add(edit self, map: Level) {
-  claim @maps == old @maps + [map] and @open_map() == map
+  claim @maps == old @maps + [map] and identical(@open_map(), map)
   claim @ids == old @ids + [@open_id()] and @open_id() >= old @next_id
 
   @maps.push(map)
@@ -149,7 +149,7 @@ pub fn Shelf.add(edit self, map: Level) {
 
 // Opens a map from outside, without making a second copy of one that's here already.
 pub fn Shelf.bring_in(edit self, map: Level) {
-  claim @open_map() == map
+  claim identical(@open_map(), map)
   claim @maps == old @maps or @maps == old @maps + [map]
   claim every id in old @ids { @get(id) == old @get(id) }
 
