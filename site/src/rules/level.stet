@@ -110,6 +110,17 @@ pub fn Level.layout(self) -> Layout {
   }
 }
 
+// Unlike `==`, this minds the order that the pieces were drawn in, which settles ties in the report.
+pub fn Level.is_just_like(self, other: Level) -> Bool {
+  claim result == identical(self, other)
+
+  proof maps_go_by_entries()
+  self == other
+    and @rooms.keys() == other.rooms.keys()
+    and @corridors.keys() == other.corridors.keys()
+    and @sightlines.keys() == other.sightlines.keys()
+}
+
 pub fn Level.title(self) -> Text {
   if @name.is_blank() { "Untitled map" } else { @name.trim() }
 }

@@ -153,7 +153,7 @@ pub fn Shelf.bring_in(edit self, map: Level) {
   claim @maps == old @maps or @maps == old @maps + [map]
   claim every id in old @ids { @get(id) == old @get(id) }
 
-  if @maps.find(map) is some(at) { @open_at = at } else { @add(map) }
+  if @maps.find_where(it => it.is_just_like(map)) is some(at) { @open_at = at } else { @add(map) }
 }
 
 // Saves an edit, and returns the id that it's saved under. If another tab has changed or deleted
