@@ -81,9 +81,55 @@ def routes_read_from_start_to_end(tab, names):
     ], (names, seen)
 
 
+# Each name, and whether it reads from right to left. The last few hold characters that change the
+# direction of the text after them, or end a paragraph.
+ODD_NAMES = {
+    "Quay": False, "404": False, "Old מזח": False, "桟橋": False, "٤٢": False,
+    "ميناء": True, "מזח": True, "رصيف 2!": True, "7 מחסן": True, "גשר B": True, "(قبو)": True,
+    "ދޮރު": True, "\U0001e900\U0001e901": True,
+    "\u202eLoft": True, "Pier\u2067": False, "\u2069\u2069נמל": True, "גג\u2029בור": True,
+}
+
+
+def check_every_line(tab, names):
+    for line in lines(tab, ".report, .inspector, #map", names):
+        assert line["seen"] == line["written"], (names, [it["letter"] for it in line["seen"]])
+        for piece in line["seen"]:
+            if piece["name"] >= 0:
+                name = names[piece["name"]]
+                assert piece["goesLeft"] in (None, ODD_NAMES[name]), f"{name} reads the wrong way"
+
+
+def every_line_keeps_its_order(tab, names):
+    """The map has a line of each kind that names a room. The last room is a trap."""
+    corridors = [
+        {"from": 1, "to": 2, "time": 3},
+        {"from": 2, "to": 3, "kind": "ladder", "time": 6, "time_down": 2},
+        {"from": 3, "to": 4, "time": 2},
+        {"from": 2, "to": 4, "kind": "drop", "time": 9},
+        {"from": 1, "to": 5, "kind": "drop", "time": 1},
+    ]
+    sightlines = [[1, {"from": 2, "to": 4}], [2, {"from": 1, "to": 3, "is_blocked": True}]]
+    show(tab, level("", names, corridors, attackers=1, defenders=4, objectives=[3, 4], sightlines=sightlines))
+    for section, finding in enumerate([".round-trips", ".front-line", ".sightlines", None, None], 1):
+        tab.click(f"[role=tab]:nth-child({section})")
+        if finding:
+            tab.click(f"{finding} .finding")
+        tab.choose([".way-corridor", ".way-ladder", ".way-drop", ".sightline", ".room"][section - 1])
+        check_every_line(tab, names)
+    tab.click(".tool-corridor")
+    tab.choose(".room")
+    check_every_line(tab, names)
+
+
 with Browser() as browser:
     tab = browser.open()
     for names in [ENGLISH, ARABIC, HEBREW]:
         routes_read_from_start_to_end(tab, names)
         for at in range(3):
             routes_read_from_start_to_end(tab, names[:at] + [ENGLISH[at]] + names[at + 1:])
+
+    # Each name takes each room's place.
+    odd = list(ODD_NAMES)
+    for at in range(len(odd)):
+        every_line_keeps_its_order(tab, (odd + odd)[at:at + 5])
