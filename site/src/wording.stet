@@ -1,4 +1,5 @@
 // How the page words its figures.
+import ./names
 import ./rules/corridors { Corridor, Hundredths, Step }
 import ./rules/cover { Cover, Exposure }
 import ./rules/forecast { CutOff, HeadStart }
@@ -26,6 +27,7 @@ pub fn seconds(time: Hundredths) -> Text { "{figure(time)} s" }
 expect [0, 5, 450, 1125, 2000].map(time => seconds(time))
   == ["0 s", "0.05 s", "4.5 s", "11.25 s", "20 s"]
 
+// This is only spoken, so its names need no isolating.
 pub fn corridor_name(map: Level, corridor: Corridor) -> Text {
   "{corridor.kind.label} from {map.room_name(corridor.from)} to {map.room_name(corridor.to)}"
 }
@@ -37,12 +39,12 @@ pub fn corridor_label(corridor: Corridor) -> Text {
 }
 
 pub fn sightline_name(map: Level, line: Sightline) -> Text {
-  "Sightline between {map.room_name(line.from)} and {map.room_name(line.to)}"
+  "Sightline between {names.room(map, line.from)} and {names.room(map, line.to)}"
 }
 
 pub fn posts(map: Level, sighting: Sighting) -> Text {
   (attack, defense) = (sighting.attackers.room, sighting.defenders.room)
-  "Attackers in {map.room_name(attack)}, defenders in {map.room_name(defense)}"
+  "Attackers in {names.room(map, attack)}, defenders in {names.room(map, defense)}"
 }
 
 pub fn lead(first: (Team, Hundredths)?) -> Text {
@@ -52,13 +54,13 @@ pub fn lead(first: (Team, Hundredths)?) -> Text {
 
 pub fn place(map: Level, where_they_meet: Place) -> Text {
   match where_they_meet {
-    :room(room) => "Both teams reach {map.room_name(room)} together"
+    :room(room) => "Both teams reach {names.room(map, room)} together"
     :head_on(step, share) => {
-      (from, to) = (map.room_name(step.from), map.room_name(step.to))
+      (from, to) = (names.room(map, step.from), names.room(map, step.to))
       "{percent(share)}% of the way from {from} to {to}"
     }
     :landing(step, team) =>
-      "{team.label} drop from {map.room_name(step.from)} into {map.room_name(step.to)}"
+      "{team.label} drop from {names.room(map, step.from)} into {names.room(map, step.to)}"
   }
 }
 
@@ -90,7 +92,7 @@ pub fn cover_line(map: Level, found: Cover) -> Text {
 }
 
 fn exposed(map: Level, it: Exposure) -> Text {
-  "Exposed in {map.room_name(it.room)} at {seconds(it.time)} from {map.room_name(it.watcher)}"
+  "Exposed in {names.room(map, it.room)} at {seconds(it.time)} from {names.room(map, it.watcher)}"
 }
 
 pub fn legs(trip: RoundTrip) -> Text {
@@ -106,9 +108,9 @@ pub fn legs(trip: RoundTrip) -> Text {
 pub fn cut_off(map: Level, cuts: [CutOff]) -> Text {
   var parts = List<Text>()
   for team in Team.all {
-    names = cuts.filter(cut => cut.team == team).map(cut => map.room_name(cut.objective))
-    if not names.is_empty() {
-      parts.push("the {team.name} can’t reach {names.join(" or ")}")
+    sites = cuts.filter(cut => cut.team == team).map(cut => names.room(map, cut.objective))
+    if not sites.is_empty() {
+      parts.push("the {team.name} can’t reach {sites.join(" or ")}")
     }
   }
 
@@ -117,7 +119,7 @@ pub fn cut_off(map: Level, cuts: [CutOff]) -> Text {
 
 pub fn rooms_along(map: Level, steps: [Step]) -> Text {
   first = steps.first() else return ""
-  "{map.room_name(first.from)} → {steps.map(step => map.room_name(step.to)).join(" → ")}"
+  "{names.room(map, first.from)} → {steps.map(step => names.room(map, step.to)).join(" → ")}"
 }
 
 pub fn problem(kind: Problem) -> Text {

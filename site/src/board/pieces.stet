@@ -1,4 +1,5 @@
 // The rooms, corridors and sightlines on the board.
+import ../names
 import ../rules/corridors { RoomId }
 import ../rules/race { Team }
 import ../state/editor { Piece }
@@ -90,7 +91,7 @@ pub view RoomPiece(shape: RoomShape) {
       <Tag color="chokepoint" label="Chokepoint" y={if @color == "both" { -38 } else { 38 }}/>
     }
     <Outline class="walls" shape={shape} padding={0.0}/>
-    <text class="name" y="-9">{shape.label}</text>
+    <text class="name" y="-9">{names.isolated(shape.label)}</text>
     for team in Team.all {
       <ArrivalTime team={team} room={shape.id}/>
       if sketch.map.start(team) == shape.id { <StartTag team={team}/> }

@@ -1,6 +1,7 @@
 // A table of both teams' arrival times in every room.
 import fields
 import extra/data_table
+import ../names
 import ../rules/corridors { Hundredths, RoomId }
 import ../state/editor
 import ../state/sketch
@@ -51,7 +52,9 @@ pub view Arrivals() {
   >
     view cell(row, field) {
       match field {
-        "room" => <button class="link" on.click={editor.select(:room(row.id))}>{row.room}</button>
+        "room" => <button class="link" on.click={editor.select(:room(row.id))}>
+          {names.isolated(row.room)}
+        </button>
         "attackers" => <span class="attackers">{time_or_dash(row.attackers)}</span>
         "defenders" => <span class="defenders">{time_or_dash(row.defenders)}</span>
         else => "{time_or_dash(row.gap)}"

@@ -1,6 +1,7 @@
 // The strip below the board, which edits the selected room, corridor or sightline.
 import icons { Icon }
 import widgets/toasts
+import ../names
 import ../rules/corridors { CorridorId, Kind, RoomId, Seconds, TravelTime }
 import ../rules/race { Team }
 import ../rules/sightlines { SightlineId }
@@ -38,7 +39,7 @@ view Hint() {
   <div>
     <p class="hint">
       if tools.first_end is some(room) {
-        "From {sketch.map.room_name(room)} to where? Choose a room, or bare ground for a new one."
+        "From {names.room(sketch.map, room)} to where? Choose a room, or bare ground for a new one."
       } else {
         {toolbar.instructions(tools.tool)}
       }
@@ -57,6 +58,7 @@ view RoomFields(id: RoomId) {
     "Room name"
     <input
       id="room-name"
+      dir="auto"
       maxlength="40"
       autocomplete="off"
       placeholder="Room {id}"
@@ -94,7 +96,7 @@ fn leave_name(event: KeyEvent, is_untouched: Bool) {
 
 view CorridorFields(id: CorridorId) {
   corridor = sketch.map.corridors.get(id) else return
-  (from, to) = (sketch.map.room_name(corridor.from), sketch.map.room_name(corridor.to))
+  (from, to) = (names.room(sketch.map, corridor.from), names.room(sketch.map, corridor.to))
 
   <div class="field kind">
     <span class="ends">

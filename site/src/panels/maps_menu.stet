@@ -2,6 +2,7 @@
 import icons { Icon }
 import widgets/dialog
 import widgets/menus { Menu, MenuItem, RadioItem, Submenu }
+import ../names
 import ../rules/examples
 import ../rules/level { Level }
 import ../rules/shelf { MapId }
@@ -14,7 +15,7 @@ pub view MapsMenu() {
     view label() { "Maps"<Icon name={icons.chevron_down}/> }
     for at, id in library.stored.ids key id {
       <RadioItem checked={id == library.open_id} on.click={library.open(id)}>
-        {library.stored.maps[at].title()}
+        {names.title(library.stored.maps[at])}
       </RadioItem>
     }
     <hr/>
@@ -34,7 +35,7 @@ pub view MapsMenu() {
 action ask_to_delete(id: MapId, map: Level) {
   skip if running
 
-  question = "Delete “{map.title()}”?"
+  question = "Delete “{names.title(map)}”?"
   if await dialog.confirm(
     question,
     "This can’t be undone.",

@@ -1,5 +1,6 @@
 // The race to each objective, the rotations between them, the chokepoints and the round trips.
 import icons { Icon }
+import ../names
 import ../rules/corridors { RoomId }
 import ../rules/forecast { Objective }
 import ../rules/race { Team }
@@ -120,7 +121,7 @@ view Chokepoints() {
       for room, cuts in sketch.chokepoints key room {
         <li>
           <Finding topic={:chokepoint(room)}>
-            <b class="chokepoint-name">{sketch.map.room_name(room)}</b>
+            <b class="chokepoint-name">{names.room(sketch.map, room)}</b>
             <span class="grows note">{wording.cut_off(sketch.map, cuts)}</span>
           </Finding>
           <Details topic={:chokepoint(room)}/>
@@ -158,5 +159,5 @@ view RoundTrips() {
 
 view Site(room: RoomId) {
   <span class="letter">{sketch.map.objective_letter(room) else ""}</span>
-  " {sketch.map.room_name(room)}"
+  " {names.room(sketch.map, room)}"
 }

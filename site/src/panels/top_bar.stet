@@ -19,6 +19,7 @@ pub view TopBar() {
       class="map-name"
       aria-label="Map name"
       placeholder="Untitled map"
+      dir="auto"
       maxlength="60"
       autocomplete="off"
       key={library.open_id}

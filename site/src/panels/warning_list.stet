@@ -1,5 +1,6 @@
 // The report's list of likely mistakes.
 import icons { Icon }
+import ../names
 import ../rules/warnings { warnings_for }
 import ../state/editor
 import ../state/sketch
@@ -26,7 +27,7 @@ pub view WarningList() {
         <button class="plain finding" on.click={editor.select(:room(warning.room))}>
           <span class="warning"><Icon name={icons.triangle_alert}/></span>
           <span class="grows">
-            <strong>{sketch.map.room_name(warning.room)}</strong>
+            <strong>{names.room(sketch.map, warning.room)}</strong>
             " {wording.problem(warning.problem)}"
           </span>
         </button>

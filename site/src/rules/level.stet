@@ -110,7 +110,8 @@ pub fn Level.layout(self) -> Layout {
   }
 }
 
-// Unlike `==`, this minds the order that the pieces were drawn in, which settles ties in the report.
+// Unlike `==`, this minds the order that the pieces were drawn in, which settles ties in the
+// report.
 pub fn Level.is_just_like(self, other: Level) -> Bool {
   claim result == identical(self, other)
 

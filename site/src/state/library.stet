@@ -1,6 +1,7 @@
 // The saved maps, and which of them this tab has open.
 import storage
 import widgets/toasts
+import ../names
 import ../rules/examples
 import ../rules/level { Level }
 import ../rules/shelf { MapId, Shelf }
@@ -67,7 +68,10 @@ pub fn remove(id: MapId, seen: Level) {
   })
 
   if @stored.ids.has(id) {
-    toasts.show("“{seen.title()}” has just been changed, so it wasn’t deleted.", kind: :warning)
+    toasts.show(
+      "“{names.title(seen)}” has just been changed, so it wasn’t deleted.",
+      kind: :warning,
+    )
   } else {
     sketch.forget_history(id)
   }
@@ -115,7 +119,7 @@ fn catch_up() {
   // A map that has just been damaged is missing too, and has a notice of its own.
   if @open_id != before.open_id() and @damaged.all(text => known_damage.has(text)) {
     toasts.show(
-      "“{before.open_map().title()}” was deleted in another tab.",
+      "“{names.title(before.open_map())}” was deleted in another tab.",
       kind: :warning,
       duration: 0s,
     )
