@@ -162,3 +162,17 @@ pub fn open_saved(maps: [Level], open_at: Int) -> BrowserTab {
   earlier.close()
   test_tabs.open_tab("/")
 }
+
+// The names of all the maps in the browser's storage, sorted, whichever keys they're under.
+pub fn stored_names(tab: BrowserTab) -> List<Text> {
+  var names = List<Text>()
+  for key in tab.stored_keys(:unsent) {
+    text = tab.stored(:unsent, key) else continue
+    for part in text.split_text(`{"name":"`) {
+      (name, some(rest)) = part.cut('"') else continue
+      if rest.starts_with(`,"rooms"`) { names.push(name) }
+    }
+  }
+
+  names.sorted()
+}

@@ -1,6 +1,8 @@
 // Work that the browser's storage has no room for.
+import random
 import test_tabs { BrowserTab, css, open_tab }
 import ../helpers { duel, from_menu, mine, open_saved, saved_titles, set_west_hall, showing }
+import ../helpers { enter, stored_names }
 import ../rules/exchange
 
 with test_tabs
@@ -8,8 +10,9 @@ with test_tabs
 fn warns(tab: BrowserTab) -> Bool { tab.count(css("[role=alert]"), showing: "isn’t saved") == 1 }
 
 fn dismiss_all(tab: BrowserTab) {
-  dismiss = css("[role=alert] button, .toast button")
-  while tab.count(dismiss) > 0 { tab.click(dismiss) }
+  for dismiss in [css("[role=alert] button"), css(".toast:first-child button")] {
+    while tab.count(dismiss) > 0 { tab.click(dismiss) }
+  }
 }
 
 test "with the storage full, a tab keeps saying so, and saves once there's room" {
@@ -35,4 +38,59 @@ test "with the storage full, a tab keeps saying so, and saves once there's room"
   first.click("Redo")
   first.reload()
   expect showing(first) == "Mine at 155 s" and saved_titles(first) == ["Mine"]
+}
+
+type Move = rename | follow_link | open_another | delete | fill | make_room
+
+const moves: List<Move> = Move.all + [:rename, :rename, :fill]
+
+// Each edit gives its map a new name, so `work` names every version that mustn't be lost.
+fn rename(tab: BrowserTab, edit work: List<Text>, name: Str) {
+  replaced = tab.value("Map name")
+  enter(tab, "Map name", name)
+  work.retain(it => it != replaced)
+  work.push(name)
+}
+
+test "as the storage fills and empties, a tab warns just when it has unsaved work, and loses none" {
+  set_time_limit(120s)
+  var dice = random.new(each(1..=6)), is_full = false
+  var work: List<Text> = ["A", "B", "C"]
+  tabs = [open_saved(work.map(name => duel(name, 4, 10)), 0), open_tab("/")]
+  for turn in 0..30 {
+    (tab, move, name) = (tabs[dice.below(2)], moves[dice.below(moves.size)], "Turn {turn}")
+    count = saved_titles(tab).size
+    match move {
+      :rename => rename(tab, edit work, name)
+      :follow_link => {
+        tab.visit("/#map={exchange.to_code(duel(name, 4, 10))}")
+        work.push(name)
+      }
+      :open_another =>
+        from_menu(tab, ["Maps", css("[role=menuitemradio]:nth-child({1 + dice.below(count)})")])
+      // An empty map would take the place of the last one.
+      :delete => if count > 2 {
+        deleted = tab.value("Map name")
+        from_menu(tab, ["Maps", "Delete this map…", "Delete map"])
+        work.retain(it => it != deleted)
+      }
+      :fill | :make_room => {
+        is_full = move == :fill
+        for it in tabs { it.set_storage_full(is_full) }
+      }
+    }
+
+    if move == :rename and not is_full { expect not warns(tab) }
+    for it in tabs {
+      dismiss_all(it)
+      expect warns(it) == (saved_titles(it).sorted() != stored_names(it))
+    }
+  }
+
+  for at, tab in tabs {
+    tab.set_storage_full(false)
+    rename(tab, edit work, "Last {at}")
+  }
+
+  expect stored_names(tabs[0]) == work.sorted() and not tabs.any(tab => warns(tab))
 }
