@@ -163,10 +163,11 @@ pub fn Shelf.save(edit self, id: MapId, before: Level, after: Level) -> MapId {
   claim if old @get(id) == before {
     result == id and @ids == old @ids and @open_at == old @open_at
   } else {
-    not (old @ids).has(result)
+    not (old @ids).has(result) and result >= old @next_id
   }
 
-  claim every other in old @ids { other == result or @get(other) == old @get(other) }
+  claim @next_id >= old @next_id
+  claim every other in old @ids { other == result or identical(@get(other), old @get(other)) }
 
   if @ids.find(id) is some(at) and @maps[at] == before {
     @maps[at] = after
@@ -181,7 +182,7 @@ pub fn Shelf.save(edit self, id: MapId, before: Level, after: Level) -> MapId {
 // place.
 pub fn Shelf.remove(edit self, id: MapId, seen: Level) {
   claim if old @get(id) == seen { not @ids.has(id) } else { identical(self, old self) }
-  claim every other in old @ids { other == id or @get(other) == old @get(other) }
+  claim every other in old @ids { other == id or identical(@get(other), old @get(other)) }
   claim if old @get(id) == seen { @maps.size == max(old @maps.size - 1, 1) }
 
   at = @ids.find(id) else return
@@ -190,4 +191,106 @@ pub fn Shelf.remove(edit self, id: MapId, seen: Level) {
   _ = @maps.remove(at)
   _ = @ids.remove(at)
   @open_at = min(at, @maps.size - 1)
+}
+
+// Whether the map with that id is here, and in every way like `map`.
+pub fn Shelf.holds(self, id: MapId, map: Level) -> Bool {
+  claim result == (@get(id) is some(own) and identical(own, map))
+
+  @get(id) is some(own) and own.is_just_like(map)
+}
+
+// The maps that have been edited or added since the shelf was `before`, and then those removed.
+pub fn Shelf.changed_since(self, before: Shelf) -> List<Level> {
+  claim every at, id in @ids { before.holds(id, @maps[at]) or result.has(@maps[at]) }
+  claim every at, id in before.ids { @ids.has(id) or result.has(before.maps[at]) }
+
+  var changed = List<Level>()
+  for at, id in @ids {
+    if not before.holds(id, @maps[at]) { changed.push(@maps[at]) }
+  }
+
+  for at, id in before.ids {
+    if not @ids.has(id) { changed.push(before.maps[at]) }
+  }
+
+  changed
+}
+
+// Adds a map that already has an id, and returns that, or a new one if it's taken.
+pub fn Shelf.insert(edit self, id: MapId, map: Level) -> MapId {
+  claim @get(result) == map and not (old @ids).has(result)
+  claim if (old @ids).has(id) { result >= old @next_id } else { result == id }
+  claim @next_id >= old @next_id
+  claim every other in old @ids { identical(@get(other), old @get(other)) }
+
+  if @ids.has(id) {
+    @add(map)
+    return @open_id()
+  }
+
+  at = @ids.find_where(other => other > id) else @ids.size
+  @maps.insert(at, map)
+  @ids.insert(at, id)
+  @next_id = max(@next_id, id + 1)
+  id
+}
+
+// A tab last saw this shelf as `before`, and has changed that into `after`. This makes the same
+// changes here, beside whatever other tabs have done, and returns the id of the tab's open map.
+pub fn Shelf.redo(edit self, before: Shelf, after: Shelf) -> MapId {
+  // None of the tab's work is lost.
+  claim every at, id in after.ids {
+    before.holds(id, after.maps[at]) or any own in @ids { @get(own) == after.maps[at] }
+  }
+
+  // Nor is any map that the tab hasn't seen, or has left alone.
+  claim every id in old @ids {
+    is_replaced(old self, before, after, id) or @get(id) == old @get(id)
+  }
+
+  @next_id = max(@next_id, max(before.next_id, after.next_id))
+  var open_id = after.open_id()
+  for at, id in after.ids {
+    invariant @next_id >= before.next_id
+    invariant every done in 0..at { is_kept(self, before, after.ids[done], after.maps[done]) }
+    invariant every it in old @ids {
+      (is_replaced(old self, before, after, it) and after.ids[..at].has(it))
+        or identical(@get(it), old @get(it))
+    }
+
+    map = after.maps[at]
+    if before.holds(id, map) { continue }
+    new_id = if before.get(id) is some(seen) { @save(id, seen, map) } else { @insert(id, map) }
+    prove @ids.has(new_id) and @get(new_id) == map and (new_id == id or not before.ids.has(new_id))
+    if at == after.open_at { open_id = new_id }
+  }
+
+  for at, id in before.ids {
+    invariant every done in 0..after.ids.size {
+      is_kept(self, before, after.ids[done], after.maps[done])
+    }
+
+    invariant every it in old @ids {
+      (is_replaced(old self, before, after, it) and (after.ids.has(it) or before.ids[..at].has(it)))
+        or identical(@get(it), old @get(it))
+    }
+
+    if not after.ids.has(id) { @remove(id, before.maps[at]) }
+  }
+
+  open_id
+}
+
+// The tab has edited or deleted the very map that's on the shelf.
+spec fn is_replaced(shelf: Shelf, before: Shelf, after: Shelf, id: MapId) -> Bool {
+  before.get(id) is some(seen) and shelf.get(id) == seen and not after.holds(id, seen)
+}
+
+// If the tab changed the map, it's on the shelf, where none of the tab's other changes can touch
+// it.
+spec fn is_kept(shelf: Shelf, before: Shelf, id: MapId, map: Level) -> Bool {
+  before.holds(id, map) or any own in shelf.ids {
+    shelf.get(own) == map and (own == id or not before.ids.has(own))
+  }
 }
