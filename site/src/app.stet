@@ -10,6 +10,7 @@ import ./panels/report { Report }
 import ./panels/timeline { Timeline }
 import ./panels/toolbar { Toolbar }
 import ./panels/top_bar { TopBar }
+import ./panels/unsaved_notice { UnsavedNotice }
 import ./state/commands
 import ./state/library
 import ./state/set_aside
@@ -38,6 +39,7 @@ view Page() {
         class="board-holder"
         on.files={for file in value { sharing.open_file(file) }}
       >
+        if not library.unsaved.is_empty() { <UnsavedNotice/> }
         <Board/>
       </uploads.DropZone>
       <Inspector/>

@@ -21,7 +21,7 @@ pub type Shelf {
   claim @ids.size == @maps.size and are_in_order(@ids, @next_id)
   claim every method except [drop_damaged] { @damaged == old @damaged }
 
-pub Shelf is Json
+pub Shelf is Json { is_saved = true }
 
 // Ids are given out in order, so none is used twice.
 fn are_in_order(ids: [MapId], next_id: MapId) -> Bool {

@@ -2,33 +2,25 @@
 import storage
 import widgets/toasts
 import ../names
-import ../rules/examples
 import ../rules/level { Level }
 import ../rules/shelf { MapId, Shelf }
 import ./camera
 import ./commands
+import ./disk
 import ./playback
 import ./set_aside
 import ./sketch
 
-// The tabs share this, and its open map is the one that was last opened in any of them. Its area,
-// unlike the usual one, keeps the latest edits if the browser crashes.
-live slot = storage.slot(
-  "maps",
-  Shelf(examples.foundry),
-  from_text: read_shelf,
-  area: :unsent,
-  on.outside_change: catch_up(),
-)
-
-// This never gives none, since the slot would then overwrite the text that it last set aside.
-fn read_shelf(text: Str) -> Shelf? { shelf.from_text(text) }
+live other_tabs = storage.watch(disk.key, on.outside_change: catch_up())
 
 const tab_key = "open-map"
 
-// The same maps, with this tab's own open.
-pub var stored = opened_at(Storage.get(:session, tab_key)?.to_int() else @slot.value.open_id())
+// The maps as this tab has them, with its own open, and with any work that it couldn't save.
+pub var stored = opened_at(Storage.get(:session, tab_key)?.to_int() else disk.saved.open_id())
 pub live open_id = @stored.open_id()
+
+// This compares the tab with the storage, so no failed save can go unmarked.
+pub live unsaved = @stored.changed_since(disk.saved)
 
 // All the saved work that couldn't be read.
 pub live damaged = set_aside.texts + @stored.damaged.filter(text => not set_aside.texts.has(text))
@@ -43,15 +35,15 @@ task remember_for_reload {
 }
 
 fn opened_at(id: MapId) -> Shelf {
-  var newest = copy @slot.value
+  var newest = copy disk.saved
   newest.open(id)
   newest
 }
 
 pub fn save(before: Level, after: Level) {
-  id = @open_id
-  saved_as = change(it => it.save(id, before, after))
-  @stored = opened_at(saved_as)
+  _ = @stored.save(@open_id, before, after)
+  catch_up()
+  write(disk.saved.open_id())
 }
 
 pub fn open(id: MapId) {
@@ -84,40 +76,52 @@ pub fn duplicate() {
 }
 
 pub fn discard(texts: [Text]) {
-  change(it => it.drop_damaged(texts))
-  @stored = opened_at(@open_id)
+  catch_up()
+  @stored.drop_damaged(texts)
+  write(disk.saved.open_id())
   set_aside.remove(texts)
 }
 
-// Damaged text leaves the shelf once it has been set aside, and not before.
-fn change<R: Owned>(make_change: pure fn(edit Shelf) -> R) -> R {
-  safe = copy set_aside.texts
-  @slot.change(it => {
-    it.drop_damaged(safe)
-    make_change(edit it)
-  })
+fn change(make_change: fn(edit Shelf)) {
+  catch_up()
+  make_change(edit @stored)
+  write(@open_id)
 }
 
-fn switch_maps(make_change: pure fn(edit Shelf)) {
+fn switch_maps(make_change: fn(edit Shelf)) {
   change(make_change)
-  @stored = @slot.value
   start_afresh()
 }
 
-// Takes in what other tabs have done. If this tab hadn't heard of that when it makes a change of
-// its own, this runs first.
+// Saves all that's unsaved. Damaged text leaves the shelf once it has been set aside, and not
+// before.
+fn write(last_opened: MapId) {
+  @stored.drop_damaged(set_aside.texts)
+  var wanted = copy @stored
+  wanted.open(last_opened)
+  disk.write(wanted)
+}
+
+// Takes in what other tabs have done, and keeps this tab's unsaved work beside that. A tab may not
+// have heard of it yet, so this also comes before each save.
 fn catch_up() {
-  known_damage = copy @damaged
-  before = replace(edit @stored, opened_at(@open_id))
+  last_seen = copy disk.saved
+  if not disk.read_again() { return }
+
+  // Another tab may have set the new damage aside already, so that doesn't make it old.
+  old_damage = last_seen.damaged + set_aside.texts.filter(text => not disk.saved.damaged.has(text))
+  before = replace(edit @stored, disk.saved)
+  shown = @stored.redo(last_seen, before)
+  @stored.open(shown)
   set_aside.add(@stored.damaged)
   for at, id in before.ids {
-    if @stored.get(id) == before.maps[at] { continue }
+    if @stored.holds(id, before.maps[at]) { continue }
     sketch.forget_history(id)
     if at == before.open_at { start_afresh() }
   }
 
   // A map that has just been damaged is missing too, and has a notice of its own.
-  if @open_id != before.open_id() and @damaged.all(text => known_damage.has(text)) {
+  if @open_id != shown and @damaged.all(text => old_damage.has(text)) {
     toasts.show(
       "“{names.title(before.open_map())}” was deleted in another tab.",
       kind: :warning,
