@@ -148,7 +148,12 @@ class Tab:
         self.run(f"(it => {{ {steps} }})({element}); new Promise(requestAnimationFrame)")
 
     def click(self, selector):
-        self.act_on(selector, "it.click()")
+        self.act_on(selector, "it.scrollIntoView({block: 'nearest'})")
+        box = self.run(f"document.querySelector({json.dumps(selector)}).getBoundingClientRect().toJSON()")
+        x, y = box["x"] + box["width"] / 2, box["y"] + box["height"] / 2
+        for step in ["mousePressed", "mouseReleased"]:
+            self.call("Input.dispatchMouseEvent", type=step, x=x, y=y, button="left", clickCount=1)
+        self.run("new Promise(requestAnimationFrame)")
 
     def choose(self, piece):
         """Selects a piece on the board."""
