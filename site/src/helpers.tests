@@ -163,11 +163,16 @@ pub fn open_saved(maps: [Level], open_at: Int) -> BrowserTab {
   test_tabs.open_tab("/")
 }
 
-// The names of all the maps in the browser's storage, sorted, whichever keys they're under.
+// Each key that has maps, with its text. The list comes first.
+pub fn stored_maps(tab: BrowserTab) -> Map<Text, Text> {
+  keys = tab.stored_keys(:unsent).filter(key => key == "maps" or key.starts_with("maps/"))
+  Map.of(keys.sorted(), key => (key, tab.stored(:unsent, key) else ""))
+}
+
+// The names of all the maps in the browser's storage, sorted.
 pub fn stored_names(tab: BrowserTab) -> List<Text> {
   var names = List<Text>()
-  for key in tab.stored_keys(:unsent) {
-    text = tab.stored(:unsent, key) else continue
+  for _, text in stored_maps(tab) {
     for part in text.split_text(`{"name":"`) {
       (name, some(rest)) = part.cut('"') else continue
       if rest.starts_with(`,"rooms"`) { names.push(name) }

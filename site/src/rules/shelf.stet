@@ -30,8 +30,8 @@ fn are_in_order(ids: [MapId], next_id: MapId) -> Bool {
   }
 }
 
-pub fn Shelf.new(first: Level) -> Shelf {
-  Shelf { maps: [first], open_at: 0, ids: [0], next_id: 1 }
+pub fn Shelf.new(first: Level, id: MapId = 0) -> Shelf {
+  Shelf { maps: [first], open_at: 0, ids: [id], next_id: id + 1 }
 }
 
 // The stored text, split into parts that can each be read or not. Older text has no ids.
@@ -115,6 +115,18 @@ pub fn Shelf.drop_damaged(edit self, texts: [Text]) {
   claim every text in old @damaged { @damaged.has(text) != texts.has(text) }
 
   @damaged.retain(text => not texts.has(text))
+}
+
+pub fn Shelf.with_damaged(take self, texts: [Text]) -> Shelf {
+  Shelf { ..self, damaged: @damaged + texts }
+}
+
+// Two tabs that add a map at the same moment would give both the next id. So each first skips a
+// random number of ids.
+pub fn Shelf.skip_ids(edit self, count: u32) {
+  claim identical(self, Shelf { ..old self, next_id: @next_id })
+
+  @next_id += count
 }
 
 pub fn Shelf.get(self, id: MapId) -> read Level? { @maps[try @ids.find(id)] }
@@ -217,9 +229,27 @@ pub fn Shelf.changed_since(self, before: Shelf) -> List<Level> {
   changed
 }
 
+// This shelf's maps and damaged text, as far as `other` still has them, and as it has them now.
+// It's none if that leaves no map.
+pub fn Shelf.as_in(self, other: Shelf) -> Shelf? {
+  claim every id in @ids { result?.get(id) == other.get(id) }
+
+  var maps = List<Level>(), ids = List<MapId>()
+  for id in @ids {
+    maps.push(other.get(id) else continue)
+    ids.push(id)
+  }
+
+  if maps.is_empty() { return none }
+  damaged = @damaged.filter(text => other.damaged.has(text))
+  var rest = Shelf { maps, open_at: 0, ids, next_id: @next_id, damaged }
+  rest.open(@open_id())
+  rest
+}
+
 // Adds a map that already has an id, and returns that, or a new one if it's taken.
 pub fn Shelf.insert(edit self, id: MapId, map: Level) -> MapId {
-  claim @get(result) == map and not (old @ids).has(result)
+  claim identical(@get(result), some(map)) and not (old @ids).has(result)
   claim if (old @ids).has(id) { result >= old @next_id } else { result == id }
   claim @next_id >= old @next_id
   claim every other in old @ids { identical(@get(other), old @get(other)) }
@@ -238,7 +268,7 @@ pub fn Shelf.insert(edit self, id: MapId, map: Level) -> MapId {
 
 // A tab last saw this shelf as `before`, and has changed that into `after`. This makes the same
 // changes here, beside whatever other tabs have done, and returns the id of the tab's open map.
-pub fn Shelf.redo(edit self, before: Shelf, after: Shelf) -> MapId {
+pub fn Shelf.redo(edit self, before: Shelf, after: Shelf, skipped_ids: u32) -> MapId {
   // None of the tab's work is lost.
   claim every at, id in after.ids {
     before.holds(id, after.maps[at]) or any own in @ids { @get(own) == after.maps[at] }
@@ -249,7 +279,7 @@ pub fn Shelf.redo(edit self, before: Shelf, after: Shelf) -> MapId {
     is_replaced(old self, before, after, id) or @get(id) == old @get(id)
   }
 
-  @next_id = max(@next_id, max(before.next_id, after.next_id))
+  @next_id = max(@next_id, max(before.next_id, after.next_id)) + skipped_ids
   var open_id = after.open_id()
   for at, id in after.ids {
     invariant @next_id >= before.next_id

@@ -50,6 +50,18 @@ test "one damaged map leaves the others, and is offered until it's discarded" {
   expect saved_titles(tab) == ["Foundry", "Mine"] and not has_notice(tab)
 }
 
+test "a damaged map that has its own key is offered in the same way" {
+  tab = open_saved([mine], 0)
+  tab.visit("/#map={exchange.to_code(theirs)}")
+  damaged = with_zero(exchange.to_file(theirs))
+  tab.store(:unsent, helpers.stored_maps(tab).keys()[1], damaged, is_heard: each(true, false))
+  tab.reload()
+  expect showing(tab) == "Mine at 7 s" and downloaded(tab) == damaged
+  from_menu(tab, ["Discard", "Discard for good"])
+  tab.reload()
+  expect saved_titles(tab) == ["Mine"] and not has_notice(tab)
+}
+
 test "text that can't be split into maps is offered whole" {
   tab = open_saved([foundry, mine, theirs], 2)
   cut_short: Text = stored_text(tab).first_bytes(700)
@@ -188,20 +200,32 @@ test "through any run of damage, each readable map stays listed and all the rest
     // The stored text is then sound again, with a map whose name is new.
     tab.visit("/#map={exchange.to_code(helpers.duel("Round {round}", 4, 10))}")
     var titles = saved_titles(tab)
-    text = stored_text(tab)
-    maps = json.parse(text).at("maps").list(it => it.json())
-    victim = dice.below(maps.size)
     harm = if round == 0 { first_harm } else { Harm.all[dice.below(Harm.all.size)] }
-    (damaged, part) = harmed(text, maps[victim], harm, edit dice)
-    if part == damaged {
-      titles = ["Foundry"]
-    } else if part is not none {
-      _ = titles.remove(victim)
+
+    // Any map may be harmed, in the list or under its own key. Only the list has other fields.
+    stored = helpers.stored_maps(tab)
+    in_list = json.parse(stored["maps"]).at("maps").list(it => it.json())
+    victim = dice.below(if harm == :bad_field { in_list.size } else { titles.size })
+    key: Text = if victim < in_list.size {
+      "maps"
+    } else {
+      stored.keys().first_where(it => stored[it].contains("\"name\":\"{titles[victim]}\""))
+        else panic("it's saved")
     }
 
-    if part is some(lost) { unreadable.push(lost) }
+    text = stored[key]
+    (damaged, part) = harmed(text, in_list.get(victim) else text, harm, edit dice)
+    if part is some(lost) {
+      unreadable.push(lost)
+      if key == "maps" and (lost == damaged or in_list.size == 1) {
+        titles.remove_range(0, in_list.size)
+        titles.insert(0, "Foundry")
+      } else {
+        _ = titles.remove(victim)
+      }
+    }
 
-    tab.store(:unsent, "maps", damaged, is_heard: discovery == :heard)
+    tab.store(:unsent, key, damaged, is_heard: discovery == :heard)
     match discovery {
       :heard => {}
       :reloaded => tab.reload()

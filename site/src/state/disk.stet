@@ -1,29 +1,89 @@
-// The maps as the browser's storage has them.
+// The maps as the browser's storage has them. The tabs share these keys. Their area, unlike the
+// usual one, keeps the latest edits if the browser crashes.
 import json
-import ../rules/examples
-import ../rules/shelf { Shelf }
+import ../rules/exchange
+import ../rules/shelf { MapId, Shelf }
+import ../rules/stock { Stock, Write }
 
-// The tabs share this. Its area, unlike the usual one, keeps the latest edits if the browser
-// crashes.
-pub const key = "maps"
+// This is the list's key, and it begins each map's.
+pub const prefix = "maps"
+const own_prefix = "{prefix}/"
+const last_opened_key = "last-opened"
 
-var text = Storage.get(:unsent, key)
+// Stands for an empty list, since a missing one has the example.
+const no_list = "none"
 
-// Its open map is the one that was last opened in any tab.
-pub var saved = shelf_in(@text)
+// Each key's text as this tab last saw it, so that only those that have changed are read again.
+var texts = stored_texts()
+var found = updated(Stock {}, Map(), @texts)
 
-fn shelf_in(found: Text?) -> Shelf { shelf.from_text(found else return Shelf(examples.foundry)) }
+pub live saved = @found.shelf()
+
+fn stored_texts() -> Map<Text, Text> {
+  keys = Storage.keys(:unsent).filter(key => key == prefix or key.starts_with(own_prefix))
+  Map.of_pairs(keys.filter_map(key => (key, try Storage.get(:unsent, key))))
+}
+
+fn updated(take known: Stock, before: Map<Text, Text>, after: Map<Text, Text>) -> Stock {
+  for key in before.keys() + after.keys().filter(it => not before.has(it)) {
+    text = after.get(key)
+    if text == before.get(key) { continue }
+    if key == prefix {
+      known.list = match text {
+        none => Stock {}.list
+        some(it) => if it == no_list { none } else { shelf.from_text(it) }
+      }
+    } else if key.strip_prefix(own_prefix)?.to_int() is some(id) {
+      known.apply(:erase(id))
+      file = text else continue
+      if exchange.from_file(file) is some(map) {
+        known.maps[id] = map
+      } else {
+        known.damaged[id] = file
+      }
+    }
+  }
+
+  known
+}
 
 // Returns false if the storage is as this tab last saw it.
 pub fn read_again() -> Bool {
-  newest = Storage.get(:unsent, key)
-  if newest == @text { return false }
-  (@text, @saved) = (newest, shelf_in(newest))
+  newest = stored_texts()
+  if newest == @texts { return false }
+  @found = updated(@found, @texts, newest)
+  @texts = newest
   true
 }
 
-// If there's no room, `saved` stays as it was.
+// Whatever there's no room for stays in `saved` as it was.
 pub fn write(wanted: Shelf) {
-  newest = json.encode(wanted)
-  if Storage.set(:unsent, key, newest) { (@text, @saved) = (newest, wanted) }
+  var refused = List<Write>()
+  for it in @found.writes_for(wanted) {
+    if not try_to(it) { refused.push(it) }
+  }
+
+  // A later write may have made room.
+  for it in refused { _ = try_to(it) }
 }
+
+fn try_to(change: Write) -> Bool {
+  (key, text): (Text, Text?) = match change {
+    :put(id, map) => ("{own_prefix}{id}", exchange.to_file(map))
+    :erase(id) => ("{own_prefix}{id}", none)
+    :list(list) => (prefix, list.map(it => json.encode(it)) else no_list)
+  }
+
+  if not Storage.set(:unsent, key, text) { return false }
+  if text is some(it) { @texts[key] = it } else { _ = @texts.swap_remove(key) }
+  @found.apply(change)
+  true
+}
+
+// Earlier versions kept this in the list.
+pub fn last_opened() -> MapId {
+  Storage.get(:unsent, last_opened_key)?.to_int() else @saved.open_id()
+}
+
+// If this is refused, a new tab shows a map that was opened earlier.
+pub fn set_last_opened(id: MapId) { _ = Storage.set(:unsent, last_opened_key, "{id}") }

@@ -11,12 +11,12 @@ import ./playback
 import ./set_aside
 import ./sketch
 
-live other_tabs = storage.watch(disk.key, on.outside_change: catch_up())
+live other_tabs = storage.watch(disk.prefix, on.outside_change: catch_up())
 
 const tab_key = "open-map"
 
 // The maps as this tab has them, with its own open, and with any work that it couldn't save.
-pub var stored = opened_at(Storage.get(:session, tab_key)?.to_int() else disk.saved.open_id())
+pub var stored = opened_at(Storage.get(:session, tab_key)?.to_int() else disk.last_opened())
 pub live open_id = @stored.open_id()
 
 // This compares the tab with the storage, so no failed save can go unmarked.
@@ -43,7 +43,7 @@ fn opened_at(id: MapId) -> Shelf {
 pub fn save(before: Level, after: Level) {
   _ = @stored.save(@open_id, before, after)
   catch_up()
-  write(disk.saved.open_id())
+  write()
 }
 
 pub fn open(id: MapId) {
@@ -78,15 +78,19 @@ pub fn duplicate() {
 pub fn discard(texts: [Text]) {
   catch_up()
   @stored.drop_damaged(texts)
-  write(disk.saved.open_id())
+  write()
   set_aside.remove(texts)
 }
 
 fn change(make_change: fn(edit Shelf)) {
   catch_up()
+  @stored.skip_ids(ids_to_skip())
   make_change(edit @stored)
-  write(@open_id)
+  write()
+  disk.set_last_opened(@open_id)
 }
+
+fn ids_to_skip() -> u32 { u32(Random.below(1 << 32)) }
 
 fn switch_maps(make_change: fn(edit Shelf)) {
   change(make_change)
@@ -95,11 +99,9 @@ fn switch_maps(make_change: fn(edit Shelf)) {
 
 // Saves all that's unsaved. Damaged text leaves the shelf once it has been set aside, and not
 // before.
-fn write(last_opened: MapId) {
+fn write() {
   @stored.drop_damaged(set_aside.texts)
-  var wanted = copy @stored
-  wanted.open(last_opened)
-  disk.write(wanted)
+  disk.write(@stored)
 }
 
 // Takes in what other tabs have done, and keeps this tab's unsaved work beside that. A tab may not
@@ -111,7 +113,7 @@ fn catch_up() {
   // Another tab may have set the new damage aside already, so that doesn't make it old.
   old_damage = last_seen.damaged + set_aside.texts.filter(text => not disk.saved.damaged.has(text))
   before = replace(edit @stored, disk.saved)
-  shown = @stored.redo(last_seen, before)
+  shown = @stored.redo(last_seen, before, ids_to_skip())
   @stored.open(shown)
   set_aside.add(@stored.damaged)
   for at, id in before.ids {

@@ -139,9 +139,10 @@ test "whatever is being typed is saved in its own map, however that map is left"
     :open_link => tab.visit("/#map={exchange.to_code(other)}")
   }
 
-  saved = open_tab("/").stored(:unsent, "maps") else panic("something was saved")
-  maps = json.decode<Shelf>(saved).maps
-  expect exchange.to_file(maps[0]).contains(text) and maps[1..].all(it => it == other)
+  saved = helpers.stored_maps(open_tab("/")).values()
+  [own] = json.decode<Shelf>(saved[0]).maps else panic("the list has just the example")
+  expect exchange.to_file(own).contains(text)
+  expect saved[1..].all(it => exchange.from_file(it) == other)
 }
 
 test "Delete in the Maps menu doesn't delete a room behind it" {
@@ -161,13 +162,13 @@ test "no shortcut edits the map from inside a menu or a dialog" {
 
   tab.click("Undo")
   choose(tab, "Market")
-  before = tab.stored(:unsent, "maps")
+  before = helpers.stored_maps(tab)
   from_menu(
     tab,
     each(["Maps"].list(), ["Maps", "Examples"], ["Maps", "Delete this map…"], ["Help"]),
   )
   for command in commands.all.filter(it => it.keys != "escape") {
     tab.press(command.keys.replace("mod", "ctrl"))
-    expect tab.stored(:unsent, "maps") == before
+    expect helpers.stored_maps(tab) == before
   }
 }

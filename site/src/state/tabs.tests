@@ -102,7 +102,7 @@ test "a tab whose map is deleted gives what's being typed to no other, and its n
   expect first.has_text(css(".toast"), "“Mine” was deleted")
   first.reload()
   expect saved_titles(first) is ["Untitled map" | "Theirs"]
-  expect first.stored(:unsent, "maps")?.contains("77") == false
+  expect not helpers.stored_maps(first).any((_, text) => text.contains("77"))
 }
 
 test "work on other maps leaves this tab's selection, view and typing alone" {
@@ -128,13 +128,24 @@ test "a map that another tab edits while its deletion is being confirmed is kept
 
 // Changes the stored text as another tab would, just before this one hears of it.
 fn cross(tab: BrowserTab, from: Str, to: Str) {
-  text = tab.stored(:unsent, "maps") else panic("something was saved")
-  expect text.contains(from)
-  tab.store(:unsent, "maps", text.replace(from, to), is_heard: false)
+  [(key, text)] = helpers.stored_maps(tab)
+      .map((key, text) => (key, text))
+      .filter(it => it.1.contains(from))
+    else panic("one key has that text")
+  tab.store(:unsent, key, text.replace(from, to), is_heard: false)
+}
+
+// Mine and Theirs, with Mine open, either in an earlier version's list or under keys of their own.
+fn open_both(is_in_list: Bool) -> BrowserTab {
+  if is_in_list { return open_saved([mine, theirs], 0) }
+  tab = open_tab("/")
+  for map in [mine, theirs] { tab.visit("/#map={exchange.to_code(map)}") }
+  from_menu(tab, ["Maps", "Foundry", "Maps", "Delete this map…", "Delete map"])
+  tab
 }
 
 test "edits that cross in different maps each stay in their own, and Undo is kept" {
-  tab = open_saved([mine, theirs], 0)
+  tab = open_both(each(true, false))
   set_west_hall(tab, "6")
   cross(tab, `"time":2.00`, `"time":3.00`)
   set_west_hall(tab, "8")
@@ -145,7 +156,7 @@ test "edits that cross in different maps each stay in their own, and Undo is kep
 }
 
 test "an edit or an Undo that crosses an edit of the same map becomes a map of its own" {
-  tab = open_saved([mine, theirs], 0)
+  tab = open_both(each(true, false))
   set_west_hall(tab, "6")
   cross(tab, `"name":"Mine"`, `"name":"Ours"`)
   (button, figure) = each(("Undo", "7 s"), ("Seconds: more", "8.25 s"))
