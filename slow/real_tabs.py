@@ -124,7 +124,41 @@ def full_storage():
         expect((showing(first), menu(first)), ("Mine at 155 s", ["Foundry", "Mine"]))
 
 
-CHECKS = [links_at_once, edit_while_a_link_loads, full_storage]
+def link_after_a_crash():
+    for pause in [1, 20]:
+        with Browser() as browser:
+            set_west_hall(open_map(browser, duel("Mine")), 6)
+            time.sleep(pause)
+            browser.restart(crashes=True)
+            tab = browser.open(link(NORTH))
+            time.sleep(1)
+            for _ in range(2):
+                expect((showing(tab), menu(tab)), ("North at 7 s", ["Foundry", "Mine", "North"]))
+                reload(tab)
+            tab.click("[aria-haspopup=menu]")
+            tab.click("[role=menuitemradio]:nth-child(2)")
+            expect(showing(tab), "Mine at 8 s")
+
+
+def link_to_a_map_that_changed_before_a_crash():
+    with Browser() as browser:
+        open_map(browser, NORTH)
+        browser.restart(crashes=False)
+        delete_open_map(browser.open())
+        time.sleep(1)
+        browser.restart(crashes=True)
+        tab = browser.open(link(NORTH))
+        time.sleep(1)
+        expect((showing(tab), menu(tab)), ("North at 7 s", ["Foundry", "North"]))
+
+
+CHECKS = [
+    links_at_once,
+    edit_while_a_link_loads,
+    full_storage,
+    link_after_a_crash,
+    link_to_a_map_that_changed_before_a_crash,
+]
 
 for check in CHECKS:
     if check.__name__ in sys.argv or len(sys.argv) == 1:

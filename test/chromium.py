@@ -91,6 +91,13 @@ class Browser:
         os.close(self.commands)
         os.close(self.replies)
 
+    def restart(self, crashes):
+        if not crashes:
+            self.send("Browser.close")
+            self.process.wait(30)
+        self.kill()
+        self.start()
+
     def send(self, method, session=None, **params):
         self.count += 1
         message = {"id": self.count, "method": method, "params": params}
