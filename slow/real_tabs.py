@@ -59,6 +59,11 @@ def set_west_hall(tab, seconds):
     tab.act_on(".stepper input", f"it.value = {seconds}; it.dispatchEvent(new Event('change', {{bubbles: true}}))")
 
 
+def open_from_menu(tab, place):
+    tab.click("[aria-haspopup=menu]")
+    tab.click(f"[role=menuitemradio]:nth-child({place})")
+
+
 def delete_open_map(tab):
     tab.click("[aria-haspopup=menu]")
     tab.click("[role=menu] > :last-child")
@@ -135,8 +140,7 @@ def link_after_a_crash():
             for _ in range(2):
                 expect((showing(tab), menu(tab)), ("North at 7 s", ["Foundry", "Mine", "North"]))
                 reload(tab)
-            tab.click("[aria-haspopup=menu]")
-            tab.click("[role=menuitemradio]:nth-child(2)")
+            open_from_menu(tab, 2)
             expect(showing(tab), "Mine at 8 s")
 
 
@@ -152,12 +156,39 @@ def link_to_a_map_that_changed_before_a_crash():
         expect((showing(tab), menu(tab)), ("North at 7 s", ["Foundry", "North"]))
 
 
+def after_a_restart(last_move, address, crashes):
+    with Browser() as browser:
+        open_map(browser, NORTH)
+        browser.restart(crashes=False)
+        last_move(browser.open())
+        time.sleep(1)
+        browser.restart(crashes)
+        tab = browser.open(address)
+        time.sleep(1)
+        first = showing(tab)
+        reload(tab)
+        return first, showing(tab), menu(tab)
+
+
+def a_crash_makes_no_difference():
+    moves = [
+        lambda tab: set_west_hall(tab, 6),
+        lambda tab: open_from_menu(tab, 1),
+        lambda tab: tab.start_loading(link(duel("Up", 6))),
+        delete_open_map,
+    ]
+    for move in moves:
+        for address in ["/", link(NORTH), link(SOUTH)]:
+            expect(after_a_restart(move, address, crashes=True), after_a_restart(move, address, crashes=False))
+
+
 CHECKS = [
     links_at_once,
     edit_while_a_link_loads,
     full_storage,
     link_after_a_crash,
     link_to_a_map_that_changed_before_a_crash,
+    a_crash_makes_no_difference,
 ]
 
 for check in CHECKS:
