@@ -22,6 +22,10 @@ claim before library.discard(_) { dialog.confirm returned true }
 claim before set_aside.remove(_) { dialog.confirm returned true }
 
 view Page() {
+  if library.is_ready { <Workshop/> }
+}
+
+view Workshop() {
   var keys = shortcuts.Listener()
 
   fn run_shortcut(event: KeyEvent) {

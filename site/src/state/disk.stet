@@ -47,6 +47,10 @@ fn updated(take known: Stock, before: Map<Text, Text>, after: Map<Text, Text>) -
   known
 }
 
+// What a crash took is put back a moment after the page opens, and before any file is read. So this
+// reads one that isn't there. slow/real_tabs.py checks that, since no page test can crash.
+pub fn wait_for_recovery() { _ = await Storage.get_file(prefix) }
+
 // Returns false if the storage is as this tab last saw it.
 pub fn read_again() -> Bool {
   newest = stored_texts()

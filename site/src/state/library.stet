@@ -16,7 +16,7 @@ live other_tabs = storage.watch(disk.prefix, on.outside_change: catch_up())
 const tab_key = "open-map"
 
 // The maps as this tab has them, with its own open, and with any work that it couldn't save.
-pub var stored = opened_at(Storage.get(:session, tab_key)?.to_int() else disk.last_opened())
+pub var stored = as_first_shown()
 pub live open_id = @stored.open_id()
 
 // This compares the tab with the storage, so no failed save can go unmarked.
@@ -25,19 +25,30 @@ pub live unsaved = @stored.changed_since(disk.saved)
 // All the saved work that couldn't be read.
 pub live damaged = set_aside.texts + @stored.damaged.filter(text => not set_aside.texts.has(text))
 
-task set_aside_at_start { set_aside.add(@stored.damaged) }
+// Until this is true the storage may be behind, so nothing is shown or brought in.
+pub var is_ready = false
+
+task get_ready {
+  await disk.wait_for_recovery()
+  _ = disk.read_again()
+  @stored = as_first_shown()
+  set_aside.add(@stored.damaged)
+  camera.fit()
+  @is_ready = true
+}
 
 task remember_for_reload {
+  run while @is_ready
   restart on @open_id
 
   // If this is refused, a reload shows the map that was last opened.
   _ = Storage.set(:session, tab_key, "{@open_id}")
 }
 
-fn opened_at(id: MapId) -> Shelf {
-  var newest = copy disk.saved
-  newest.open(id)
-  newest
+fn as_first_shown() -> Shelf {
+  var maps = copy disk.saved
+  maps.open(Storage.get(:session, tab_key)?.to_int() else disk.last_opened())
+  maps
 }
 
 pub fn save(before: Level, after: Level) {
@@ -108,7 +119,7 @@ fn write() {
 // have heard of it yet, so this also comes before each save.
 fn catch_up() {
   last_seen = copy disk.saved
-  if not disk.read_again() { return }
+  if not @is_ready or not disk.read_again() { return }
 
   // Another tab may have set the new damage aside already, so that doesn't make it old.
   old_damage = last_seen.damaged + set_aside.texts.filter(text => not disk.saved.damaged.has(text))

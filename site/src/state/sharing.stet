@@ -34,6 +34,7 @@ pub action copy_link() {
 }
 
 task open_link {
+  run while library.is_ready
   restart on router.fragment()
 
   fragment = router.fragment()
