@@ -156,6 +156,16 @@ def link_to_a_map_that_changed_before_a_crash():
         expect((showing(tab), menu(tab)), ("North at 7 s", ["Foundry", "North"]))
 
 
+def crash_after_links_at_once():
+    maps = [duel(f"Map {number}") for number in range(6)]
+    for _ in range(5):
+        with Browser() as browser:
+            open_together(browser, maps)
+            time.sleep(2)
+            browser.restart(crashes=True)
+            expect(menu(browser.open()), ["Foundry"] + [map["name"] for map in maps])
+
+
 def after_a_restart(last_move, address, crashes):
     with Browser() as browser:
         open_map(browser, NORTH)
@@ -188,6 +198,7 @@ CHECKS = [
     full_storage,
     link_after_a_crash,
     link_to_a_map_that_changed_before_a_crash,
+    crash_after_links_at_once,
     a_crash_makes_no_difference,
 ]
 
