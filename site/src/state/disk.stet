@@ -17,6 +17,8 @@ const no_list = "none"
 var texts = stored_texts()
 var found = updated(Stock {}, Map(), @texts)
 
+var last_write: Moment? = none
+
 pub live saved = @found.shelf()
 
 fn stored_texts() -> Map<Text, Text> {
@@ -57,6 +59,7 @@ pub fn read_again() -> Bool {
   if newest == @texts { return false }
   @found = updated(@found, @texts, newest)
   @texts = newest
+  renew_crash_copy()
   true
 }
 
@@ -78,10 +81,23 @@ fn try_to(change: Write) -> Bool {
     :list(list) => (prefix, list.map(it => json.encode(it)) else no_list)
   }
 
-  if not Storage.set(:unsent, key, text) { return false }
+  if not set(key, text) { return false }
   if text is some(it) { @texts[key] = it } else { _ = @texts.swap_remove(key) }
   @found.apply(change)
   true
+}
+
+// Returns false if there's no room.
+pub fn set(key: Str, text: Str?) -> Bool {
+  @last_write = Clock.now()
+  Storage.set(:unsent, key, text)
+}
+
+// Each write copies the whole area, as this tab sees it, for use after a crash. If that was just
+// now, the copy may lack the save that this tab has only just heard of. Any write makes a new copy,
+// even this one, which removes a key that isn't there and so needs no room.
+fn renew_crash_copy() {
+  if @last_write is some(time) and Clock.now() - time < 5s { _ = set("nothing", none) }
 }
 
 // Earlier versions kept this in the list.
@@ -90,4 +106,4 @@ pub fn last_opened() -> MapId {
 }
 
 // If this is refused, a new tab shows a map that was opened earlier.
-pub fn set_last_opened(id: MapId) { _ = Storage.set(:unsent, last_opened_key, "{id}") }
+pub fn set_last_opened(id: MapId) { _ = set(last_opened_key, "{id}") }

@@ -1,6 +1,7 @@
 // Saved text that couldn't be read. Each piece is kept just as it is, under a key of its own, so
 // that neither a save nor more damage to the maps can touch it.
 import storage
+import ./disk
 
 // The first version of the page used this as a whole key.
 const prefix = "maps.unread"
@@ -19,7 +20,7 @@ pub fn add(pieces: [Text]) {
     if read_all().has(piece) { continue }
     var number = 1
     while keys().has("{prefix}.{number}") { number += 1 }
-    _ = Storage.set(:unsent, "{prefix}.{number}", piece)
+    _ = disk.set("{prefix}.{number}", piece)
   }
 
   @texts = read_all()
@@ -27,9 +28,7 @@ pub fn add(pieces: [Text]) {
 
 pub fn remove(pieces: [Text]) {
   for key in keys() {
-    if Storage.get(:unsent, key) is some(text) and pieces.has(text) {
-      _ = Storage.set(:unsent, key, none)
-    }
+    if Storage.get(:unsent, key) is some(text) and pieces.has(text) { _ = disk.set(key, none) }
   }
 
   @texts = read_all()
