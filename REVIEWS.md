@@ -1,5 +1,8 @@
 # Reviews
 
+The four bugs below have since been fixed, and the owner has answered the questions. README.md has the
+rules as they now stand.
+
 ## 2027-01-08, at f1d2eab
 
 Two bugs, both in Chromium on the built page. No time, count or chokepoint was worked out wrongly.

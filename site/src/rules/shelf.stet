@@ -317,8 +317,7 @@ spec fn is_replaced(shelf: Shelf, before: Shelf, after: Shelf, id: MapId) -> Boo
   before.get(id) is some(seen) and shelf.get(id) == seen and not after.holds(id, seen)
 }
 
-// If the tab changed the map, it's on the shelf, where none of the tab's other changes can touch
-// it.
+// If the tab changed the map, it's on the shelf, out of reach of the tab's other changes.
 spec fn is_kept(shelf: Shelf, before: Shelf, id: MapId, map: Level) -> Bool {
   before.holds(id, map) or any own in shelf.ids {
     shelf.get(own) == map and (own == id or not before.ids.has(own))
