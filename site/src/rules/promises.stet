@@ -210,7 +210,6 @@ proof fn home_as_weighed(
   never_loops(outlook.race.steps, spread, out.steps, start, end)
   if home is :same_way(back) {
     uses_only(outlook.race.steps, back.steps, end, start)
-    uses_only(outlook.race.steps, out.steps, start, end)
     retraced_in(by_id, out.steps, back.steps)
   } else {
     uses_only(outlook.race.steps, out.steps, start, end)

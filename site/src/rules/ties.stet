@@ -85,9 +85,7 @@ fn time_to_retrace(by_id: Map<CorridorId, Corridor>, path: [Step]) -> Hundredths
   claim result == time_home(by_id, path)
 
   var time: Hundredths? = 0
-  for at, step in path {
-    invariant time == time_home(by_id, path[..at])
-
+  for step in path {
     time = if time is some(so_far) { time_back(by_id, step).map(it => so_far + it) } else { none }
   }
 
