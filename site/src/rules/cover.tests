@@ -1,22 +1,8 @@
 import random
 import ./corridors { Corridor, Kind, Seconds }
 import ./forecast { Forecast }
-import ./level { Layout }
+import ./forecast_helpers { forecast_of }
 import ./model { Sample, SightSample, Sketch, drop, hall }
-
-// The attackers start in room 0, and the defenders in room 1.
-fn forecast_of(list: [Corridor], pairs: [(RoomId, RoomId)], objectives: List<RoomId>) -> Forecast {
-  var sightlines = Map<SightlineId, Sightline>()
-  for id, (from, to) in pairs { sightlines[id] = Sightline { from, to } }
-  corridors_by_id = model.numbered(list)
-  Forecast(Layout {
-    corridors: corridors_by_id,
-    attackers: 0,
-    defenders: 1,
-    objectives,
-    sightlines,
-  })
-}
 
 // The attackers' first exposure, and the rooms that their covered route goes through.
 fn attack(outlook: Forecast, goal: RoomId) -> (Exposure?, List<RoomId>?) {
@@ -26,7 +12,11 @@ fn attack(outlook: Forecast, goal: RoomId) -> (Exposure?, List<RoomId>?) {
 
 test "a tie is exposed, and a hundredth sooner isn't" {
   post = Seconds.units(each(199, 200, 201))
-  outlook = forecast_of([hall(0, 2, 2), hall(2, 3), hall(1, 4, post)], [(4, 2)], [3])
+  outlook = forecast_of(
+    [hall(0, 2, 2), hall(2, 3), hall(1, 4, post)],
+    objectives: [3],
+    sightlines: [(4, 2)],
+  )
   expect attack(outlook, 3)
     == if post > 2 {
       (none, some([2, 3].list()))
@@ -36,25 +26,30 @@ test "a tie is exposed, and a hundredth sooner isn't" {
 }
 
 test "a team's start and its goal don't count, but another objective on its way does" {
-  outlook = forecast_of([hall(0, 2), hall(2, 3)], [(1, 0), (1, 2), (1, 3)], [2, 3])
+  outlook =
+    forecast_of([hall(0, 2), hall(2, 3)], objectives: [2, 3], sightlines: [(1, 0), (1, 2), (1, 3)])
   expect attack(outlook, 2) == (none, some([2].list()))
   expect attack(outlook, 3) == (some(Exposure { room: 2, time: 100, watcher: 1 }), none)
 }
 
 test "of two routes that are equally fast, it's enough that either is covered" {
   (seen, hidden) = each((2, 3), (3, 2))
-  outlook = forecast_of([hall(0, 2), hall(2, 4), hall(0, 3), hall(3, 4)], [(1, seen)], [4])
+  outlook = forecast_of(
+    [hall(0, 2), hall(2, 4), hall(0, 3), hall(3, 4)],
+    objectives: [4],
+    sightlines: [(1, seen)],
+  )
   expect attack(outlook, 4) == (none, some([hidden, 4].list()))
 }
 
 test "the watcher that's named is the one that's reached soonest" {
   list = [hall(0, 2, 9), hall(2, 3), drop(1, 4, 5), drop(1, 5, 3), drop(1, 6, 4)]
-  expect attack(forecast_of(list, [(2, 4), (5, 2), (2, 6)], [3]), 3).0
+  expect attack(forecast_of(list, objectives: [3], sightlines: [(2, 4), (5, 2), (2, 6)]), 3).0
     == Exposure { room: 2, time: 900, watcher: 5 }
 }
 
 test "a team that starts on its goal is covered, even when it walks into the other" {
-  outlook = forecast_of([hall(0, 1), hall(1, 2)], [(3, 4)], [0, 2])
+  outlook = forecast_of([hall(0, 1), hall(1, 2)], objectives: [0, 2], sightlines: [(3, 4)])
   expect attack(outlook, 0) == (none, some(List<RoomId>()))
   expect attack(outlook, 2) == (none, some([1, 2].list()))
 }

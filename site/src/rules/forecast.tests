@@ -1,38 +1,35 @@
 import ./corridors { Corridor }
 import ./examples
+import ./forecast_helpers { forecast_of }
 import ./model { Sketch, drop, hall }
-
-// The attackers start in room 0, and the defenders in room 1.
-fn forecast_of(list: [Corridor], objectives: List<RoomId>) -> Forecast {
-  Forecast(Layout { corridors: model.numbered(list), attackers: 0, defenders: 1, objectives })
-}
 
 test "each objective says who's ahead, and by how much" {
   list = [
     drop(0, 2, 3), drop(1, 2, 5), drop(0, 3, 4.5), drop(1, 3, 4), drop(0, 4), drop(1, 4),
     drop(0, 5), drop(1, 6),
   ]
-  expect forecast_of(list, [2, 3, 4, 5, 6, 7]).objectives.map(it => it.head_start()) == [
-    :ahead(:attackers, 200), :ahead(:defenders, 50), :tied, :only(:attackers), :only(:defenders),
-    :nobody,
-  ]
+  expect forecast_of(list, objectives: [2, 3, 4, 5, 6, 7]).objectives.map(it => it.head_start())
+    == [
+      :ahead(:attackers, 200), :ahead(:defenders, 50), :tied, :only(:attackers), :only(:defenders),
+      :nobody,
+    ]
 }
 
 test "a rotation can take longer one way than the other" {
-  rotations = forecast_of([drop(2, 3, 1), hall(2, 3, 9)], [2, 3]).rotations
+  rotations = forecast_of([drop(2, 3, 1), hall(2, 3, 9)], objectives: [2, 3]).rotations
   expect rotations.map(it => (it.from, it.to, it.route?.time))
     == [(2, 3, some(100)), (3, 2, some(900))]
 }
 
 test "a team that starts on an objective is there at once, and needs no approach" {
-  objective = forecast_of([hall(0, 1, 5)], [1]).objectives[0]
+  objective = forecast_of([hall(0, 1, 5)], objectives: [1]).objectives[0]
   expect objective.defenders == Access { route: Route { steps: [], time: 0 } }
   expect objective.head_start() == :ahead(:defenders, 500)
 }
 
 test "a chokepoint names just the teams and the objectives that it cuts off" {
   list = [hall(0, 2), hall(2, 3), hall(1, 3), hall(1, 4), hall(2, 4), hall(3, 5)]
-  expect forecast_of(list, [4, 5]).chokepoints().map((room, cuts) => (room, cuts)) == [
+  expect forecast_of(list, objectives: [4, 5]).chokepoints().map((room, cuts) => (room, cuts)) == [
     (2, [CutOff { team: :attackers, objective: 4 }, CutOff { team: :attackers, objective: 5 }]),
     (3, [CutOff { team: :attackers, objective: 5 }, CutOff { team: :defenders, objective: 5 }]),
   ]

@@ -1,18 +1,11 @@
 import random
 import ./corridors { Kind }
-import ./level { Layout }
+import ./forecast_helpers { forecast_of }
 import ./model { Sample, Sketch, drop, hall, ladder }
 
-// The attackers start in room 0, and room 1 is the objective.
+// The attackers' trip from room 0 to room 1.
 fn trip_on(list: [Corridor]) -> RoundTrip {
-  layout = Layout {
-    corridors: model.numbered(list),
-    attackers: 0,
-    defenders: none,
-    objectives: [1],
-  }
-
-  [trip] = all(Forecast(layout)) else panic("there's just the attackers' trip")
+  [trip] = all(forecast_of(list, objectives: [1], defenders: none)) else panic("there's just one")
   trip
 }
 

@@ -1,17 +1,11 @@
 import ./forecast { FirstSight, Forecast }
+import ./forecast_helpers { forecast_of }
 import ./level { Layout }
 import ./model { Sketch, drop, hall }
 
-// The attackers start in room 0, the defenders in room 1, and the sightline joins rooms 2 and 3.
+// The sightline between rooms 2 and 3, drawn each way round.
 fn sighted(list: [corridors.Corridor]) -> Forecast {
-  line = each(Sightline { from: 2, to: 3 }, Sightline { from: 3, to: 2 })
-  Forecast(Layout {
-    corridors: model.numbered(list),
-    attackers: 0,
-    defenders: 1,
-    objectives: [],
-    sightlines: Map.of_pairs([(0, line)]),
-  })
+  forecast_of(list, sightlines: [each((2, 3), (3, 2))])
 }
 
 test "the sooner way round counts, even if that isn't where the attackers get first" {
