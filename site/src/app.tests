@@ -1,5 +1,5 @@
 import test_tabs { css, open_tab }
-import ./helpers
+import ./helpers { choose, first_contact, first_sight, open_example, position, round_trips, walls }
 import ./rules/exchange
 import ./rules/level { Level, Spot }
 import ./rules/model
@@ -30,7 +30,7 @@ test "the help explains the terms and lists the shortcuts" {
 test "the page fits a phone" {
   tab = open_tab("/")
   tab.resize(390, 800)
-  helpers.choose(tab, "Ladder from Market to Catwalk")
+  choose(tab, "Ladder from Market to Catwalk")
   for part in ["html", ".inspector", ".report"] { expect not tab.overflows_horizontally(css(part)) }
 }
 
@@ -56,20 +56,20 @@ fn largest_map() -> Level {
 test "the largest map can be opened and edited" {
   set_time_limit(120s)
   tab = open_tab("/#map={exchange.to_code(largest_map())}")
-  expect helpers.first_contact(tab).starts_with("59.5 s: 50% of the way from Room 60 to Room 61")
+  expect first_contact(tab).starts_with("59.5 s: 50% of the way from Room 60 to Room 61")
   expect tab.count(css(".tag.chokepoint")) == 118
 
   // Room 51 is 50 s from the attackers, and sees Room 71, which is 49 s from the defenders.
-  expect helpers.first_sight(tab).starts_with("50 s") and tab.count(css(".sightline")) == 200
+  expect first_sight(tab).starts_with("50 s") and tab.count(css(".sightline")) == 200
   expect tab.texts(css(".cover.attackers"))[1..3]
     == ["Covered", "Exposed in Room 51 at 50 s from Room 71, with no covered route."]
-  expect helpers.round_trips(tab).size == 12
-  helpers.choose(tab, "Room 2")
+  expect round_trips(tab).size == 12
+  choose(tab, "Room 2")
   tab.click("Attackers start here")
-  expect helpers.round_trips(tab)[10] == "F Room 119, attackers: 117 s out, 117 s home: 234 s"
-  expect helpers.first_contact(tab) == "59 s: Both teams reach Room 61 together"
-  tab.drag(helpers.walls("Room 2"), helpers.walls("Room 50"))
-  expect helpers.position(tab, "Room 2") == helpers.position(tab, "Room 50")
+  expect round_trips(tab)[10] == "F Room 119, attackers: 117 s out, 117 s home: 234 s"
+  expect first_contact(tab) == "59 s: Both teams reach Room 61 together"
+  tab.drag(walls("Room 2"), walls("Room 50"))
+  expect position(tab, "Room 2") == position(tab, "Room 50")
 }
 
 test "random use breaks nothing" {
@@ -78,18 +78,18 @@ test "random use breaks nothing" {
 }
 
 test "the help explains sightlines, and the harbor shows what blocking one does" {
-  tab = helpers.open_example("Harbor")
+  tab = open_example("Harbor")
   tab.click("Help")
   for term in ["Sightline", "Exposed", "Sightline tool"] {
     expect tab.count(css("dialog *", text: term)) > 0
   }
 
   tab.click("Close")
-  expect helpers.first_sight(tab) == "4 s: Attackers in Quay, defenders in Office"
+  expect first_sight(tab) == "4 s: Attackers in Quay, defenders in Office"
   exposed = "Exposed in Quay at 4 s from Office"
   expect tab.texts(css(".cover"))
     == ["{exposed}. A covered route takes 16 s, which is 3 s longer.", "Covered"]
-  helpers.choose(tab, "Sightline between Boathouse and Crane")
+  choose(tab, "Sightline between Boathouse and Crane")
   tab.click("Block")
   expect tab.texts(css(".cover")) == ["{exposed}, with no covered route.", "Covered"]
 }

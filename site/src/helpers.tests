@@ -1,9 +1,8 @@
 // Steps and questions that the page tests share.
 import test_tabs { BrowserTab, css, role }
-import ./rules/corridors { TravelTime }
 import ./rules/exchange
-import ./rules/level { Level, Spot }
-import ./rules/model
+import ./rules/level { Level }
+import ./sample_maps { depot }
 
 // A room, a corridor or a sightline on the board.
 pub fn piece(name: Str) -> Text { css("#map [aria-label='{name}']") }
@@ -54,76 +53,6 @@ pub fn saved_titles(tab: BrowserTab) -> List<Text> {
 // The open map's name and its first contact, as in "Mine at 7 s".
 pub fn showing(tab: BrowserTab) -> Text {
   "{tab.value("Map name")} at {tab.texts(css(".first-contact strong")).join("")}"
-}
-
-// The attackers start in West and the defenders in East, with Hall between them.
-pub fn duel(name: Str, west_hall: TravelTime, hall_east: TravelTime) -> Level {
-  var map = Level(name)
-  for at, room in ["West", "Hall", "East"] { _ = map.add_room(Spot { x: at * 300, y: 0 }, room) }
-  map.add_corridor(model.hall(1, 2, west_hall))
-  map.add_corridor(model.hall(2, 3, hall_east))
-  map.toggle_start(:attackers, 1)
-  map.toggle_start(:defenders, 3)
-  map
-}
-
-pub const mine: Level = duel("Mine", 4, 10)
-pub const theirs: Level = duel("Theirs", 2, 4)
-
-fn built(name: Str, rooms: [(Str, Spot)], halls: [(Int, Int, TravelTime)]) -> Level {
-  var map = Level(name)
-  for (room, spot) in rooms { _ = map.add_room(spot, room) }
-  for (from, to, time) in halls { map.add_corridor(model.hall(from, to, time)) }
-  map
-}
-
-fn at(x: level.Coordinate, y: level.Coordinate) -> Spot { Spot { x, y } }
-
-// It has no sightlines until they're drawn.
-pub fn depot() -> Level {
-  var map = built(
-    "Depot",
-    [
-      ("South", at(0, 300)), ("Ramp", at(200, 100)), ("Doors", at(500, 100)),
-      ("Base", at(800, 100)), ("Site", at(560, 400)), ("Back", at(860, 400)),
-      ("Tunnel", at(200, 500)),
-    ],
-    [(1, 2, 4), (2, 3, 8), (3, 4, 3), (3, 5, 4), (4, 6, 5), (6, 5, 6), (1, 7, 6), (7, 5, 12)],
-  )
-  map.toggle_start(:attackers, 1)
-  map.toggle_start(:defenders, 4)
-  map.toggle_objective(5)
-  map
-}
-
-pub fn moat() -> Level {
-  var map = built(
-    "Moat",
-    [
-      ("Start", at(0, 300)), ("Lawn", at(240, 200)), ("Gate", at(500, 300)), ("Side", at(240, 460)),
-      ("Goal", at(760, 300)), ("Tower", at(240, 0)), ("Post", at(560, 0)),
-    ],
-    [(1, 2, 2), (2, 3, 2), (1, 4, 3), (4, 3, 3), (3, 5, 1), (6, 7, 5)],
-  )
-  map.add_sightline(6, 2)
-  map.add_sightline(7, 3)
-  map.toggle_start(:attackers, 1)
-  map.toggle_start(:defenders, 6)
-  map.toggle_objective(5)
-  map
-}
-
-pub fn mill() -> Level {
-  var map = built(
-    "Mill",
-    [("Yard", at(0, 300)), ("Hall", at(300, 300)), ("Roof", at(300, 0)), ("Nest", at(600, 0))],
-    [(1, 2, 3), (3, 4, 1.5)],
-  )
-  map.add_corridor(model.ladder(2, 3, 6, 2))
-  map.toggle_start(:attackers, 1)
-  map.toggle_start(:defenders, 4)
-  for room in [3, 2] { map.toggle_objective(room) }
-  map
 }
 
 pub fn set_time(tab: BrowserTab, from: Str, to: Str, seconds: Str) {

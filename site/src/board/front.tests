@@ -1,6 +1,7 @@
 import test_tabs { css, open_tab }
-import ../helpers
+import ../helpers { first_contact, open_saved }
 import ../rules/model
+import ../sample_maps { duel }
 
 with test_tabs
 
@@ -34,9 +35,9 @@ test "a meeting at a drop is marked just short of the wall of the lower room" {
 }
 
 test "teams that tie in a room meet there, and not in a slower corridor into it" {
-  var map = helpers.duel("Tie", 3, 3)
+  var map = duel("Tie", 3, 3)
   map.add_corridor(model.hall(1, 2, 10))
-  tab = helpers.open_saved([map], 0)
-  expect helpers.first_contact(tab) == "3 s: Both teams reach Hall together"
+  tab = open_saved([map], 0)
+  expect first_contact(tab) == "3 s: Both teams reach Hall together"
   expect tab.texts(css(".meeting .when")) == ["3 s"]
 }

@@ -1,7 +1,9 @@
 // What each objective says about cover.
 import test_tabs { BrowserTab, css }
-import ../helpers { choose, depot, depot_with, draw_sightline, first_contact, moat, open_map }
-import ../helpers { position, set_time }
+import ../helpers {
+  choose, depot_with, draw_sightline, first_contact, open_map, position, set_time,
+}
+import ../sample_maps { depot, moat }
 
 with test_tabs
 

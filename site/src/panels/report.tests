@@ -1,5 +1,5 @@
 import test_tabs { BrowserTab, css, open_tab }
-import ../helpers
+import ../helpers { open_example, round_trips }
 import ../rules/corridors { Corridor }
 import ../rules/exchange
 import ../rules/level { Layout, Level, Spot }
@@ -47,7 +47,7 @@ test "the figures fit across the report" {
 }
 
 test "each team has its own approaches and chokepoints" {
-  tab = helpers.open_example("Mountain Pass")
+  tab = open_example("Mountain Pass")
   expect tab.texts(css(".attackers .approaches")) == ["2 approaches", "1 approach", "1 approach"]
   expect tab.texts(css(".defenders .approaches")) == ["1 approach", "2 approaches", "2 approaches"]
   expect tab.texts(css(".chokepoint-name")) == ["Courtyard", "Gatehouse", "Bridge"]
@@ -154,7 +154,7 @@ fn expect_round_trips(tab: BrowserTab, list: [Corridor], layout: Layout) {
     }
   }
 
-  lines = helpers.round_trips(tab)
+  lines = round_trips(tab)
   expect lines.size == choices.size
   for at, line in lines {
     expect choices[at].any(((legs, whole)) => line.contains(legs) and line.ends_with(whole))

@@ -1,11 +1,10 @@
 // The round trips at the end of the Objectives tab.
 import test_tabs { BrowserTab, css, open_tab }
-import ../helpers {
-  choose, depot, depot_with, first_contact, mill, open_map, round_trips, set_time,
-}
+import ../helpers { choose, depot_with, first_contact, from_menu, open_map, round_trips, set_time }
 import ../rules/corridors { Corridor }
 import ../rules/level { Level, Spot }
 import ../rules/model { drop, hall, ladder }
+import ../sample_maps { built, depot, in_every_order, in_two_rows, mill }
 
 with test_tabs
 
@@ -105,23 +104,11 @@ test "of two routes that tie, a trip takes the one that the team's time traces" 
 }
 
 // The attackers start in the first room, and the second is the objective.
-fn drawn(rooms: [Str], list: [Corridor]) -> Level {
-  var map = Level("Drawn")
-  for at, room in rooms {
-    _ = map.add_room(Spot { x: at / 2 * 300, y: at % 2 * 300 }, room)
-  }
-
-  for corridor in list { map.add_corridor(corridor) }
-  map.toggle_start(:attackers, 1)
-  map.toggle_objective(2)
-  map
+fn run_between(rooms: [Str], list: [Corridor]) -> Level {
+  built("Run", in_two_rows(rooms), list, attackers: 1, objectives: [2])
 }
 
-// The well, with its corridors drawn in each order that there is.
-fn each_well(list: List<Corridor>, first: List<Corridor> = []) -> List<Level> {
-  if list.is_empty() { return [drawn(["Top", "Flag", "Stair"], first)] }
-  list.flat_map(next => each_well(list.filter(it => it != next), first: first + [next]))
-}
+fn well(list: [Corridor]) -> Level { run_between(["Top", "Flag", "Stair"], list) }
 
 fn traced_arrival(tab: BrowserTab) -> List<Text> {
   tab.click(css(".team-row.attackers .finding:first-child"))
@@ -129,19 +116,20 @@ fn traced_arrival(tab: BrowserTab) -> List<Text> {
 }
 
 test "of two routes out that tie, a team takes the one with the quicker trip" {
-  tab = open_map(each_well([ladder(2, 1, 20, 4), hall(1, 3, 2), hall(3, 2, 2)])[each(0..6)])
+  list = [ladder(2, 1, 20, 4), hall(1, 3, 2), hall(3, 2, 2)]
+  tab = open_map(well(in_every_order(list)[each(0..6)]))
   expect round_trips(tab) == ["A Flag, attackers: 4 s out, 4 s home: 8 s"]
   expect traced_arrival(tab) == ["Top → Stair → Flag", "4 s"]
 }
 
 test "a slower route out isn't taken, however quick its trip" {
-  tab = open_map(each_well([ladder(2, 1, 20, 4), hall(1, 3, 2.01), hall(3, 2, 2)])[0])
+  tab = open_map(well([ladder(2, 1, 20, 4), hall(1, 3, 2.01), hall(3, 2, 2)]))
   expect round_trips(tab) == ["A Flag, attackers: 4 s out, 20 s home: 24 s"]
 }
 
 test "a drop that ties with a ladder is taken, since it frees the way home" {
-  list: List<Corridor> = [ladder(2, 1, 20, 4), hall(1, 3, 2.01), hall(3, 2, 2), drop(1, 2, 4)]
-  tab = open_map(each_well(list)[each(0..24)])
+  list = [ladder(2, 1, 20, 4), hall(1, 3, 2.01), hall(3, 2, 2), drop(1, 2, 4)]
+  tab = open_map(well(in_every_order(list)[each(0..24)]))
   expect round_trips(tab) == [
     "A Flag, attackers: 4 s out, 4.01 s home by another way, as a drop can’t be climbed: 8.01 s",
   ]
@@ -150,7 +138,7 @@ test "a drop that ties with a ladder is taken, since it frees the way home" {
 }
 
 test "an exposure is on the route that the trip takes" {
-  var map = drawn(
+  var map = run_between(
     ["Top", "Flag", "Stair", "Ledge", "Post"],
     [hall(1, 4, 2), ladder(2, 4, 20, 2), hall(1, 3, 2), hall(3, 2, 2)],
   )
@@ -170,7 +158,7 @@ fn copied_link(tab: BrowserTab) -> Text {
 // Deletes a corridor and draws it again, which changes only its place in the map's order.
 fn redraw(tab: BrowserTab, from: Str, to: Str, seconds: Str) {
   choose(tab, "Corridor from {from} to {to}")
-  helpers.from_menu(tab, ["Delete", "Corridor tool"])
+  from_menu(tab, ["Delete", "Corridor tool"])
   for room in [from, to] { choose(tab, room) }
   tab.click("Select tool")
   set_time(tab, from, to, seconds)
@@ -178,8 +166,8 @@ fn redraw(tab: BrowserTab, from: Str, to: Str, seconds: Str) {
 
 test "a link shows what its sender saw, even if the same map is saved in another order" {
   (map, from, seconds) = each(
-    (drawn(["Yard", "Roof"], [hall(1, 2, 6), ladder(1, 2, 6, 2)]), "Yard", "6"),
-    (drawn(["Yard", "Roof", "Left", "Right"], two_ways_up), "Left", "2"),
+    (run_between(["Yard", "Roof"], [hall(1, 2, 6), ladder(1, 2, 6, 2)]), "Yard", "6"),
+    (run_between(["Yard", "Roof", "Left", "Right"], two_ways_up), "Left", "2"),
   )
   sender = open_map(map)
   var sent = List<(Text, List<Text>)>()

@@ -1,7 +1,9 @@
 // First sight, the list of sightlines, and their times on the board and the timeline.
 import test_tabs { BrowserTab, css }
-import ../helpers { choose, depot, draw_sightline, first_contact, first_sight, moat, open_map }
-import ../helpers { depot_with, set_time }
+import ../helpers {
+  choose, depot_with, draw_sightline, first_contact, first_sight, open_map, set_time,
+}
+import ../sample_maps { depot, moat }
 
 with test_tabs
 

@@ -1,7 +1,8 @@
 // Saves that cross, because neither tab has heard of the other's when it makes its own.
 import test_tabs { BrowserTab, css, open_tab }
-import ../helpers { duel, enter, first_format, from_menu, saved_titles }
+import ../helpers { enter, first_format, from_menu, saved_titles }
 import ../rules/exchange
+import ../sample_maps { duel }
 
 with test_tabs
 

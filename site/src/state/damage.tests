@@ -2,9 +2,12 @@
 import json
 import random
 import test_tabs { BrowserTab, css, open_tab }
-import ../helpers { from_menu, mine, open_saved, saved_titles, set_west_hall, showing, theirs }
+import ../helpers {
+  first_format, from_menu, open_saved, saved_titles, set_west_hall, showing, stored_maps,
+}
 import ../rules/examples { foundry }
 import ../rules/exchange
+import ../sample_maps { duel, mine, theirs }
 
 with test_tabs
 
@@ -54,7 +57,7 @@ test "a damaged map that has its own key is offered in the same way" {
   tab = open_saved([mine], 0)
   tab.visit("/#map={exchange.to_code(theirs)}")
   damaged = with_zero(exchange.to_file(theirs))
-  tab.store(:unsent, helpers.stored_maps(tab).keys()[1], damaged, is_heard: each(true, false))
+  tab.store(:unsent, stored_maps(tab).keys()[1], damaged, is_heard: each(true, false))
   tab.reload()
   expect showing(tab) == "Mine at 7 s" and downloaded(tab) == damaged
   from_menu(tab, ["Discard", "Discard for good"])
@@ -76,7 +79,7 @@ test "text that can't be split into maps is offered whole" {
 
 test "text that the first version of the page set aside is offered too" {
   tab = open_saved([mine], 0)
-  set_aside = with_zero(helpers.first_format([mine, theirs], 1))
+  set_aside = with_zero(first_format([mine, theirs], 1))
   tab.store(:unsent, "maps.unread", set_aside, is_heard: false)
   tab.reload()
   expect has_notice(tab) and downloaded(tab) == set_aside
@@ -194,16 +197,16 @@ test "through any run of damage, each readable map stays listed and all the rest
   set_time_limit(120s)
   (first_harm, discovery) = (each(Harm.all), each(Discovery.all))
   var dice = random.new(u64(Int(first_harm) * 3 + Int(discovery)))
-  tab = open_saved(["A", "B", "C"].map(name => helpers.duel(name, 4, 10)), dice.below(3))
+  tab = open_saved(["A", "B", "C"].map(name => duel(name, 4, 10)), dice.below(3))
   var unreadable = List<Text>()
   for round in 0..4 {
     // The stored text is then sound again, with a map whose name is new.
-    tab.visit("/#map={exchange.to_code(helpers.duel("Round {round}", 4, 10))}")
+    tab.visit("/#map={exchange.to_code(duel("Round {round}", 4, 10))}")
     var titles = saved_titles(tab)
     harm = if round == 0 { first_harm } else { Harm.all[dice.below(Harm.all.size)] }
 
     // Any map may be harmed, in the list or under its own key. Only the list has other fields.
-    stored = helpers.stored_maps(tab)
+    stored = stored_maps(tab)
     in_list = json.parse(stored["maps"]).at("maps").list(it => it.json())
     victim = dice.below(if harm == :bad_field { in_list.size } else { titles.size })
     key: Text = if victim < in_list.size {

@@ -1,6 +1,8 @@
 import json
 import test_tabs { css, open_tab }
-import ../helpers { choose, enter, first_contact, from_menu, open_example, saved_titles }
+import ../helpers {
+  choose, enter, first_contact, from_menu, open_example, saved_titles, stored_maps,
+}
 import ../rules/exchange
 
 with test_tabs
@@ -139,7 +141,7 @@ test "whatever is being typed is saved in its own map, however that map is left"
     :open_link => tab.visit("/#map={exchange.to_code(other)}")
   }
 
-  saved = helpers.stored_maps(open_tab("/")).values()
+  saved = stored_maps(open_tab("/")).values()
   [own] = json.decode<Shelf>(saved[0]).maps else panic("the list has just the example")
   expect exchange.to_file(own).contains(text)
   expect saved[1..].all(it => exchange.from_file(it) == other)
@@ -162,13 +164,13 @@ test "no shortcut edits the map from inside a menu or a dialog" {
 
   tab.click("Undo")
   choose(tab, "Market")
-  before = helpers.stored_maps(tab)
+  before = stored_maps(tab)
   from_menu(
     tab,
     each(["Maps"].list(), ["Maps", "Examples"], ["Maps", "Delete this map…"], ["Help"]),
   )
   for command in commands.all.filter(it => it.keys != "escape") {
     tab.press(command.keys.replace("mod", "ctrl"))
-    expect helpers.stored_maps(tab) == before
+    expect stored_maps(tab) == before
   }
 }

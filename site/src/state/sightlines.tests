@@ -1,9 +1,10 @@
 // Drawing, blocking and deleting sightlines, and keeping them.
 import codec
 import test_tabs { css, open_tab }
-import ../helpers { choose, depot, draw_sightline, from_menu, open_map, piece, walls }
+import ../helpers { choose, draw_sightline, from_menu, open_map, piece, showing, walls }
 import ../rules/exchange
 import ../rules/level { Level, Spot }
+import ../sample_maps { depot }
 
 with test_tabs
 
@@ -85,7 +86,7 @@ test "a map from before sightlines opens with none, whether it was saved or link
     tab.visit("/#map={codec.base64_url(older)}")
   }
 
-  expect helpers.showing(tab) == "Depot at 7.5 s" and tab.count(css(".sightline, .alert")) == 0
+  expect showing(tab) == "Depot at 7.5 s" and tab.count(css(".sightline, .alert")) == 0
 }
 
 test "a link with a sightline to a missing room is refused as damaged" {

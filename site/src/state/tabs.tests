@@ -2,10 +2,11 @@
 import random
 import test_tabs { BrowserTab, css, open_tab, wait }
 import ../helpers {
-  choose, from_menu, mine, open_saved, saved_titles, set_west_hall, showing, theirs,
+  choose, from_menu, open_saved, saved_titles, set_west_hall, showing, stored_maps,
 }
 import ../rules/examples { foundry }
 import ../rules/exchange
+import ../sample_maps { duel, mine, theirs }
 
 with test_tabs
 
@@ -80,7 +81,7 @@ test "Undo outlasts one link after another in the same tab" {
 }
 
 test "deleting a map that's just like this tab's leaves this tab alone" {
-  first = open_saved([helpers.duel("Mine", 6, 10), mine], 1)
+  first = open_saved([duel("Mine", 6, 10), mine], 1)
   set_west_hall(first, "6")
   from_menu(open_tab("/"), [
     "Maps", css("[role=menuitemradio]:first-child"), "Maps", "Delete this map…", "Delete map",
@@ -102,7 +103,7 @@ test "a tab whose map is deleted gives what's being typed to no other, and its n
   expect first.has_text(css(".toast"), "“Mine” was deleted")
   first.reload()
   expect saved_titles(first) is ["Untitled map" | "Theirs"]
-  expect not helpers.stored_maps(first).any((_, text) => text.contains("77"))
+  expect not stored_maps(first).any((_, text) => text.contains("77"))
 }
 
 test "work on other maps leaves this tab's selection, view and typing alone" {
@@ -128,9 +129,7 @@ test "a map that another tab edits while its deletion is being confirmed is kept
 
 // Changes the stored text as another tab would, just before this one hears of it.
 fn cross(tab: BrowserTab, from: Str, to: Str) {
-  [(key, text)] = helpers.stored_maps(tab)
-      .map((key, text) => (key, text))
-      .filter(it => it.1.contains(from))
+  [(key, text)] = stored_maps(tab).map((key, text) => (key, text)).filter(it => it.1.contains(from))
     else panic("one key has that text")
   tab.store(:unsent, key, text.replace(from, to), is_heard: false)
 }
@@ -239,7 +238,7 @@ fn Model.play(edit self, edit pages: List<BrowserTab>, tab: Int, move: Move) {
       @add(tab, ModelMap { ..map, name: "{map.name} copy" })
     }
     :follow_link => {
-      page.visit("/#map={exchange.to_code(helpers.duel("Link", 2, 10))}")
+      page.visit("/#map={exchange.to_code(duel("Link", 2, 10))}")
       linked = ModelMap { name: "Link", seconds: 2 }
       if @maps.find(linked) is some(at) { @open(tab, at) } else { @add(tab, linked) }
     }

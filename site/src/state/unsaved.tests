@@ -1,9 +1,11 @@
 // Work that the browser's storage has no room for.
 import random
 import test_tabs { BrowserTab, css, open_tab }
-import ../helpers { duel, from_menu, mine, open_saved, saved_titles, set_west_hall, showing }
-import ../helpers { enter, stored_names }
+import ../helpers {
+  enter, from_menu, open_saved, saved_titles, set_west_hall, showing, stored_names,
+}
 import ../rules/exchange
+import ../sample_maps { duel, mine }
 
 with test_tabs
 
