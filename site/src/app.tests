@@ -1,6 +1,7 @@
 import test_tabs { css, open_tab }
-import ./helpers { choose, first_contact, first_sight, open_example, position, round_trips, walls }
-import ./rules/exchange
+import ./helpers {
+  choose, first_contact, first_sight, open_example, open_map, position, round_trips, walls,
+}
 import ./rules/level { Level, Spot }
 import ./rules/model
 
@@ -55,7 +56,7 @@ fn largest_map() -> Level {
 
 test "the largest map can be opened and edited" {
   set_time_limit(120s)
-  tab = open_tab("/#map={exchange.to_code(largest_map())}")
+  tab = open_map(largest_map())
   expect first_contact(tab).starts_with("59.5 s: 50% of the way from Room 60 to Room 61")
   expect tab.count(css(".tag.chokepoint")) == 118
 

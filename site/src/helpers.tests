@@ -33,13 +33,29 @@ pub fn round_trips(tab: BrowserTab) -> List<Text> {
   parts.chunks(3).map(line => line.join(": "))
 }
 
-pub fn from_menu(tab: BrowserTab, items: [Str]) {
-  for item in items { tab.click(item) }
+// Picks one item of the Maps menu.
+pub fn from_menu(tab: BrowserTab, item: Str) {
+  tab.click("Maps")
+  tab.click(item)
+}
+
+// A saved map in the Maps menu, counted from 0, for when its title isn't enough to tell it by.
+pub fn map_at(place: Int) -> Text { css("[role=menuitemradio]:nth-child({place + 1})") }
+
+// Deletes the open map, and confirms that.
+pub fn delete_map(tab: BrowserTab) {
+  from_menu(tab, "Delete this map…")
+  tab.click("Delete map")
+}
+
+pub fn add_example(tab: BrowserTab, name: Str) {
+  from_menu(tab, "Examples")
+  tab.click("{name} example")
 }
 
 pub fn open_example(name: Str) -> BrowserTab {
   tab = test_tabs.open_tab("/")
-  from_menu(tab, ["Maps", "Examples", "{name} example"])
+  add_example(tab, name)
   tab
 }
 
@@ -60,7 +76,24 @@ pub fn set_time(tab: BrowserTab, from: Str, to: Str, seconds: Str) {
   enter(tab, "Seconds", seconds)
 }
 
-pub fn open_map(map: Level) -> BrowserTab { test_tabs.open_tab("/#map={exchange.to_code(map)}") }
+// The corridor that the tests of saving edit, in any `duel`.
+pub fn set_west_hall(tab: BrowserTab, seconds: Str) { set_time(tab, "West", "Hall", seconds) }
+
+// The address of a link that holds this code, which may be a damaged one.
+pub fn link_with(code: Str) -> Text { "/#map={code}" }
+
+// Opens a link to the map in a new tab.
+pub fn open_map(map: Level) -> BrowserTab { test_tabs.open_tab(link_with(exchange.to_code(map))) }
+
+pub fn follow_link(tab: BrowserTab, map: Level) { tab.visit(link_with(exchange.to_code(map))) }
+
+// Clicks Copy link, and gives an address that any tab can visit.
+pub fn copied_link(tab: BrowserTab) -> Text {
+  tab.click("Copy link")
+  link = tab.copied() else panic("a link was copied")
+  (_, some(fragment)) = link.cut('#') else panic("the link has a map")
+  "/#{fragment}"
+}
 
 pub fn draw_sightline(tab: BrowserTab, from: Str, to: Str) {
   tab.click("Sightline tool")
@@ -72,11 +105,6 @@ pub fn depot_with(from: Str, to: Str) -> BrowserTab {
   tab = open_map(depot())
   draw_sightline(tab, from, to)
   tab
-}
-
-pub fn set_west_hall(tab: BrowserTab, seconds: Str) {
-  choose(tab, "Corridor from West to Hall")
-  enter(tab, "Seconds", seconds)
 }
 
 // The stored text as the first version of the page wrote it, which people still have.

@@ -1,7 +1,6 @@
 import test_tabs { BrowserTab, css, open_tab }
-import ../helpers { open_example, round_trips }
+import ../helpers { open_example, open_map, round_trips }
 import ../rules/corridors { Corridor }
-import ../rules/exchange
 import ../rules/level { Layout, Level, Spot }
 import ../rules/model { Sketch }
 
@@ -163,7 +162,7 @@ fn expect_round_trips(tab: BrowserTab, list: [Corridor], layout: Layout) {
 
 test "the figures of any map that's opened match the model" (drawn: Sketch) {
   set_time_limit(180s)
-  tab = open_tab("/#map={exchange.to_code(level_of(drawn.layout()))}")
+  tab = open_map(level_of(drawn.layout()))
   expect_figures(tab, drawn.list(), drawn.layout())
   expect_cover(tab, drawn.list(), drawn.layout())
   expect_round_trips(tab, drawn.list(), drawn.layout())

@@ -1,6 +1,8 @@
 // The round trips at the end of the Objectives tab.
 import test_tabs { BrowserTab, css, open_tab }
-import ../helpers { choose, depot_with, first_contact, from_menu, open_map, round_trips, set_time }
+import ../helpers {
+  choose, copied_link, depot_with, first_contact, open_map, round_trips, set_time,
+}
 import ../rules/corridors { Corridor }
 import ../rules/level { Level, Spot }
 import ../rules/model { drop, hall, ladder }
@@ -149,16 +151,11 @@ test "an exposure is on the route that the trip takes" {
   expect tab.texts(css(".cover")) == ["Exposed in Stair at 2 s from Post, with no covered route."]
 }
 
-fn copied_link(tab: BrowserTab) -> Text {
-  tab.click("Copy link")
-  (_, some(fragment)) = (tab.copied() else "").cut('#') else panic("the link has a map")
-  "/#{fragment}"
-}
-
 // Deletes a corridor and draws it again, which changes only its place in the map's order.
 fn redraw(tab: BrowserTab, from: Str, to: Str, seconds: Str) {
   choose(tab, "Corridor from {from} to {to}")
-  from_menu(tab, ["Delete", "Corridor tool"])
+  tab.click("Delete")
+  tab.click("Corridor tool")
   for room in [from, to] { choose(tab, room) }
   tab.click("Select tool")
   set_time(tab, from, to, seconds)

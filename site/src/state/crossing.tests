@@ -1,7 +1,6 @@
 // Saves that cross, because neither tab has heard of the other's when it makes its own.
 import test_tabs { BrowserTab, css, open_tab }
-import ../helpers { enter, first_format, from_menu, saved_titles }
-import ../rules/exchange
+import ../helpers { delete_map, enter, first_format, follow_link, from_menu, saved_titles }
 import ../sample_maps { duel }
 
 with test_tabs
@@ -19,10 +18,6 @@ fn replay(tab: BrowserTab, before: Texts, after: Texts) {
   }
 }
 
-fn follow_link(tab: BrowserTab, name: Str) {
-  tab.visit("/#map={exchange.to_code(duel(name, 4, 10))}")
-}
-
 // The first tab's map is the example, or one that an earlier version saved, or one from a link.
 type Origin = example | earlier_version | link
 
@@ -32,11 +27,11 @@ type Move = follow_link | rename | duplicate | delete | open_spare
 fn make(tab: BrowserTab, move: Move, edit names: List<Text>) {
   own = tab.value("Map name")
   match move {
-    :follow_link => follow_link(tab, "{own} too")
+    :follow_link => follow_link(tab, duel("{own} too", 4, 10))
     :rename => enter(tab, "Map name", "{own} too")
-    :duplicate => from_menu(tab, ["Maps", "Duplicate this map"])
-    :delete => from_menu(tab, ["Maps", "Delete this map…", "Delete map"])
-    :open_spare => from_menu(tab, ["Maps", "Spare"])
+    :duplicate => from_menu(tab, "Duplicate this map")
+    :delete => delete_map(tab)
+    :open_spare => from_menu(tab, "Spare")
   }
 
   if move is :rename | :delete { names.retain(it => it != own) }
@@ -54,15 +49,15 @@ test "whichever two moves cross in tabs that have different maps, both take effe
     first.reload()
   }
 
-  if origin == :link { follow_link(first, "First") }
+  if origin == :link { follow_link(first, duel("First", 4, 10)) }
   own = first.value("Map name")
-  for name in ["Second", "Spare"] { follow_link(first, name) }
-  from_menu(first, ["Maps", own])
+  for name in ["Second", "Spare"] { follow_link(first, duel(name, 4, 10)) }
+  from_menu(first, own)
   start = texts_in(first)
   second = open_tab("/", browser: "second")
   replay(second, Texts(), start)
   second.reload()
-  from_menu(second, ["Maps", "Second"])
+  from_menu(second, "Second")
 
   var names = saved_titles(first)
   make(first, first_move, edit names)

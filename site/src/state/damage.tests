@@ -3,7 +3,8 @@ import json
 import random
 import test_tabs { BrowserTab, css, open_tab }
 import ../helpers {
-  first_format, from_menu, open_saved, saved_titles, set_west_hall, showing, stored_maps,
+  first_format, follow_link, from_menu, open_saved, saved_titles, set_west_hall, showing,
+  stored_maps,
 }
 import ../rules/examples { foundry }
 import ../rules/exchange
@@ -27,6 +28,11 @@ fn downloaded(tab: BrowserTab) -> Text {
   tab.downloads().last()?.text() else panic("a file was downloaded")
 }
 
+fn discard(tab: BrowserTab) {
+  tab.click("Discard")
+  tab.click("Discard for good")
+}
+
 // Theirs is the last map, and the only one with a corridor of 4 s from Hall to East.
 fn with_zero(text: Str) -> Text {
   text.replace(
@@ -44,10 +50,11 @@ test "one damaged map leaves the others, and is offered until it's discarded" {
   expect showing(tab) == "Mine at 8 s" and has_notice(tab)
   expect downloaded(tab) == with_zero(exchange.to_file(theirs))
 
-  from_menu(tab, ["Discard", "Cancel"])
+  tab.click("Discard")
+  tab.click("Cancel")
   tab.reload()
   expect downloaded(tab) == with_zero(exchange.to_file(theirs))
-  from_menu(tab, ["Discard", "Discard for good"])
+  discard(tab)
   expect not has_notice(tab)
   tab.reload()
   expect saved_titles(tab) == ["Foundry", "Mine"] and not has_notice(tab)
@@ -55,12 +62,12 @@ test "one damaged map leaves the others, and is offered until it's discarded" {
 
 test "a damaged map that has its own key is offered in the same way" {
   tab = open_saved([mine], 0)
-  tab.visit("/#map={exchange.to_code(theirs)}")
+  follow_link(tab, theirs)
   damaged = with_zero(exchange.to_file(theirs))
   tab.store(:unsent, stored_maps(tab).keys()[1], damaged, is_heard: each(true, false))
   tab.reload()
   expect showing(tab) == "Mine at 7 s" and downloaded(tab) == damaged
-  from_menu(tab, ["Discard", "Discard for good"])
+  discard(tab)
   tab.reload()
   expect saved_titles(tab) == ["Mine"] and not has_notice(tab)
 }
@@ -70,7 +77,7 @@ test "text that can't be split into maps is offered whole" {
   cut_short: Text = stored_text(tab).first_bytes(700)
   reload_with(tab, cut_short)
   expect showing(tab) == "Foundry at 8.75 s" and has_notice(tab)
-  from_menu(tab, ["Maps", "New map"])
+  from_menu(tab, "New map")
   tab.press_in(css("#map"), "n")
   tab.reload()
   expect saved_titles(tab) == ["Foundry", "Untitled map"] and tab.count(css(".room")) == 1
@@ -83,7 +90,7 @@ test "text that the first version of the page set aside is offered too" {
   tab.store(:unsent, "maps.unread", set_aside, is_heard: false)
   tab.reload()
   expect has_notice(tab) and downloaded(tab) == set_aside
-  from_menu(tab, ["Discard", "Discard for good"])
+  discard(tab)
   tab.reload()
   expect showing(tab) == "Mine at 7 s" and not has_notice(tab)
 }
@@ -104,7 +111,7 @@ test "damage outlasts more damage with no save between, and so does text that wa
   reload_with(tab, "later")
   set_aside = ["earlier", with_zero(exchange.to_file(theirs)), "later"].join("\n")
   expect downloaded(tab) == set_aside
-  from_menu(tab, ["Maps", "New map"])
+  from_menu(tab, "New map")
   tab.reload()
   expect downloaded(tab) == set_aside
 }
@@ -117,7 +124,7 @@ test "every tab offers the damage until one discards it, and none calls it a del
     expect downloaded(tab) == with_zero(exchange.to_file(theirs))
   }
 
-  from_menu(first, ["Discard", "Discard for good"])
+  discard(first)
   set_west_hall(second, "6")
   expect not has_notice(first) and not has_notice(second) and not has_notice(open_tab("/"))
 }
@@ -201,7 +208,7 @@ test "through any run of damage, each readable map stays listed and all the rest
   var unreadable = List<Text>()
   for round in 0..4 {
     // The stored text is then sound again, with a map whose name is new.
-    tab.visit("/#map={exchange.to_code(duel("Round {round}", 4, 10))}")
+    follow_link(tab, duel("Round {round}", 4, 10))
     var titles = saved_titles(tab)
     harm = if round == 0 { first_harm } else { Harm.all[dice.below(Harm.all.size)] }
 
@@ -233,7 +240,7 @@ test "through any run of damage, each readable map stays listed and all the rest
       :heard => {}
       :reloaded => tab.reload()
       :saved_over => {
-        from_menu(tab, ["Maps", "Duplicate this map"])
+        from_menu(tab, "Duplicate this map")
         titles.push("Round {round} copy")
       }
     }

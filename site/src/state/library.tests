@@ -1,7 +1,8 @@
 import json
 import test_tabs { css, open_tab }
 import ../helpers {
-  choose, enter, first_contact, from_menu, open_example, saved_titles, stored_maps,
+  add_example, choose, delete_map, enter, first_contact, follow_link, from_menu, open_example,
+  saved_titles, stored_maps,
 }
 import ../rules/exchange
 
@@ -9,7 +10,7 @@ with test_tabs
 
 test "a map is sketched from nothing, and is still there after a reload" {
   tab = open_tab("/")
-  from_menu(tab, ["Maps", "New map"])
+  from_menu(tab, "New map")
   expect tab.is_disabled("Play") and tab.is_visible("An empty map")
   enter(tab, "Map name", "Duel")
   for (room, team) in [("West", "Attackers"), ("East", "Defenders")] {
@@ -39,30 +40,33 @@ test "the belfry's two halves tie" {
 
 test "editing a copy leaves the original alone, and Undo doesn't cross between them" {
   tab = open_tab("/")
-  from_menu(tab, ["Maps", "Duplicate this map"])
+  from_menu(tab, "Duplicate this map")
   choose(tab, "Market")
   tab.click("Delete")
-  from_menu(tab, ["Maps", "Foundry"])
+  from_menu(tab, "Foundry")
   expect tab.count(css(".room")) == 12 and tab.is_disabled("Undo")
-  from_menu(tab, ["Maps", "Foundry copy"])
+  from_menu(tab, "Foundry copy")
   expect tab.count(css(".room")) == 11
 }
 
 test "a map is deleted only once that's confirmed" {
   tab = open_example("Belfry")
-  from_menu(tab, ["Maps", "Delete this map…", "Cancel"])
+  from_menu(tab, "Delete this map…")
+  tab.click("Cancel")
   expect saved_titles(tab) == ["Foundry", "Belfry"]
-  from_menu(tab, ["Maps", "Delete this map…", "Delete map"])
+  delete_map(tab)
   expect saved_titles(tab) == ["Foundry"]
-  from_menu(tab, ["Maps", "Delete this map…", "Delete map"])
+  delete_map(tab)
   expect saved_titles(tab) == ["Untitled map"]
 }
 
 test "of two maps that are alike, the open one is deleted" {
   tab = open_tab("/")
-  from_menu(tab, ["Maps", "Duplicate this map", "Maps", "Examples", "Belfry example"])
-  from_menu(tab, ["Maps", "Foundry", "Maps", "Duplicate this map"])
-  from_menu(tab, ["Maps", "Delete this map…", "Delete map"])
+  from_menu(tab, "Duplicate this map")
+  add_example(tab, "Belfry")
+  from_menu(tab, "Foundry")
+  from_menu(tab, "Duplicate this map")
+  delete_map(tab)
   expect saved_titles(tab) == ["Foundry", "Foundry copy", "Belfry"]
 }
 
@@ -138,7 +142,7 @@ test "whatever is being typed is saved in its own map, however that map is left"
       tab.add_file("other.json", "application/json", exchange.to_file(other).bytes)
       tab.drop_files(css(".board"), ["other.json"])
     }
-    :open_link => tab.visit("/#map={exchange.to_code(other)}")
+    :open_link => follow_link(tab, other)
   }
 
   saved = stored_maps(open_tab("/")).values()
@@ -165,10 +169,8 @@ test "no shortcut edits the map from inside a menu or a dialog" {
   tab.click("Undo")
   choose(tab, "Market")
   before = stored_maps(tab)
-  from_menu(
-    tab,
-    each(["Maps"].list(), ["Maps", "Examples"], ["Maps", "Delete this map…"], ["Help"]),
-  )
+  clicks = each(["Maps"].list(), ["Maps", "Examples"], ["Maps", "Delete this map…"], ["Help"])
+  for target in clicks { tab.click(target) }
   for command in commands.all.filter(it => it.keys != "escape") {
     tab.press(command.keys.replace("mod", "ctrl"))
     expect stored_maps(tab) == before

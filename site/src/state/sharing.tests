@@ -1,16 +1,11 @@
 import test_tabs { css, open_tab }
-import ../helpers { choose, first_contact, from_menu, open_example }
+import ../helpers { choose, copied_link, first_contact, from_menu, link_with, open_example }
 import ../rules/examples
 
 with test_tabs
 
 test "a link opens the same map for someone else, whose edits outlast a reload" {
-  tab = open_example("Belfry")
-  tab.click("Copy link")
-  link = tab.copied() else panic("a link was copied")
-  (_, some(fragment)) = link.cut('#') else panic("the link has a map")
-
-  friend = open_tab("/#{fragment}", browser: "friend")
+  friend = open_tab(copied_link(open_example("Belfry")), browser: "friend")
   expect first_contact(friend) == "9 s: Both teams reach Square together"
   choose(friend, "Crypt")
   friend.click("Delete")
@@ -19,13 +14,13 @@ test "a link opens the same map for someone else, whose edits outlast a reload" 
 }
 
 test "a link that was cut short says so" {
-  tab = open_tab("/#map={exchange.to_code(examples.all[1]).first_bytes(200)}")
+  tab = open_tab(link_with(exchange.to_code(examples.all[1]).first_bytes(200)))
   expect tab.has_text(css(".toast"), "damaged") and tab.value("Map name") == "Foundry"
 }
 
 test "a downloaded map can be opened, and any other file is refused" {
   tab = open_example("Mountain Pass")
-  from_menu(tab, ["Maps", "Download this map"])
+  from_menu(tab, "Download this map")
   [file] = tab.downloads() else panic("one file was downloaded")
   expect file.name == "Mountain Pass.json"
 

@@ -1,7 +1,9 @@
 // Drawing, blocking and deleting sightlines, and keeping them.
 import codec
 import test_tabs { css, open_tab }
-import ../helpers { choose, draw_sightline, from_menu, open_map, piece, showing, walls }
+import ../helpers {
+  choose, copied_link, draw_sightline, from_menu, link_with, open_map, piece, showing, walls,
+}
 import ../rules/exchange
 import ../rules/level { Level, Spot }
 import ../sample_maps { depot }
@@ -60,10 +62,9 @@ test "a blocked sightline is still blocked after a reload, and in the map's file
   expect tab.count(css(".sightline.blocked")) == 0
   tab.click("Block")
   tab.reload()
-  tab.click("Copy link")
-  from_menu(tab, ["Maps", "Download this map"])
-  link = tab.copied() else panic("a link was copied")
-  linked = open_tab("/#{link.cut('#').1 else ""}", browser: "linked")
+  link = copied_link(tab)
+  from_menu(tab, "Download this map")
+  linked = open_tab(link, browser: "linked")
   filed = open_tab("/", browser: "filed")
   filed.add_file("depot.json", "application/json", tab.downloads()[0].body)
   filed.type(css("input[type=file]"), "depot.json")
@@ -83,7 +84,7 @@ test "a map from before sightlines opens with none, whether it was saved or link
     )
     tab.reload()
   } else {
-    tab.visit("/#map={codec.base64_url(older)}")
+    tab.visit(link_with(codec.base64_url(older)))
   }
 
   expect showing(tab) == "Depot at 7.5 s" and tab.count(css(".sightline, .alert")) == 0
@@ -92,7 +93,7 @@ test "a map from before sightlines opens with none, whether it was saved or link
 test "a link with a sightline to a missing room is refused as damaged" {
   file =
     exchange.to_file(depot()).replace(`"sightlines":[]`, `"sightlines":[[1,{"from":1,"to":8}]]`)
-  tab = open_tab("/#map={codec.base64_url(file)}")
+  tab = open_tab(link_with(codec.base64_url(file)))
   expect tab.has_text(css(".toast"), "damaged") and tab.value("Map name") == "Foundry"
 }
 

@@ -2,10 +2,10 @@
 import random
 import test_tabs { BrowserTab, css, open_tab, wait }
 import ../helpers {
-  choose, from_menu, open_saved, saved_titles, set_west_hall, showing, stored_maps,
+  choose, delete_map, follow_link, from_menu, map_at, open_map, open_saved, saved_titles,
+  set_west_hall, showing, stored_maps,
 }
 import ../rules/examples { foundry }
-import ../rules/exchange
 import ../sample_maps { duel, mine, theirs }
 
 with test_tabs
@@ -13,7 +13,7 @@ with test_tabs
 test "a link that's opened in a new tab leaves the first tab's map and Undo alone" {
   first = open_saved([foundry, mine], 1)
   set_west_hall(first, "6")
-  second = open_tab("/#map={exchange.to_code(theirs)}")
+  second = open_map(theirs)
   expect showing(second) == "Theirs at 3 s"
   expect showing(first) == "Mine at 8 s"
   expect saved_titles(first) == ["Foundry", "Mine", "Theirs"]
@@ -29,12 +29,13 @@ test "each map keeps its own Undo while another is open" {
   choose(tab, "Hall")
   tab.click("Delete")
   expect showing(tab) == "Mine at Never"
-  from_menu(tab, ["Maps", "Theirs"])
+  from_menu(tab, "Theirs")
   expect tab.is_disabled("Undo")
   set_west_hall(tab, "3")
-  from_menu(tab, ["Maps", "Mine", "Undo"])
+  from_menu(tab, "Mine")
+  tab.click("Undo")
   expect showing(tab) == "Mine at 7 s" and tab.count(css(".way")) == 2
-  from_menu(tab, ["Maps", "Theirs"])
+  from_menu(tab, "Theirs")
   expect showing(tab) == "Theirs at 3.5 s"
   tab.click("Undo")
   expect showing(tab) == "Theirs at 3 s"
@@ -43,13 +44,14 @@ test "each map keeps its own Undo while another is open" {
 test "another tab's edit clears the Undo of that map alone" {
   first = open_saved([foundry, mine, theirs], 2)
   set_west_hall(first, "3")
-  from_menu(first, ["Maps", "Mine"])
+  from_menu(first, "Mine")
   set_west_hall(first, "6")
   second = open_tab("/")
   set_west_hall(second, "8")
   expect showing(first) == "Mine at 9 s" and showing(second) == "Mine at 9 s"
   expect first.is_disabled("Undo")
-  from_menu(first, ["Maps", "Theirs", "Undo"])
+  from_menu(first, "Theirs")
+  first.click("Undo")
   expect showing(first) == "Theirs at 3 s" and showing(second) == "Mine at 9 s"
 }
 
@@ -57,11 +59,12 @@ test "another tab's deletion moves this tab only if it takes this tab's map, and
   first = open_saved([foundry, mine, theirs], 1)
   set_west_hall(first, "6")
   second = open_tab("/")
-  from_menu(second, ["Maps", "Foundry", "Maps", "Delete this map…", "Delete map"])
+  from_menu(second, "Foundry")
+  delete_map(second)
   expect showing(first) == "Mine at 8 s" and first.count(css(".toast")) == 0
   first.click("Undo")
   expect showing(first) == "Mine at 7 s"
-  from_menu(second, ["Maps", "Delete this map…", "Delete map"])
+  delete_map(second)
   expect first.has_text(css(".toast"), "“Mine” was deleted in another tab.")
   expect showing(first) == "Theirs at 3 s" and first.is_disabled("Undo")
   expect saved_titles(first) == ["Theirs"] and saved_titles(second) == ["Theirs"]
@@ -72,20 +75,21 @@ test "Undo outlasts one link after another in the same tab" {
   tab = open_saved([mine], 0)
   set_west_hall(tab, "6")
   for map in [theirs, foundry] {
-    tab.visit("/#map={exchange.to_code(map)}")
+    follow_link(tab, map)
     expect tab.value("Map name") == map.name and tab.address() == "/"
   }
 
-  from_menu(tab, ["Maps", "Mine", "Undo"])
+  from_menu(tab, "Mine")
+  tab.click("Undo")
   expect showing(tab) == "Mine at 7 s"
 }
 
 test "deleting a map that's just like this tab's leaves this tab alone" {
   first = open_saved([duel("Mine", 6, 10), mine], 1)
   set_west_hall(first, "6")
-  from_menu(open_tab("/"), [
-    "Maps", css("[role=menuitemradio]:first-child"), "Maps", "Delete this map…", "Delete map",
-  ])
+  second = open_tab("/")
+  from_menu(second, map_at(0))
+  delete_map(second)
   expect saved_titles(first) == ["Mine"] and first.count(css(".toast")) == 0
   first.click("Undo")
   expect showing(first) == "Mine at 7 s"
@@ -98,7 +102,7 @@ test "a tab whose map is deleted gives what's being typed to no other, and its n
     each(("Hall", "Map name"), ("Hall", "Room name"), ("Corridor from West to Hall", "Seconds"))
   choose(first, piece)
   first.type(field, "77")
-  from_menu(second, ["Maps", "Delete this map…", "Delete map"])
+  delete_map(second)
   wait(10m)
   expect first.has_text(css(".toast"), "“Mine” was deleted")
   first.reload()
@@ -113,7 +117,9 @@ test "work on other maps leaves this tab's selection, view and typing alone" {
   choose(first, "Hall")
   first.type("Room name", "Lobby")
   second = open_tab("/")
-  from_menu(second, ["Maps", "Foundry", "Maps", "Delete this map…", "Delete map", "Maps", "Theirs"])
+  from_menu(second, "Foundry")
+  delete_map(second)
+  from_menu(second, "Theirs")
   set_west_hall(second, "3")
   expect first.value("Room name") == "Lobby"
   expect first.attribute(css("#map > g"), "transform") == view
@@ -121,7 +127,7 @@ test "work on other maps leaves this tab's selection, view and typing alone" {
 
 test "a map that another tab edits while its deletion is being confirmed is kept" {
   (first, second) = (open_saved([mine, theirs], 0), open_tab("/"))
-  from_menu(first, ["Maps", "Delete this map…"])
+  from_menu(first, "Delete this map…")
   set_west_hall(second, "6")
   first.click("Delete map")
   expect showing(first) == "Mine at 8 s" and first.has_text(css(".toast"), "wasn’t deleted")
@@ -138,8 +144,9 @@ fn cross(tab: BrowserTab, from: Str, to: Str) {
 fn open_both(is_in_list: Bool) -> BrowserTab {
   if is_in_list { return open_saved([mine, theirs], 0) }
   tab = open_tab("/")
-  for map in [mine, theirs] { tab.visit("/#map={exchange.to_code(map)}") }
-  from_menu(tab, ["Maps", "Foundry", "Maps", "Delete this map…", "Delete map"])
+  for map in [mine, theirs] { follow_link(tab, map) }
+  from_menu(tab, "Foundry")
+  delete_map(tab)
   tab
 }
 
@@ -148,9 +155,10 @@ test "edits that cross in different maps each stay in their own, and Undo is kep
   set_west_hall(tab, "6")
   cross(tab, `"time":2.00`, `"time":3.00`)
   set_west_hall(tab, "8")
-  from_menu(tab, ["Undo", "Undo"])
+  tab.click("Undo")
+  tab.click("Undo")
   expect showing(tab) == "Mine at 7 s" and saved_titles(tab) == ["Mine", "Theirs"]
-  from_menu(tab, ["Maps", "Theirs"])
+  from_menu(tab, "Theirs")
   expect showing(tab) == "Theirs at 3.5 s"
 }
 
@@ -161,7 +169,7 @@ test "an edit or an Undo that crosses an edit of the same map becomes a map of i
   (button, figure) = each(("Undo", "7 s"), ("Seconds: more", "8.25 s"))
   tab.click(button)
   expect showing(tab) == "Mine at {figure}" and saved_titles(tab) == ["Ours", "Theirs", "Mine"]
-  from_menu(tab, ["Maps", "Ours"])
+  from_menu(tab, "Ours")
   expect showing(tab) == "Ours at 8 s" and tab.is_disabled("Undo")
 }
 
@@ -170,9 +178,9 @@ test "each map keeps 200 steps" {
   tab = open_saved([mine, theirs], 0)
   choose(tab, "Corridor from West to Hall")
   for _ in 0..201 { tab.click("Seconds: more") }
-  from_menu(tab, ["Maps", "Theirs"])
+  from_menu(tab, "Theirs")
   set_west_hall(tab, "3")
-  from_menu(tab, ["Maps", "Mine"])
+  from_menu(tab, "Mine")
   for _ in 0..200 { tab.click("Undo") }
   expect showing(tab) == "Mine at 7.25 s" and tab.is_disabled("Undo")
 }
@@ -230,21 +238,21 @@ fn Model.play(edit self, edit pages: List<BrowserTab>, tab: Int, move: Move) {
     }
     :open_next => {
       place = listed.find_where(it => it > open) else 0
-      from_menu(page, ["Maps", css("[role=menuitemradio]:nth-child({place + 1})")])
+      from_menu(page, map_at(place))
       @open(tab, listed[place])
     }
     :duplicate => {
-      from_menu(page, ["Maps", "Duplicate this map"])
+      from_menu(page, "Duplicate this map")
       @add(tab, ModelMap { ..map, name: "{map.name} copy" })
     }
     :follow_link => {
-      page.visit("/#map={exchange.to_code(duel("Link", 2, 10))}")
+      follow_link(page, duel("Link", 2, 10))
       linked = ModelMap { name: "Link", seconds: 2 }
       if @maps.find(linked) is some(at) { @open(tab, at) } else { @add(tab, linked) }
     }
     // The last map gives way to an empty one, which has no time to edit. Another test covers that.
     :delete => if listed.size > 1 {
-      from_menu(page, ["Maps", "Delete this map…", "Delete map"])
+      delete_map(page)
       @maps[open].is_deleted = true
       next = listed.first_where(it => it > open) else listed[listed.size - 2]
       for edit other in @tabs {

@@ -2,7 +2,8 @@
 import random
 import test_tabs { BrowserTab, css, open_tab }
 import ../helpers {
-  enter, from_menu, open_saved, saved_titles, set_west_hall, showing, stored_names,
+  delete_map, enter, follow_link, from_menu, map_at, open_saved, saved_titles, set_west_hall,
+  showing, stored_names,
 }
 import ../rules/exchange
 import ../sample_maps { duel, mine }
@@ -24,13 +25,14 @@ test "with the storage full, a tab keeps saying so, and saves once there's room"
     set_west_hall(first, seconds)
     dismiss_all(first)
     expect warns(first)
-    from_menu(first, ["Maps", "Download this map"])
+    from_menu(first, "Download this map")
     expect first.downloads().last()?.text() == exchange.to_file(map)
   }
 
   first.set_storage_full(false)
   second = open_tab("/")
-  from_menu(second, ["Maps", "South", "Maps", "Delete this map…", "Delete map"])
+  from_menu(second, "South")
+  delete_map(second)
   expect warns(first) and not warns(second)
   expect showing(first) == "Mine at 105 s" and saved_titles(first) == ["Mine"]
   set_west_hall(first, "300")
@@ -65,15 +67,14 @@ test "as the storage fills and empties, a tab warns just when it has unsaved wor
     match move {
       :rename => rename(tab, edit work, name)
       :follow_link => {
-        tab.visit("/#map={exchange.to_code(duel(name, 4, 10))}")
+        follow_link(tab, duel(name, 4, 10))
         work.push(name)
       }
-      :open_another =>
-        from_menu(tab, ["Maps", css("[role=menuitemradio]:nth-child({1 + dice.below(count)})")])
+      :open_another => from_menu(tab, map_at(dice.below(count)))
       // An empty map would take the place of the last one.
       :delete => if count > 2 {
         deleted = tab.value("Map name")
-        from_menu(tab, ["Maps", "Delete this map…", "Delete map"])
+        delete_map(tab)
         work.retain(it => it != deleted)
       }
       :fill | :make_room => {
