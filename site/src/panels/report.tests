@@ -136,27 +136,26 @@ fn expect_cover(tab: BrowserTab, list: [Corridor], layout: Layout) {
   for at, line in lines { expect line.ends_with(endings[at]) }
 }
 
-// Fastest routes may tie, so a line has to fit one of them.
+// Of fastest routes out that tie, each line has to give the one with the quickest trip.
 fn expect_round_trips(tab: BrowserTab, list: [Corridor], layout: Layout) {
-  var choices = List<List<(Text, Text)>>()
+  var expected = List<(Text, Text)>()
   for goal in layout.objectives {
     for (team, place) in [("attackers", layout.attackers), ("defenders", layout.defenders)] {
       start = place else continue
       out = model.least_time(list, start, goal) else continue
       if start == goal { continue }
       opening = " R{goal}, {team}: {wording.seconds(out)} out, "
-      walks = model.every_walk(list, start, goal).filter(it => it.time == out)
-      choices.push(walks.map(walk => match model.time_home(list, walk.used, start, goal) {
+      expected.push(match model.least_time_home(list, start, goal) {
         some(home) => ("{opening}{wording.seconds(home)} home", ": {wording.seconds(out + home)}")
         none => ("{opening}down a drop", ": no way home")
-      }))
+      })
     }
   }
 
   lines = round_trips(tab)
-  expect lines.size == choices.size
-  for at, line in lines {
-    expect choices[at].any(((legs, whole)) => line.contains(legs) and line.ends_with(whole))
+  expect lines.size == expected.size
+  for at, (legs, whole) in expected {
+    expect lines[at].contains(legs) and lines[at].ends_with(whole)
   }
 }
 
