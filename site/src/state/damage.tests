@@ -75,13 +75,15 @@ test "a damaged map that has its own key is offered in the same way" {
 test "text that can't be split into maps is offered whole" {
   tab = open_saved([foundry, mine, theirs], 2)
   cut_short: Text = stored_text(tab).first_bytes(700)
-  reload_with(tab, cut_short)
-  expect showing(tab) == "Foundry at 8.75 s" and has_notice(tab)
+  (text, is_heard) = each((cut_short, false), (first_format([], 0), true))
+  tab.store(:unsent, "maps", text, is_heard: is_heard)
+  tab.reload()
+  expect showing(tab) == "Foundry at 8.75 s" and tab.count(css(".room")) == 12 and has_notice(tab)
   from_menu(tab, "New map")
   tab.press_in(css("#map"), "n")
   tab.reload()
   expect saved_titles(tab) == ["Foundry", "Untitled map"] and tab.count(css(".room")) == 1
-  expect downloaded(tab) == cut_short
+  expect downloaded(tab) == text
 }
 
 test "text that the first version of the page set aside is offered too" {

@@ -93,25 +93,6 @@ test "an edit that crosses another tab's save loses neither" {
   expect saved_titles(tab) == ["Theirs", "Foundry"] and tab.count(css(".room")) == 11
 }
 
-test "saved maps that can't be read are reported" {
-  tab = open_tab("/")
-  tab.store(:unsent, "maps", `{"maps":[],"open_at":0}`)
-  tab.reload()
-  expect tab.has_text(css(".alert"), "couldn’t be read") and tab.count(css(".room")) == 12
-}
-
-test "editing goes on when the browser's storage is full, and the page says that it isn't saved" {
-  tab = open_tab("/")
-  tab.set_storage_full(true)
-  for room in ["Market", "Canal"] {
-    choose(tab, room)
-    tab.click("Delete")
-  }
-
-  expect tab.count(css(".room")) == 10 and saved_titles(tab) == ["Foundry"]
-  expect tab.screen().contains("save")
-}
-
 test "a name that's still being typed outlasts a reload" {
   tab = open_tab("/")
   tab.type("Map name", "Steelworks")

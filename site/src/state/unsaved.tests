@@ -2,8 +2,8 @@
 import random
 import test_tabs { BrowserTab, css, open_tab }
 import ../helpers {
-  delete_map, enter, follow_link, from_menu, map_at, open_saved, saved_titles, set_west_hall,
-  showing, stored_names,
+  choose, delete_map, enter, follow_link, from_menu, map_at, open_saved, saved_titles,
+  set_west_hall, showing, stored_names,
 }
 import ../rules/exchange
 import ../sample_maps { duel, mine }
@@ -11,6 +11,10 @@ import ../sample_maps { duel, mine }
 with test_tabs
 
 fn warns(tab: BrowserTab) -> Bool { tab.count(css("[role=alert]"), showing: "isn’t saved") == 1 }
+
+fn warns_of(tab: BrowserTab, title: Str) -> Bool {
+  tab.has_text(css("[role=alert]"), "Your work on “{title}” isn’t saved")
+}
 
 fn dismiss_all(tab: BrowserTab) {
   for dismiss in [css("[role=alert] button"), css(".toast:first-child button")] {
@@ -42,6 +46,18 @@ test "with the storage full, a tab keeps saying so, and saves once there's room"
   first.click("Redo")
   first.reload()
   expect showing(first) == "Mine at 155 s" and saved_titles(first) == ["Mine"]
+}
+
+test "a new browser whose storage is full keeps its edits to the example, and warns of them" {
+  tab = open_tab("/")
+  tab.set_storage_full(true)
+  for room in ["Market", "Canal"] {
+    choose(tab, room)
+    tab.click("Delete")
+  }
+
+  expect tab.count(css(".room")) == 10 and saved_titles(tab) == ["Foundry"]
+  expect warns_of(tab, "Foundry") and stored_names(tab).is_empty()
 }
 
 type Move = rename | follow_link | open_another | delete | fill | make_room
