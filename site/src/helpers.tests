@@ -33,6 +33,9 @@ pub fn round_trips(tab: BrowserTab) -> List<Text> {
   parts.chunks(3).map(line => line.join(": "))
 }
 
+// The rooms and the time of each route that's listed under the figure that was clicked.
+pub fn spelled_out(tab: BrowserTab) -> List<Text> { tab.texts(css(".details .route > *")) }
+
 // Picks one item of the Maps menu.
 pub fn from_menu(tab: BrowserTab, item: Str) {
   tab.click("Maps")

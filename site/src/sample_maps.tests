@@ -45,6 +45,8 @@ pub fn duel(name: Str, west_hall: TravelTime, hall_east: TravelTime) -> Level {
 }
 
 pub const mine: Level = duel("Mine", 4, 10)
+pub const north: Level = duel("North", 4, 10)
+pub const south: Level = duel("South", 2, 4)
 pub const theirs: Level = duel("Theirs", 2, 4)
 
 // It has no sightlines until they're drawn.

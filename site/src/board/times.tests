@@ -1,12 +1,13 @@
 // Where the corridors' times are written, as Chromium measures them.
 import random
 import test_tabs { BoundingBox, css }
-import ../helpers { open_saved }
+import ../helpers { choose, open_map, open_saved }
 import ../rules/corridors { Corridor, Kind }
 import ../rules/examples
 import ../rules/forecast { Forecast }
 import ../rules/level { Level, Spot }
 import ../rules/model { hall }
+import ../sample_maps { built }
 import ./curves { Point }
 import ./drawing { Drawing }
 
@@ -26,6 +27,24 @@ test "a room that a corridor passes close to covers none of its time" {
   expect tab.texts(css(".way text")) == ["8 s"]
   time = tab.bounding_box(css(".way text"))
   expect not tab.bounding_boxes(css(".room")).any(room => room.overlaps(time))
+}
+
+test "a time slides clear of the defenders' tag when that stands on the attackers'" {
+  tab = open_map(
+    built(
+      "Loft",
+      [("West", 0, 0), ("East", 600, 0), ("Loft", 300, 40)],
+      [hall(1, 2, 8)],
+      attackers: 3,
+    )
+  )
+  label = css(".way text", text: "8 s")
+  expect (tab.attribute(label, "x"), tab.attribute(label, "y")) == (some("300"), some("-24"))
+  choose(tab, "Loft")
+  tab.click("Defenders start here")
+  expect tab.attribute(label, "x") != "300" and tab.attribute(label, "y") == "-24"
+  (time, tags) = (tab.bounding_box(label), tab.bounding_boxes(css(".tag")))
+  expect tags.size == 2 and not tags.any(tag => tag.overlaps(time))
 }
 
 // Where the first corridor's time is written, if it joins rooms that are 600 apart.

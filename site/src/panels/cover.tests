@@ -1,7 +1,7 @@
 // What each objective says about cover.
 import test_tabs { BrowserTab, css }
 import ../helpers {
-  choose, depot_with, draw_sightline, first_contact, open_map, position, set_time,
+  choose, depot_with, draw_sightline, first_contact, open_map, position, set_time, spelled_out,
 }
 import ../rules/race { Team }
 import ../sample_maps { depot, moat }
@@ -56,7 +56,7 @@ test "a way round is judged by its own times, and a team that can't get there ha
   expect cover_lines(tab)
     == ["Exposed in Lawn at 2 s from Tower. A covered route takes 7 s, which is 2 s longer.", ""]
   tab.click(css(".cover"))
-  expect tab.texts(css(".details .route > *")) == ["Start → Side → Gate → Goal", "7 s"]
+  expect spelled_out(tab) == ["Start → Side → Gate → Goal", "7 s"]
 }
 
 test "nobody walks along a sightline, and a covered route climbs no drop" {
@@ -89,13 +89,13 @@ test "teams that start together are both exposed" {
 test "clicking traces the covered route, and marks where the fastest is exposed" {
   tab = depot_with("Ramp", "Doors")
   tab.click(css(".cover.attackers"))
-  expect tab.texts(css(".details .route > *")) == ["South → Tunnel → Site", "18 s"]
+  expect spelled_out(tab) == ["South → Tunnel → Site", "18 s"]
   expect tab.count(css(".trail.attackers")) == 1 and tab.count(css(".sightline.traced")) == 1
   expect tab.attribute(css(".exposure"), "transform") == position(tab, "Ramp")
   expect tab.texts(css(".exposure")) == ["Exposed at 4 s"]
 
   tab.click(css(".cover.defenders"))
-  expect tab.texts(css(".details .route > *")) == ["Base → Doors → Site", "7 s"]
+  expect spelled_out(tab) == ["Base → Doors → Site", "7 s"]
   expect tab.count(css(".exposure, .sightline.traced")) == 0
 }
 

@@ -1,7 +1,8 @@
 // Head starts, approaches, rotations and chokepoints. The rest of the Objectives tab is in
 // cover.tests and round_trips.tests.
 import test_tabs { css, open_tab }
-import ../helpers { open_example }
+import ../helpers { choose, open_example, open_map, round_trips }
+import ../sample_maps { mine }
 
 with test_tabs
 
@@ -35,5 +36,21 @@ test "each team has its own approaches and chokepoints" {
   expect tab.texts(css(".chokepoints .note"))[..2] == [
     "Without it, the defenders can’t reach Mill.",
     "Without it, the attackers can’t reach Courtyard or Armory, and the defenders can’t reach Mill.",
+  ]
+}
+
+test "the other team's start can be a chokepoint" {
+  tab = open_map(mine)
+  for (room, button) in [("Hall", "Defenders start here"), ("East", "Objective here")] {
+    choose(tab, room)
+    tab.click(button)
+  }
+
+  expect tab.texts(css(".head-start")) == ["Defenders first by 4 s"]
+  expect tab.texts(css(".chokepoints .finding > *"))
+    == ["Hall", "Without it, the attackers can’t reach East."]
+  expect round_trips(tab) == [
+    "A East, attackers: 14 s out, 14 s home: 28 s",
+    "A East, defenders: 10 s out, 10 s home: 20 s",
   ]
 }

@@ -1,7 +1,7 @@
 // The round trips at the end of the Objectives tab.
 import test_tabs { BrowserTab, css, open_tab }
 import ../helpers {
-  choose, copied_link, depot_with, first_contact, open_map, round_trips, set_time,
+  choose, copied_link, depot_with, first_contact, open_map, round_trips, set_time, spelled_out,
 }
 import ../rules/corridors { Corridor }
 import ../rules/level { Level, Spot }
@@ -23,8 +23,6 @@ const by_doors: List<Text> = [
 fn click_line(tab: BrowserTab, number: Int) {
   tab.click(css(".round-trips li:nth-child({number}) .finding"))
 }
-
-fn spelled_out(tab: BrowserTab) -> List<Text> { tab.texts(css(".details .route > *")) }
 
 test "each team has a line, which spells out both ways and changes no other figure" {
   tab = open_map(depot())
@@ -137,6 +135,27 @@ test "a drop that ties with a ladder is taken, since it frees the way home" {
   ]
   click_line(tab, 1)
   expect spelled_out(tab) == ["Top → Flag", "4 s", "Flag → Stair → Top", "4.01 s"]
+}
+
+test "a covered route may be a tied one that the trip doesn't take" {
+  list = [hall(1, 3, 2), hall(3, 2, 2), hall(1, 4, 2), ladder(2, 4, 20, 2)]
+  tab = open_map(
+    built(
+      "Ledge",
+      in_two_rows(["Top", "Flag", "Stair", "Ledge", "Post"]),
+      in_every_order(list)[each(0..24)],
+      attackers: 5,
+      defenders: 1,
+      objectives: [2],
+      sightlines: [(5, 3)],
+    )
+  )
+  tab.click(css(".team-row.defenders .finding:first-child"))
+  expect spelled_out(tab) == ["Top → Stair → Flag", "4 s"]
+  expect round_trips(tab) == ["A Flag, defenders: 4 s out, 4 s home: 8 s"]
+  expect tab.texts(css(".cover")) == ["Covered"]
+  tab.click(css(".cover.defenders"))
+  expect spelled_out(tab) == ["Top → Ledge → Flag", "4 s"]
 }
 
 test "an exposure is on the route that the trip takes" {

@@ -2,9 +2,10 @@ import json
 import test_tabs { css, open_tab }
 import ../helpers {
   add_example, choose, delete_map, enter, first_contact, follow_link, from_menu, open_example,
-  saved_titles, stored_maps,
+  open_saved, saved_titles, showing, stored_maps,
 }
 import ../rules/exchange
+import ../sample_maps { mine, north, south }
 
 with test_tabs
 
@@ -57,6 +58,23 @@ test "a map is deleted only once that's confirmed" {
   delete_map(tab)
   expect saved_titles(tab) == ["Foundry"]
   delete_map(tab)
+  expect saved_titles(tab) == ["Untitled map"]
+}
+
+test "the first version's maps are listed with a new one, and deleting them brings back no example" {
+  tab = open_saved([mine, south], 1)
+  expect showing(tab) == "South at 3 s"
+  follow_link(tab, north)
+  expect saved_titles(tab) == ["Mine", "South", "North"]
+  for title in ["Mine", "South"] {
+    from_menu(tab, title)
+    delete_map(tab)
+  }
+
+  tab.reload()
+  expect saved_titles(tab) == ["North"] and tab.count(css(".alert, .toast")) == 0
+  delete_map(tab)
+  tab.reload()
   expect saved_titles(tab) == ["Untitled map"]
 }
 

@@ -2,11 +2,11 @@
 import random
 import test_tabs { BrowserTab, css, open_tab }
 import ../helpers {
-  choose, delete_map, enter, follow_link, from_menu, map_at, open_saved, saved_titles,
+  choose, delete_map, enter, follow_link, from_menu, map_at, open_map, open_saved, saved_titles,
   set_west_hall, showing, stored_names,
 }
 import ../rules/exchange
-import ../sample_maps { duel, mine }
+import ../sample_maps { duel, mine, north, south }
 
 with test_tabs
 
@@ -23,7 +23,7 @@ fn dismiss_all(tab: BrowserTab) {
 }
 
 test "with the storage full, a tab keeps saying so, and saves once there's room" {
-  first = open_saved([duel("South", 2, 4), mine], 1)
+  first = open_saved([south, mine], 1)
   first.set_storage_full(true)
   for (seconds, map) in [("100", duel("Mine", 100, 10)), ("200", duel("Mine", 200, 10))] {
     set_west_hall(first, seconds)
@@ -58,6 +58,36 @@ test "a new browser whose storage is full keeps its edits to the example, and wa
 
   expect tab.count(css(".room")) == 10 and saved_titles(tab) == ["Foundry"]
   expect warns_of(tab, "Foundry") and stored_names(tab).is_empty()
+}
+
+test "a link's map that there was no room for is saved when another map is opened" {
+  tab = open_map(mine)
+  tab.set_storage_full(true)
+  follow_link(tab, north)
+  expect showing(tab) == "North at 7 s" and warns_of(tab, "North")
+  tab.set_storage_full(false)
+  from_menu(tab, "Mine")
+  expect not warns(tab)
+  tab.reload()
+  expect saved_titles(tab) == ["Foundry", "Mine", "North"]
+}
+
+test "an unsaved edit outlasts another tab's deletion of its map" {
+  first = open_map(mine)
+  first.set_storage_full(true)
+  set_west_hall(first, "100")
+  second = open_tab("/")
+  expect showing(second) == "Mine at 7 s" and not warns(second)
+  delete_map(second)
+  expect showing(first) == "Mine at 55 s" and warns_of(first, "Mine")
+  expect not first.screen().contains("deleted")
+
+  first.set_storage_full(false)
+  set_west_hall(first, "200")
+  expect not warns(first)
+  first.reload()
+  expect showing(first) == "Mine at 105 s" and showing(second) == "Foundry at 8.75 s"
+  for tab in [first, second] { expect saved_titles(tab) == ["Foundry", "Mine"] }
 }
 
 type Move = rename | follow_link | open_another | delete | fill | make_room
