@@ -13,9 +13,9 @@ import ../state/sketch
 pub view MapsMenu() {
   <Menu>
     view label() { "Maps"<Icon name={icons.chevron_down}/> }
-    for at, id in library.stored.ids key id {
+    for at, id in library.held.ids key id {
       <RadioItem checked={id == library.open_id} on.click={library.open(id)}>
-        {names.title(library.stored.maps[at])}
+        {names.title(library.held.maps[at])}
       </RadioItem>
     }
     <hr/>

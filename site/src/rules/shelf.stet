@@ -1,10 +1,12 @@
-// All the maps that are saved in this browser, one of which is open.
+// A set of maps, one of which is open, and the changes that a tab can make to it. Nothing here
+// saves: a Shelf may be what's in the storage, or what a tab holds.
 import json { Json, RawJson }
 import ./examples
 import ./exchange
 import ./level { Level }
 
-// Tells a map from the others, even one that's just like it, through any edits and deletions.
+// Tells a map from the others, even one that's just like it, through any edits and deletions. It
+// also names the map's key in the storage. A tab's ids rise, with gaps that `skip_ids` leaves.
 pub type MapId = Int
 
 // Each map's id is at the same place in `ids`. They're kept apart so that a map's stored text is
@@ -23,7 +25,7 @@ pub type Shelf {
 
 pub Shelf is Json { is_saved = true }
 
-// Ids are given out in order, so none is used twice.
+// The maps are listed by id, and `next_id` is past them all, so no two share one.
 fn are_in_order(ids: [MapId], next_id: MapId) -> Bool {
   every at in 0..ids.size {
     ids[at] < next_id and every earlier in 0..at { ids[earlier] < ids[at] }
@@ -168,9 +170,9 @@ pub fn Shelf.bring_in(edit self, map: Level) {
   if @maps.find_where(it => it.is_just_like(map)) is some(at) { @open_at = at } else { @add(map) }
 }
 
-// Saves an edit, and returns the id that it's saved under. If another tab has changed or deleted
-// that map meanwhile, the edit is saved as a map of its own, so that neither tab's work is lost.
-pub fn Shelf.save(edit self, id: MapId, before: Level, after: Level) -> MapId {
+// Takes in an edit, and returns the id that it's kept under. If another tab has changed or deleted
+// that map meanwhile, the edit becomes a map of its own, so that neither tab's work is lost.
+pub fn Shelf.keep_edit(edit self, id: MapId, before: Level, after: Level) -> MapId {
   claim @get(result) == after
   claim if old @get(id) == before {
     result == id and @ids == old @ids and @open_at == old @open_at
@@ -268,7 +270,7 @@ pub fn Shelf.insert(edit self, id: MapId, map: Level) -> MapId {
 
 // A tab last saw this shelf as `before`, and has changed that into `after`. This makes the same
 // changes here, beside whatever other tabs have done, and returns the id of the tab's open map.
-pub fn Shelf.redo(edit self, before: Shelf, after: Shelf, skipped_ids: u32) -> MapId {
+pub fn Shelf.merge(edit self, before: Shelf, after: Shelf, skipped_ids: u32) -> MapId {
   // None of the tab's work is lost.
   claim every at, id in after.ids {
     before.holds(id, after.maps[at]) or any own in @ids { @get(own) == after.maps[at] }
@@ -291,7 +293,7 @@ pub fn Shelf.redo(edit self, before: Shelf, after: Shelf, skipped_ids: u32) -> M
 
     map = after.maps[at]
     if before.holds(id, map) { continue }
-    new_id = if before.get(id) is some(seen) { @save(id, seen, map) } else { @insert(id, map) }
+    new_id = if before.get(id) is some(seen) { @keep_edit(id, seen, map) } else { @insert(id, map) }
     prove @ids.has(new_id) and @get(new_id) == map and (new_id == id or not before.ids.has(new_id))
     if at == after.open_at { open_id = new_id }
   }

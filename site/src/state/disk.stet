@@ -19,6 +19,8 @@ var found = updated(Stock {}, Map(), @texts)
 
 var last_write: Moment? = none
 
+// What's really saved, as of this tab's last read or write. It has no unsaved work, and the map that
+// the tab has open is `library.held`'s.
 pub live saved = @found.shelf()
 
 fn stored_texts() -> Map<Text, Text> {

@@ -1,4 +1,5 @@
-// The saved maps, and which of them this tab has open.
+// The maps that this tab holds, and which of them it has open. Each change is made to `held`, and
+// then written to the storage, which may refuse it. Only `disk.saved` is what's really saved.
 import storage
 import widgets/toasts
 import ../names
@@ -15,15 +16,15 @@ live other_tabs = storage.watch(disk.prefix, on.outside_change: catch_up())
 
 const tab_key = "open-map"
 
-// The maps as this tab has them, with its own open, and with any work that it couldn't save.
-pub var stored = as_first_shown()
-pub live open_id = @stored.open_id()
+// The saved maps, with any work that this tab couldn't save.
+pub var held = as_first_shown()
+pub live open_id = @held.open_id()
 
 // This compares the tab with the storage, so no failed save can go unmarked.
-pub live unsaved = @stored.changed_since(disk.saved)
+pub live unsaved = @held.changed_since(disk.saved)
 
 // All the saved work that couldn't be read.
-pub live damaged = set_aside.texts + @stored.damaged.filter(text => not set_aside.texts.has(text))
+pub live damaged = set_aside.texts + @held.damaged.filter(text => not set_aside.texts.has(text))
 
 // Until this is true the storage may be behind, so nothing is shown or brought in.
 pub var is_ready = false
@@ -31,8 +32,8 @@ pub var is_ready = false
 task get_ready {
   await disk.wait_for_recovery()
   _ = disk.read_again()
-  @stored = as_first_shown()
-  set_aside.add(@stored.damaged)
+  @held = as_first_shown()
+  set_aside.add(@held.damaged)
   camera.fit()
   @is_ready = true
 }
@@ -52,7 +53,7 @@ fn as_first_shown() -> Shelf {
 }
 
 pub fn save(before: Level, after: Level) {
-  _ = @stored.save(@open_id, before, after)
+  _ = @held.keep_edit(@open_id, before, after)
   catch_up()
   write()
 }
@@ -70,7 +71,7 @@ pub fn remove(id: MapId, seen: Level) {
     it.open(shown)
   })
 
-  if @stored.ids.has(id) {
+  if @held.ids.has(id) {
     toasts.show(
       "“{names.title(seen)}” has just been changed, so it wasn’t deleted.",
       kind: :warning,
@@ -81,22 +82,22 @@ pub fn remove(id: MapId, seen: Level) {
 }
 
 pub fn duplicate() {
-  var twin = copy @stored.open_map()
+  var twin = copy @held.open_map()
   twin.rename("{twin.title()} copy")
   switch_maps(it => it.add(twin))
 }
 
 pub fn discard(texts: [Text]) {
   catch_up()
-  @stored.drop_damaged(texts)
+  @held.drop_damaged(texts)
   write()
   set_aside.remove(texts)
 }
 
 fn change(make_change: fn(edit Shelf)) {
   catch_up()
-  @stored.skip_ids(ids_to_skip())
-  make_change(edit @stored)
+  @held.skip_ids(ids_to_skip())
+  make_change(edit @held)
   write()
   disk.set_last_opened(@open_id)
 }
@@ -111,8 +112,8 @@ fn switch_maps(make_change: fn(edit Shelf)) {
 // Saves all that's unsaved. Damaged text leaves the shelf once it has been set aside, and not
 // before.
 fn write() {
-  @stored.drop_damaged(set_aside.texts)
-  disk.write(@stored)
+  @held.drop_damaged(set_aside.texts)
+  disk.write(@held)
 }
 
 // Takes in what other tabs have done, and keeps this tab's unsaved work beside that. A tab may not
@@ -123,12 +124,12 @@ fn catch_up() {
 
   // Another tab may have set the new damage aside already, so that doesn't make it old.
   old_damage = last_seen.damaged + set_aside.texts.filter(text => not disk.saved.damaged.has(text))
-  before = replace(edit @stored, disk.saved)
-  shown = @stored.redo(last_seen, before, ids_to_skip())
-  @stored.open(shown)
-  set_aside.add(@stored.damaged)
+  before = replace(edit @held, disk.saved)
+  shown = @held.merge(last_seen, before, ids_to_skip())
+  @held.open(shown)
+  set_aside.add(@held.damaged)
   for at, id in before.ids {
-    if @stored.holds(id, before.maps[at]) { continue }
+    if @held.holds(id, before.maps[at]) { continue }
     sketch.forget_history(id)
     if at == before.open_at { start_afresh() }
   }

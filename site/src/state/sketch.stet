@@ -11,7 +11,8 @@ import ./library
 
 const undo_steps = 200
 
-live saved: Level = library.stored.open_map()
+// The open map as of its last edit, whether or not that could be saved.
+live held: Level = library.held.open_map()
 
 // Each map that this tab has edited has a history of its own.
 var histories = Map<MapId, History<Level>>()
@@ -19,7 +20,7 @@ var histories = Map<MapId, History<Level>>()
 // How the map would look if the drag that's under way ended now.
 var draft: Level? = none
 
-pub live map = @draft else @saved
+pub live map = @draft else @held
 pub live shapes = times.uncovered(@map, @chokepoints.keys())
 
 // Moving or renaming a room leaves the layout as it was, so the forecast isn't worked out again.
@@ -39,7 +40,7 @@ pub live can_redo = @histories.get(library.open_id)?.can_redo() else false
 // Makes an edit as one step of the history. If any of it is refused, it changes nothing, says why,
 // and returns false.
 pub fn change(make_change: fn(edit Level) fails Refusal) -> ignorable Bool {
-  var changed = copy @saved
+  var changed = copy @held
   edit history = @histories.get_or_insert(library.open_id, History<Level>.new(undo_steps))
   history.change(edit changed, make_change) catch refusal {
     toasts.show(refusal.message, kind: :warning)
@@ -52,7 +53,7 @@ pub fn change(make_change: fn(edit Level) fails Refusal) -> ignorable Bool {
 
 // Shows an edit without making it.
 pub fn preview(make_change: fn(edit Level) fails Refusal) {
-  var changed = copy @saved
+  var changed = copy @held
   make_change(edit changed) catch _ { return drop_preview() }
   @draft = changed
 }
@@ -60,14 +61,14 @@ pub fn preview(make_change: fn(edit Level) fails Refusal) {
 pub fn drop_preview() { @draft = none }
 
 pub fn step_back() {
-  var changed = copy @saved
+  var changed = copy @held
   if edit @histories.get(library.open_id) is some(history) and history.undo(edit changed) {
     save(changed)
   }
 }
 
 pub fn step_forward() {
-  var changed = copy @saved
+  var changed = copy @held
   if edit @histories.get(library.open_id) is some(history) and history.redo(edit changed) {
     save(changed)
   }
@@ -77,5 +78,5 @@ pub fn forget_history(id: MapId) { _ = @histories.swap_remove(id) }
 
 fn save(changed: Level) {
   drop_preview()
-  library.save(@saved, changed)
+  library.save(@held, changed)
 }
