@@ -1,8 +1,6 @@
 // A set of maps, one of which is open, and the changes that a tab can make to it. Nothing here
 // saves: a Shelf may be what's in the storage, or what a tab holds.
-import json { Json, RawJson }
-import ./examples
-import ./exchange
+import json { Json }
 import ./level { Level }
 
 // Tells a map from the others, even one that's just like it, through any edits and deletions. It
@@ -16,17 +14,18 @@ pub type Shelf {
   pub readonly open_at: Int,
   pub readonly ids: List<MapId> = [],
   pub readonly next_id: MapId = 0,
-  // Stored text that couldn't be read. It's saved with the maps until there's a copy elsewhere.
+  // Stored text that couldn't be read, and is still where the maps are. See state/set_aside.stet.
   pub readonly damaged: List<Text> = [],
 }
   claim 0 <= @open_at < @maps.size
   claim @ids.size == @maps.size and are_in_order(@ids, @next_id)
   claim every method except [drop_damaged] { @damaged == old @damaged }
 
+// Only the shared list is stored as a whole Shelf.
 pub Shelf is Json { is_saved = true }
 
 // The maps are listed by id, and `next_id` is past them all, so no two share one.
-fn are_in_order(ids: [MapId], next_id: MapId) -> Bool {
+pub fn are_in_order(ids: [MapId], next_id: MapId) -> Bool {
   every at in 0..ids.size {
     ids[at] < next_id and every earlier in 0..at { ids[earlier] < ids[at] }
   }
@@ -36,80 +35,15 @@ pub fn Shelf.new(first: Level, id: MapId = 0) -> Shelf {
   Shelf { maps: [first], open_at: 0, ids: [id], next_id: id + 1 }
 }
 
-// The stored text, split into parts that can each be read or not. Older text has no ids.
-data Parts is Json {
-  maps: List<RawJson>,
-  open_at: RawJson? = none,
-  ids: RawJson? = none,
-  next_id: RawJson? = none,
-  damaged: RawJson? = none,
-}
+pub fn Shelf.of(
+  take maps: List<Level>,
+  take ids: List<MapId>,
+  next_id: MapId,
+  take damaged: List<Text>,
+) -> Shelf {
+  proved require maps.size > 0 and ids.size == maps.size and are_in_order(ids, next_id)
 
-fn read_part<T: Json + Owned>(part: RawJson?) -> T? { json.try_decode<T>((try part).text()) }
-
-// Reads any stored text. If no map in it can be read, the example stands in.
-pub fn from_text(text: Str) -> Shelf {
-  claim if json.try_decode<Shelf>(text) is some(sound) {
-    identical(result, sound)
-  } else if json.try_decode<Parts>(text) is some(parts) and not parts.maps.is_empty() {
-    every part in parts.maps { keeps(result.maps, result.damaged, part.text()) }
-  } else {
-    result.damaged == [text]
-  }
-
-  if json.try_decode<Shelf>(text) is some(sound) { return sound }
-  if json.try_decode<Parts>(text) is some(parts) and not parts.maps.is_empty() {
-    return salvaged(parts)
-  }
-
-  Shelf { ..Shelf(examples.foundry), damaged: [text] }
-}
-
-spec fn keeps(maps: [Level], damaged: [Text], text: Str) -> Bool {
-  if exchange.from_file(text) is some(map) { maps.has(map) } else { damaged.has(text) }
-}
-
-fn salvaged(parts: Parts) -> Shelf {
-  claim every part in parts.maps { keeps(result.maps, result.damaged, part.text()) }
-
-  (all_ids, next_id) = numbering(parts)
-  var maps = List<Level>(), ids = List<MapId>(), damaged = List<Text>()
-  if parts.damaged is some(part) { damaged = read_part<List<Text>>(part) else [part.json()] }
-  for at, part in parts.maps {
-    if exchange.from_file(part.text()) is some(map) {
-      maps.push(map)
-      ids.push(all_ids[at])
-    } else {
-      damaged.push(part.text())
-    }
-  }
-
-  if maps.is_empty() {
-    return Shelf {
-      maps: [examples.foundry],
-      open_at: 0,
-      ids: [next_id],
-      next_id: next_id + 1,
-      damaged,
-    }
-  }
-
-  var found = Shelf { maps, open_at: 0, ids, next_id, damaged }
-  if read_part<Int>(parts.open_at) is some(at) and all_ids.get(at) is some(id) { found.open(id) }
-  found
-}
-
-// Maps that have no sound ids are numbered by their places, so that every tab agrees on them.
-fn numbering(parts: Parts) -> (List<MapId>, MapId) {
-  claim result.0.size == parts.maps.size and are_in_order(result.0, result.1)
-
-  count = parts.maps.size
-  if read_part<List<MapId>>(parts.ids) is some(ids)
-      and read_part<MapId>(parts.next_id) is some(next_id) {
-    if ids.size == count and are_in_order(ids, next_id) { return (ids, next_id) }
-  }
-
-  (List.filled_by(count, at => at), count)
+  Shelf { maps, open_at: 0, ids, next_id, damaged }
 }
 
 pub fn Shelf.drop_damaged(edit self, texts: [Text]) {
@@ -123,12 +57,19 @@ pub fn Shelf.with_damaged(take self, texts: [Text]) -> Shelf {
   Shelf { ..self, damaged: @damaged + texts }
 }
 
-// Two tabs that add a map at the same moment would give both the next id. So each first skips a
-// random number of ids.
+// Two tabs that add a map at the same moment would give both the next id, and so the same key. So
+// each first skips a random number of ids.
 pub fn Shelf.skip_ids(edit self, count: u32) {
   claim identical(self, Shelf { ..old self, next_id: @next_id })
 
   @next_id += count
+}
+
+// Makes sure that no id which `other` has given out is given again here.
+pub fn Shelf.skip_ids_of(edit self, other: Shelf) {
+  claim identical(self, Shelf { ..old self, next_id: max(old @next_id, other.next_id) })
+
+  @next_id = max(@next_id, other.next_id)
 }
 
 pub fn Shelf.get(self, id: MapId) -> read Level? { @maps[try @ids.find(id)] }
@@ -214,23 +155,6 @@ pub fn Shelf.holds(self, id: MapId, map: Level) -> Bool {
   @get(id) is some(own) and own.is_just_like(map)
 }
 
-// The maps that have been edited or added since the shelf was `before`, and then those removed.
-pub fn Shelf.changed_since(self, before: Shelf) -> List<Level> {
-  claim every at, id in @ids { before.holds(id, @maps[at]) or result.has(@maps[at]) }
-  claim every at, id in before.ids { @ids.has(id) or result.has(before.maps[at]) }
-
-  var changed = List<Level>()
-  for at, id in @ids {
-    if not before.holds(id, @maps[at]) { changed.push(@maps[at]) }
-  }
-
-  for at, id in before.ids {
-    if not @ids.has(id) { changed.push(before.maps[at]) }
-  }
-
-  changed
-}
-
 // This shelf's maps and damaged text, as far as `other` still has them, and as it has them now.
 // It's none if that leaves no map.
 pub fn Shelf.as_in(self, other: Shelf) -> Shelf? {
@@ -266,62 +190,4 @@ pub fn Shelf.insert(edit self, id: MapId, map: Level) -> MapId {
   @ids.insert(at, id)
   @next_id = max(@next_id, id + 1)
   id
-}
-
-// A tab last saw this shelf as `before`, and has changed that into `after`. This makes the same
-// changes here, beside whatever other tabs have done, and returns the id of the tab's open map.
-pub fn Shelf.merge(edit self, before: Shelf, after: Shelf, skipped_ids: u32) -> MapId {
-  // None of the tab's work is lost.
-  claim every at, id in after.ids {
-    before.holds(id, after.maps[at]) or any own in @ids { @get(own) == after.maps[at] }
-  }
-
-  // Nor is any map that the tab hasn't seen, or has left alone.
-  claim every id in old @ids {
-    is_replaced(old self, before, after, id) or @get(id) == old @get(id)
-  }
-
-  @next_id = max(@next_id, max(before.next_id, after.next_id)) + skipped_ids
-  var open_id = after.open_id()
-  for at, id in after.ids {
-    invariant @next_id >= before.next_id
-    invariant every done in 0..at { is_kept(self, before, after.ids[done], after.maps[done]) }
-    invariant every it in old @ids {
-      (is_replaced(old self, before, after, it) and after.ids[..at].has(it))
-        or identical(@get(it), old @get(it))
-    }
-
-    map = after.maps[at]
-    if before.holds(id, map) { continue }
-    new_id = if before.get(id) is some(seen) { @keep_edit(id, seen, map) } else { @insert(id, map) }
-    prove @ids.has(new_id) and @get(new_id) == map and (new_id == id or not before.ids.has(new_id))
-    if at == after.open_at { open_id = new_id }
-  }
-
-  for at, id in before.ids {
-    invariant every done in 0..after.ids.size {
-      is_kept(self, before, after.ids[done], after.maps[done])
-    }
-
-    invariant every it in old @ids {
-      (is_replaced(old self, before, after, it) and (after.ids.has(it) or before.ids[..at].has(it)))
-        or identical(@get(it), old @get(it))
-    }
-
-    if not after.ids.has(id) { @remove(id, before.maps[at]) }
-  }
-
-  open_id
-}
-
-// The tab has edited or deleted the very map that's on the shelf.
-spec fn is_replaced(shelf: Shelf, before: Shelf, after: Shelf, id: MapId) -> Bool {
-  before.get(id) is some(seen) and shelf.get(id) == seen and not after.holds(id, seen)
-}
-
-// If the tab changed the map, it's on the shelf, out of reach of the tab's other changes.
-spec fn is_kept(shelf: Shelf, before: Shelf, id: MapId, map: Level) -> Bool {
-  before.holds(id, map) or any own in shelf.ids {
-    shelf.get(own) == map and (own == id or not before.ids.has(own))
-  }
 }

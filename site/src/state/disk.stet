@@ -2,6 +2,7 @@
 // usual one, keeps the latest edits if the browser crashes.
 import json
 import ../rules/exchange
+import ../rules/shared_list
 import ../rules/shelf { MapId, Shelf }
 import ../rules/stock { Stock, Write }
 
@@ -19,8 +20,8 @@ var found = updated(Stock {}, Map(), @texts)
 
 var last_write: Moment? = none
 
-// What's really saved, as of this tab's last read or write. It has no unsaved work, and the map that
-// the tab has open is `library.held`'s.
+// What's really saved, as of this tab's last read or write. It has no unsaved work, and the map
+// that the tab has open is `library.held`'s.
 pub live saved = @found.shelf()
 
 fn stored_texts() -> Map<Text, Text> {
@@ -35,7 +36,7 @@ fn updated(take known: Stock, before: Map<Text, Text>, after: Map<Text, Text>) -
     if key == prefix {
       known.list = match text {
         none => Stock {}.list
-        some(it) => if it == no_list { none } else { shelf.from_text(it) }
+        some(it) => if it == no_list { none } else { shared_list.from_text(it) }
       }
     } else if key.strip_prefix(own_prefix)?.to_int() is some(id) {
       known.apply(:erase(id))

@@ -4,6 +4,7 @@ import storage
 import widgets/toasts
 import ../names
 import ../rules/level { Level }
+import ../rules/merging
 import ../rules/shelf { MapId, Shelf }
 import ./camera
 import ./commands
@@ -21,7 +22,7 @@ pub var held = as_first_shown()
 pub live open_id = @held.open_id()
 
 // This compares the tab with the storage, so no failed save can go unmarked.
-pub live unsaved = @held.changed_since(disk.saved)
+pub live unsaved = merging.unsaved(disk.saved, @held)
 
 // All the saved work that couldn't be read.
 pub live damaged = set_aside.texts + @held.damaged.filter(text => not set_aside.texts.has(text))
@@ -125,7 +126,7 @@ fn catch_up() {
   // Another tab may have set the new damage aside already, so that doesn't make it old.
   old_damage = last_seen.damaged + set_aside.texts.filter(text => not disk.saved.damaged.has(text))
   before = replace(edit @held, disk.saved)
-  shown = @held.merge(last_seen, before, ids_to_skip())
+  shown = merging.merge(edit @held, last_seen, before, ids_to_skip())
   @held.open(shown)
   set_aside.add(@held.damaged)
   for at, id in before.ids {
