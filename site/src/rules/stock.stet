@@ -5,12 +5,12 @@ import ./level { Level }
 import ./shelf { MapId, Shelf }
 
 pub data Stock {
-  // Earlier versions kept all the maps in one list, and those maps stay there. A new browser's list
-  // has just the example. It's none once they've all been deleted.
+  // The shared list. Earlier versions kept all the maps in it, and those maps stay there. A new
+  // browser's has just the example. It's none once they've all been deleted.
   list: Shelf? = Shelf(examples.foundry),
   maps: Map<MapId, Level> = Map(),
-  // The text of each key whose map couldn't be read.
-  damaged: Map<MapId, Text> = Map(),
+  // The text of each key whose map couldn't be read. See state/set_aside.stet.
+  damaged_keys: Map<MapId, Text> = Map(),
 }
 
 // A change to one key.
@@ -21,7 +21,7 @@ pub fn Stock.apply(edit self, write: Write) {
     :put(id, map) => @maps[id] = map
     :erase(id) => {
       _ = @maps.swap_remove(id)
-      _ = @damaged.swap_remove(id)
+      _ = @damaged_keys.swap_remove(id)
     }
     :list(list) => @list = list
   }
@@ -35,7 +35,7 @@ fn Stock.listed(self) -> Shelf? {
 // All the maps, whichever keys they're under.
 pub fn Stock.shelf(self) -> Shelf {
   claim every _, map in @maps { has_map(result, map) }
-  claim every _, text in @damaged { result.damaged.has(text) }
+  claim every _, text in @damaged_keys { result.damaged.has(text) }
   claim if @list is some(list) { includes(result, list) }
 
   var found = @listed()
@@ -48,7 +48,7 @@ pub fn Stock.shelf(self) -> Shelf {
     found = with_map(found, id, map)
   }
 
-  (found else panic("there's a list or a map")).with_damaged(@damaged.values())
+  (found else panic("there's a list or a map")).with_damaged(@damaged_keys.values())
 }
 
 fn with_map(take found: Shelf?, id: MapId, map: Level) -> Shelf {
@@ -86,7 +86,7 @@ pub fn Stock.writes_for(self, wanted: Shelf) -> List<Write> {
     if not wanted.ids.has(id) { writes.push(:erase(id)) }
   }
 
-  for id, text in @damaged {
+  for id, text in @damaged_keys {
     if not wanted.damaged.has(text) { writes.push(:erase(id)) }
   }
 
@@ -113,7 +113,7 @@ spec fn is_called_for(stock: Stock, wanted: Shelf, write: Write) -> Bool {
   match write {
     :put(id, map) => wanted.get(id) == map and not identical(stock.maps.get(id), some(map))
     :erase(id) => (stock.maps.has(id) and not wanted.ids.has(id))
-      or (stock.damaged.get(id) is some(text) and not wanted.damaged.has(text))
+      or (stock.damaged_keys.get(id) is some(text) and not wanted.damaged.has(text))
     :list(_) => if stock.list is some(list) {
       (any id in list.ids { not identical(wanted.get(id), list.get(id)) })
         or any text in list.damaged { not wanted.damaged.has(text) }

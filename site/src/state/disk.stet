@@ -44,7 +44,7 @@ fn updated(take known: Stock, before: Map<Text, Text>, after: Map<Text, Text>) -
       if exchange.from_file(file) is some(map) {
         known.maps[id] = map
       } else {
-        known.damaged[id] = file
+        known.damaged_keys[id] = file
       }
     }
   }

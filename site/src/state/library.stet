@@ -24,7 +24,7 @@ pub live open_id = @held.open_id()
 // This compares the tab with the storage, so no failed save can go unmarked.
 pub live unsaved = merging.unsaved(disk.saved, @held)
 
-// All the saved work that couldn't be read.
+// All the saved work that couldn't be read, whether or not it has been set aside yet.
 pub live damaged = set_aside.texts + @held.damaged.filter(text => not set_aside.texts.has(text))
 
 // Until this is true the storage may be behind, so nothing is shown or brought in.
@@ -123,26 +123,27 @@ fn catch_up() {
   last_seen = copy disk.saved
   if not @is_ready or not disk.read_again() { return }
 
-  // Another tab may have set the new damage aside already, so that doesn't make it old.
-  old_damage = last_seen.damaged + set_aside.texts.filter(text => not disk.saved.damaged.has(text))
   before = replace(edit @held, disk.saved)
-  shown = merging.merge(edit @held, last_seen, before, ids_to_skip())
-  @held.open(shown)
-  set_aside.add(@held.damaged)
+  own_id = merging.merge(edit @held, last_seen, before, ids_to_skip())
+  @held.open(own_id)
+  has_new_damage = set_aside.add_and_find_new(@held.damaged, last_seen.damaged)
+  forget_changed_maps(before)
+
+  // A map that has just been damaged is missing too, and has a notice of its own.
+  if @open_id != own_id and not has_new_damage { announce_deletion(before.open_map()) }
+}
+
+// Undo, and what's chosen on the board, mean nothing in a map that another tab has changed.
+fn forget_changed_maps(before: Shelf) {
   for at, id in before.ids {
     if @held.holds(id, before.maps[at]) { continue }
     sketch.forget_history(id)
     if at == before.open_at { start_afresh() }
   }
+}
 
-  // A map that has just been damaged is missing too, and has a notice of its own.
-  if @open_id != shown and @damaged.all(text => old_damage.has(text)) {
-    toasts.show(
-      "“{names.title(before.open_map())}” was deleted in another tab.",
-      kind: :warning,
-      duration: 0s,
-    )
-  }
+fn announce_deletion(map: Level) {
+  toasts.show("“{names.title(map)}” was deleted in another tab.", kind: :warning, duration: 0s)
 }
 
 // Forgets what was chosen and shown in the map that was on the board before.
