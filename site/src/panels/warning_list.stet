@@ -7,7 +7,7 @@ import ../state/sketch
 import ../wording
 
 live rooms = sketch.map.rooms.keys()
-pub live found = warnings_for(@rooms, sketch.layout, sketch.outlook)
+pub live found = warnings_for(@rooms, sketch.outlook)
 
 pub view WarningList() {
   if sketch.map.attackers is none or sketch.map.defenders is none {

@@ -108,7 +108,7 @@ pub spec fn is_cover(
 }
 
 pub spec fn threat_to(race: Race, lines: Map<SightlineId, Sightline>, team: Team) -> Threat {
-  Threat { lines, enemy: if team == :attackers { race.defenders } else { race.attackers } }
+  Threat { lines, enemy: race.spread(team.other()) }
 }
 
 pub spec fn are_all_covers(
@@ -139,11 +139,7 @@ pub fn covers(
   start: RoomId?,
   goals: [RoomId],
 ) -> Map<RoomId, Cover> {
-  proved require is_fastest(
-    race.steps,
-    start,
-    if team == :attackers { race.attackers } else { race.defenders },
-  )
+  proved require is_fastest(race.steps, start, race.spread(team))
   claim are_all_covers(race, lines, team, start, goals, result)
   claim terminates
 
@@ -151,7 +147,7 @@ pub fn covers(
   from = start else return found
   if lines.is_empty() { return found }
 
-  threat = Threat { lines, enemy: if team == :attackers { race.defenders } else { race.attackers } }
+  threat = Threat { lines, enemy: race.spread(team.other()) }
   hidden = covered_routes(race.steps, threat, from)
   for at, goal in goals {
     invariant every done, cover in found {

@@ -303,9 +303,8 @@ spec fn cuts_off(objectives: [Objective], room: RoomId, cut: CutOff) -> Bool {
 
 // The team can get to the objective, and couldn't without the room.
 pub spec fn is_cut_off(outlook: Forecast, room: RoomId, cut: CutOff) -> Bool {
-  start = if cut.team == :attackers { outlook.layout.attackers } else { outlook.layout.defenders }
   outlook.layout.objectives.has(cut.objective)
-    and start is some(from)
+    and outlook.layout.start(cut.team) is some(from)
     and is_chokepoint(outlook.race.steps, from, cut.objective, room)
 }
 

@@ -35,6 +35,15 @@ pub data Layout {
   sightlines: Map<SightlineId, Sightline> = Map(),
 }
 
+pub fn Layout.start(self, team: Team) -> RoomId? {
+  claim result == if team == :attackers { @attackers } else { @defenders }
+
+  match team {
+    :attackers => @attackers
+    :defenders => @defenders
+  }
+}
+
 pub type Level {
   pub readonly name: Text,
   pub readonly rooms: Map<RoomId, Room>,

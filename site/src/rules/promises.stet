@@ -13,12 +13,8 @@ import ./sightlines { Sightline, SightlineId }
 import ./ties { time_home }
 import ./trails
 
-pub spec fn start_of(outlook: Forecast, team: Team) -> RoomId? {
-  if team == :attackers { outlook.layout.attackers } else { outlook.layout.defenders }
-}
-
 pub spec fn takes(outlook: Forecast, team: Team, path: [Step], room: RoomId) -> Bool {
-  start_of(outlook, team) is some(start) and leads(outlook.race.steps, path, start, room)
+  outlook.layout.start(team) is some(start) and leads(outlook.race.steps, path, start, room)
 }
 
 pub spec fn are_in_sight(outlook: Forecast, one: RoomId, other: RoomId) -> Bool {
@@ -55,7 +51,7 @@ pub proof fn nobody_sees_a_covered_route(
   claim if outlook.cover(team, objective) is some(found) and found.route() is some(route) {
     every at, step in route.steps {
       step.to == objective
-        or start_of(outlook, team) == step.to
+        or outlook.layout.start(team) == step.to
         or not are_in_sight(outlook, watcher, step.to)
         or duration(route.steps[..at + 1]) < duration(enemy_path)
     }
@@ -63,7 +59,7 @@ pub proof fn nobody_sees_a_covered_route(
 
   if outlook.cover(team, objective) is some(found)
       and found.route() is some(route)
-      and start_of(outlook, team) is some(start) {
+      and outlook.layout.start(team) is some(start) {
     spec threat = threat_to(outlook.race, outlook.layout.sightlines, team)
     is_covered_throughout(threat, route.steps, start, objective)
   }
@@ -92,13 +88,13 @@ pub proof fn no_covered_route_is_missed(
 
   spec threat = threat_to(outlook.race, outlook.layout.sightlines, team)
   claim outlook.cover(team, objective) is some(found)
-    and start_of(outlook, team) is some(start)
+    and outlook.layout.start(team) is some(start)
     and is_best_covered(outlook.race.steps, threat, found.route(), start, objective)
     and if found.route() is some(route) { is_passable(outlook.layout.corridors, route.steps) }
 
   if outlook.cover(team, objective) is some(found)
       and found.route() is some(route)
-      and start_of(outlook, team) is some(start) {
+      and outlook.layout.start(team) is some(start) {
     routes.never_climbs_a_drop(
       outlook.layout.corridors, outlook.race.steps, route.steps, start, objective,
     )
@@ -125,14 +121,14 @@ pub proof fn no_round_trip_climbs_a_drop(outlook: Forecast, trip: RoundTrip) {
   require round_trips.all(outlook).has(trip)
   claim takes(outlook, trip.team, trip.out.steps, trip.objective)
   claim is_passable(outlook.layout.corridors, trip.out.steps)
-  claim start_of(outlook, trip.team) is some(start) and match trip.home {
+  claim outlook.layout.start(trip.team) is some(start) and match trip.home {
     :same_way(back) | :other_way(back) => leads(
       outlook.race.steps, back.steps, trip.objective, start,
     ) and is_passable(outlook.layout.corridors, back.steps)
     :no_way => every path: List<Step> { not leads(outlook.race.steps, path, trip.objective, start) }
   }
 
-  if start_of(outlook, trip.team) is some(start) {
+  if outlook.layout.start(trip.team) is some(start) {
     spec by_id = outlook.layout.corridors
     routes.never_climbs_a_drop(by_id, outlook.race.steps, trip.out.steps, start, trip.objective)
     if trip.home.route() is some(back) {
@@ -178,7 +174,7 @@ pub proof fn no_tied_route_has_a_quicker_trip(
   out: Route,
   home: WayHome,
 ) {
-  require round_trips.all(outlook).has(trip) and start_of(outlook, trip.team) == start
+  require round_trips.all(outlook).has(trip) and outlook.layout.start(trip.team) == start
   require is_route(outlook.race.steps, out, start, trip.objective) and out.time == trip.out.time
   require is_way_home(outlook, home, out, start, trip.objective)
   claim if home.route() is some(back) { trip.home.route() is some(own) and own.time <= back.time }
@@ -196,7 +192,7 @@ proof fn home_as_weighed(
   start: RoomId,
   end: RoomId,
 ) {
-  require start_of(outlook, team) == start and is_route(outlook.race.steps, out, start, end)
+  require outlook.layout.start(team) == start and is_route(outlook.race.steps, out, start, end)
   require outlook.race.time_to(team, end) == out.time
   require is_way_home(outlook, home, out, start, end)
   claim if home is :same_way(back) {
@@ -206,8 +202,7 @@ proof fn home_as_weighed(
   }
 
   spec by_id = outlook.layout.corridors
-  spec spread = if team == :attackers { outlook.race.attackers } else { outlook.race.defenders }
-  never_loops(outlook.race.steps, spread, out.steps, start, end)
+  never_loops(outlook.race.steps, outlook.race.spread(team), out.steps, start, end)
   if home is :same_way(back) {
     uses_only(outlook.race.steps, back.steps, end, start)
     retraced_in(by_id, out.steps, back.steps)

@@ -47,22 +47,25 @@ pub fn Race.new(by_id: Map<CorridorId, Corridor>, attackers: RoomId?, defenders:
   }
 }
 
-pub fn Race.time_to(self, team: Team, room: RoomId) -> Hundredths? {
-  claim result == (if team == :attackers { @attackers } else { @defenders }).routes.get(room)?.time
+pub fn Race.spread(self, team: Team) -> read Spread {
+  claim identical(result, if team == :attackers { @attackers } else { @defenders })
 
   match team {
-    :attackers => @attackers.time_to(room)
-    :defenders => @defenders.time_to(room)
+    :attackers => @attackers
+    :defenders => @defenders
   }
 }
 
-pub fn Race.route_to(self, team: Team, room: RoomId) -> routes.Route? {
-  claim result == (if team == :attackers { @attackers } else { @defenders }).routes.get(room)
+pub fn Race.time_to(self, team: Team, room: RoomId) -> Hundredths? {
+  claim result == @spread(team).routes.get(room)?.time
 
-  match team {
-    :attackers => @attackers.routes.get(room)
-    :defenders => @defenders.routes.get(room)
-  }
+  @spread(team).time_to(room)
+}
+
+pub fn Race.route_to(self, team: Team, room: RoomId) -> read routes.Route? {
+  claim result == @spread(team).routes.get(room)
+
+  @spread(team).routes.get(room)
 }
 
 // The team gets to the room, and the other gets there later or not at all.

@@ -71,22 +71,21 @@ pub fn all(outlook: Forecast) -> List<RoundTrip> {
 
 // It's none if the room isn't an objective, or the team can't get there, or starts there.
 pub fn to(outlook: Forecast, team: Team, room: RoomId) -> RoundTrip? {
-  spec place = if team == :attackers { outlook.layout.attackers } else { outlook.layout.defenders }
   claim (result is not none)
     == (outlook.layout.objectives.has(room)
-      and place is some(from)
+      and outlook.layout.start(team) is some(from)
       and from != room
       and is_reachable(outlook.race.steps, from, room))
   claim if result is some(trip) {
     trip.team == team
       and trip.objective == room
-      and place is some(from)
+      and outlook.layout.start(team) is some(from)
       and is_best(outlook.race.steps, trip.out, from, room)
       and outlook.race.route_to(team, room) == trip.out
       and is_way_home(outlook, trip.home, trip.out, from, room)
   }
 
-  start = try if team == :attackers { outlook.layout.attackers } else { outlook.layout.defenders }
+  start = try outlook.layout.start(team)
   if start == room { return none }
   objective = try outlook.objectives.first_where(it => it.room == room)
   out = try objective.access(team).route

@@ -1,7 +1,6 @@
 // Things about a map that its designer may not have meant.
 import ./corridors { RoomId, Step }
 import ./forecast { Forecast, Objective }
-import ./level { Layout }
 import ./race { Team }
 import ./routes { spread_from }
 
@@ -18,7 +17,8 @@ pub data Warning { room: RoomId, problem: Problem }
 
 // There are none until both teams are placed, since a map that's just been begun would be all
 // warnings.
-pub fn warnings_for(rooms: [RoomId], layout: Layout, outlook: Forecast) -> List<Warning> {
+pub fn warnings_for(rooms: [RoomId], outlook: Forecast) -> List<Warning> {
+  layout = outlook.layout
   (some(attackers), some(defenders)) = (layout.attackers, layout.defenders) else return []
   var found = List<Warning>()
   if layout.sightlines.any((_, line) => not line.is_blocked and line.joins(attackers, defenders)) {

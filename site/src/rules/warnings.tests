@@ -3,7 +3,7 @@ import ./model { Sketch }
 test "the warnings match the model" (sketch: Sketch) {
   (list, layout) = (sketch.list(), sketch.layout())
   rooms = List.filled_by(model.room_count, room => room)
-  found = warnings_for(rooms, layout, Forecast(layout))
+  found = warnings_for(rooms, Forecast(layout))
   (some(attack_from), some(defend_from)) = (layout.attackers, layout.defenders) else {
     expect found.is_empty()
     return

@@ -24,7 +24,7 @@ pub live map = @draft else @held
 pub live shapes = times.uncovered(@map, @chokepoints.keys())
 
 // Moving or renaming a room leaves the layout as it was, so the forecast isn't worked out again.
-pub live layout = @map.layout()
+live layout = @map.layout()
 pub live outlook = Forecast(@layout)
 pub live chokepoints = @outlook.chokepoints()
 pub live trips = round_trips.all(@outlook)
