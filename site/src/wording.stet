@@ -2,10 +2,10 @@
 import ./names
 import ./rules/corridors { Corridor, Hundredths, Step }
 import ./rules/cover { Cover, Exposure }
-import ./rules/forecast { CutOff, HeadStart }
+import ./rules/forecast { CutOff }
 import ./rules/level { Level }
 import ./rules/meetings { Fraction, Place }
-import ./rules/race { Team }
+import ./rules/race { HeadStart, Team }
 import ./rules/round_trips { RoundTrip }
 import ./rules/sightings { Sighting }
 import ./rules/sightlines { Sightline }

@@ -32,7 +32,7 @@ pub view Paint(shape: CorridorShape) {
 pub view Runners() {
   for objective in sketch.outlook.objectives {
     for team in Team.all {
-      route = objective.access(team).route else continue
+      route = sketch.outlook.race.route_to(team, objective.room) else continue
       (step, share) = territory.progress_along(route, playback.now) else continue
       shape = sketch.shapes.corridors.get(step.corridor) else continue
       point = shape.along(step).at(share)

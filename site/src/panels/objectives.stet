@@ -2,6 +2,7 @@
 import icons { Icon }
 import ../names
 import ../rules/corridors { RoomId }
+import ../rules/cover { Cover }
 import ../rules/forecast { Objective }
 import ../rules/race { Team }
 import ../state/sketch
@@ -10,7 +11,7 @@ import ./finding { Details, Finding }
 
 // All the bars share one scale, so that objectives can be compared at a glance.
 live longest_time = sketch.outlook.objectives
-    .flat_map(it => Team.all.filter_map(team => it.access(team).route?.time))
+    .flat_map(it => Team.all.filter_map(team => sketch.outlook.race.time_to(team, it.room)))
     .max()
   else 0
 
@@ -29,7 +30,7 @@ pub view Objectives() {
 }
 
 view ObjectiveCard(objective: Objective) {
-  lead = objective.head_start()
+  lead = sketch.outlook.race.head_start(objective.room)
   color: Literal = match lead {
     :ahead(team, _) | :only(team) => team.name
     :tied => "both"
@@ -49,13 +50,13 @@ view TeamRow(objective: Objective, team: Team) {
   access = objective.access(team)
 
   <div class="team-row {team.name}">
-    if access.route is some(route) and route.time > 0 {
+    if sketch.outlook.race.time_to(team, objective.room) is some(time) and time > 0 {
       <Finding topic={:fastest(team, objective.room)}>
         <span class="team">{team.label}</span>
         <span class="bar grows">
-          <span style.width="{100 * route.time / @longest_time}%"></span>
+          <span style.width="{100 * time / @longest_time}%"></span>
         </span>
-        <b>{wording.seconds(route.time)}</b>
+        <b>{wording.seconds(time)}</b>
       </Finding>
       <Finding class="approaches" topic={:approaches(team, objective.room)}>
         {access.approaches.routes.size.with_noun("approach", "approaches")}
@@ -75,11 +76,12 @@ view TeamRow(objective: Objective, team: Team) {
   </div>
   <Details topic={:fastest(team, objective.room)}/>
   <Details topic={:approaches(team, objective.room)}/>
-  <CoverRow team={team} objective={objective.room}/>
+  if access.cover is some(cover) {
+    <CoverRow team={team} objective={objective.room} cover={cover}/>
+  }
 }
 
-view CoverRow(team: Team, objective: RoomId) {
-  cover = sketch.outlook.cover(team, objective) else return
+view CoverRow(team: Team, objective: RoomId, cover: Cover) {
   is_exposed = cover is not :covered(_)
 
   <Finding class="cover {team.name}" class.exposed={is_exposed} topic={:cover(team, objective)}>

@@ -111,23 +111,19 @@ pub spec fn threat_to(race: Race, lines: Map<SightlineId, Sightline>, team: Team
   Threat { lines, enemy: race.spread(team.other()) }
 }
 
-pub spec fn are_all_covers(
+// There's a cover to report just if the map has a sightline and the team can get to the goal.
+pub spec fn is_cover_to(
   race: Race,
   lines: Map<SightlineId, Sightline>,
   team: Team,
-  start: RoomId?,
-  goals: [RoomId],
-  found: Map<RoomId, Cover>,
+  start: RoomId,
+  goal: RoomId,
+  found: Cover?,
 ) -> Bool {
-  (every goal, cover in found {
-    goals.has(goal)
-      and start is some(from)
-      and race.route_to(team, goal) is some(fastest)
-      and is_cover(race.steps, threat_to(race, lines, team), fastest, from, goal, cover)
-  })
-    and every goal in goals {
-      found.has(goal) == (not lines.is_empty() and race.route_to(team, goal) is not none)
-    }
+  cover = found else return lines.is_empty() or race.route_to(team, goal) is none
+  not lines.is_empty()
+    and race.route_to(team, goal) is some(fastest)
+    and is_cover(race.steps, threat_to(race, lines, team), fastest, start, goal, cover)
 }
 
 // The team's cover on its way to each of the goals that it can reach. A map that has no sightlines
@@ -136,33 +132,35 @@ pub fn covers(
   race: Race,
   lines: Map<SightlineId, Sightline>,
   team: Team,
-  start: RoomId?,
+  start: RoomId,
   goals: [RoomId],
 ) -> Map<RoomId, Cover> {
   proved require is_fastest(race.steps, start, race.spread(team))
-  claim are_all_covers(race, lines, team, start, goals, result)
+  claim every goal in goals {
+    is_cover_to(race, lines, team, start, goal, result.get(goal))
+  }
+
   claim terminates
 
   var found = Map<RoomId, Cover>()
-  from = start else return found
   if lines.is_empty() { return found }
 
   threat = Threat { lines, enemy: race.spread(team.other()) }
-  hidden = covered_routes(race.steps, threat, from)
+  hidden = covered_routes(race.steps, threat, start)
   for at, goal in goals {
     invariant every done, cover in found {
       goals.has(done)
         and race.route_to(team, done) is some(fastest)
-        and is_cover(race.steps, threat, fastest, from, done, cover)
+        and is_cover(race.steps, threat, fastest, start, done, cover)
     }
 
     invariant every done in goals[..at] { found.has(done) or race.route_to(team, done) is none }
 
     fastest = race.route_to(team, goal) else continue
-    cover = cover_for(threat, fastest, hidden.routes.get(goal), from, goal)
-    prove is_best(race.steps, fastest, from, goal)
-    prove is_best_covered(race.steps, threat, hidden.routes.get(goal), from, goal)
-    prove is_cover(race.steps, threat, fastest, from, goal, cover)
+    cover = cover_for(threat, fastest, hidden.routes.get(goal), start, goal)
+    prove is_best(race.steps, fastest, start, goal)
+    prove is_best_covered(race.steps, threat, hidden.routes.get(goal), start, goal)
+    prove is_cover(race.steps, threat, fastest, start, goal, cover)
     found[goal] = cover
   }
 

@@ -80,7 +80,7 @@ fn checked_covers(sketch: Sketch) -> List<Cover> {
 
       // The exposure is on the very route that the report traces as the fastest.
       exposure = cover.exposure() else continue
-      fastest = objective.access(team).route else panic("there's a walk")
+      fastest = outlook.race.route_to(team, objective.room) else panic("there's a walk")
       walk = walks.first_where(it => follows(it, fastest)) else panic("it's one of them")
       seen = model.exposures(walk, layout, enemy)
       expect seen.has((exposure.time, exposure.room, exposure.watcher))

@@ -3,19 +3,21 @@ import ./approaches { Approaches, are_all_there_are, separate_approaches }
 import ./chokepoints { is_chokepoint }
 import ./contact { can_touch_before }
 import ./corridors { Hundredths, RoomId, Step, is_legal }
-import ./cover { Cover, are_all_covers }
+import ./cover { Cover, is_cover_to }
 import ./level { Layout }
 import ./meetings { Meeting, covers, has_met_by, has_them_all, is_at_the_front, is_real }
 import ./race { Race, Team, is_fastest }
-import ./routes { Route, Spread, is_best, is_passable, leads }
+import ./routes { Route, is_best, is_passable, leads }
 import ./sightings { Sighting, are_all_sightings, shows_at }
 import ./ties { wins_its_ties }
 
-// How one team can get to one objective.
+// One team's figures for one objective. Its route there, like its route to any room, is the Race's,
+// so an arrival time, a round trip and an exposure all go by the same one.
 pub data Access {
-  route: Route? = none,
   approaches: Approaches = Approaches {},
   chokepoints: List<RoomId> = [],
+  // It's none if the team can't get there, or the map has no sightlines.
+  cover: Cover? = none,
 }
 
 pub data Objective { key room: RoomId, attackers: Access, defenders: Access }
@@ -31,27 +33,21 @@ pub type Forecast {
   pub readonly objectives: List<Objective>,
   pub readonly rotations: List<Rotation>,
   pub readonly sightings: List<Sighting>,
-  pub readonly attackers_cover: Map<RoomId, Cover>,
-  pub readonly defenders_cover: Map<RoomId, Cover>,
 }
   claim every step: Step { @race.steps.has(step) == is_legal(@layout.corridors, step) }
-  claim is_fastest(@race.steps, @layout.attackers, @race.attackers)
-  claim is_fastest(@race.steps, @layout.defenders, @race.defenders)
-  claim if @layout.attackers is some(start) {
-    wins_its_ties(@layout.corridors, @race.steps, start, @race.attackers)
+  claim every team: Team {
+    is_fastest(@race.steps, @layout.start(team), @race.spread(team))
   }
-  claim if @layout.defenders is some(start) {
-    wins_its_ties(@layout.corridors, @race.steps, start, @race.defenders)
-  }
-  // An arrival time, a round trip and an exposure all go by the same route.
-  claim every it in @objectives {
-    it.attackers.route == @race.attackers.routes.get(it.room)
-      and it.defenders.route == @race.defenders.routes.get(it.room)
+  claim every team: Team {
+    if @layout.start(team) is some(start) {
+      wins_its_ties(@layout.corridors, @race.steps, start, @race.spread(team))
+    }
   }
   claim @objectives.map(it => it.room) == @layout.objectives
   claim every it in @objectives {
-    keeps_the_rules(@race.steps, @layout.attackers, it.room, it.attackers)
-      and keeps_the_rules(@race.steps, @layout.defenders, it.room, it.defenders)
+    every team: Team {
+      keeps_the_rules(@layout, @race, team, it.room, it.access(team))
+    }
   }
   claim every it in @meetings { is_real(@race, it) and is_at_the_front(@race, it) }
   claim has_them_all(@race, @meetings) and @meetings.all_distinct(it => it)
@@ -59,16 +55,18 @@ pub type Forecast {
   claim every room: RoomId { covers(@race, @meetings, room) }
   claim are_all_rotations(@race.steps, @layout.objectives, @rotations)
   claim are_all_sightings(@race, @layout.sightlines, @sightings)
-  claim are_all_covers(
-    @race, @layout.sightlines, :attackers, @layout.attackers, @layout.objectives, @attackers_cover,
-  )
-  claim are_all_covers(
-    @race, @layout.sightlines, :defenders, @layout.defenders, @layout.objectives, @defenders_cover,
-  )
 
-pub spec fn keeps_the_rules(steps: [Step], start: RoomId?, end: RoomId, access: Access) -> Bool {
-  from = start else return access == Access {}
-  is_best(steps, access.route, from, end)
+pub spec fn keeps_the_rules(
+  layout: Layout,
+  race: Race,
+  team: Team,
+  end: RoomId,
+  access: Access,
+) -> Bool {
+  steps = race.steps
+  from = layout.start(team) else return access == Access {}
+  is_best(steps, race.route_to(team, end), from, end)
+    and is_cover_to(race, layout.sightlines, team, from, end, access.cover)
     and (if from == end {
       access.approaches == Approaches {}
     } else {
@@ -102,36 +100,54 @@ pub fn Forecast.new(layout: Layout) -> Forecast {
   claim identical(result.layout, layout)
 
   both = Race(layout.corridors, layout.attackers, layout.defenders)
-  objectives = layout.objectives.map(room => Objective {
-    room,
-    attackers: access_to(both.steps, layout.attackers, both.attackers, room),
-    defenders: access_to(both.steps, layout.defenders, both.defenders, room),
-  })
-
-  (lines, goals) = (layout.sightlines, layout.objectives)
   Forecast {
     layout,
     meetings: meetings.meetings(both),
+    objectives: objectives_of(layout, both),
     rotations: rotations_among(both.steps, layout.objectives),
-    sightings: sightings.sightings(both, lines),
-    attackers_cover: cover.covers(both, lines, :attackers, layout.attackers, goals),
-    defenders_cover: cover.covers(both, lines, :defenders, layout.defenders, goals),
-    objectives,
+    sightings: sightings.sightings(both, layout.sightlines),
     race: both,
   }
 }
 
-fn access_to(steps: [Step], start: RoomId?, spread: Spread, end: RoomId) -> Access {
-  claim if is_fastest(steps, start, spread) {
-    keeps_the_rules(steps, start, end, result) and result.route == spread.routes.get(end)
+fn objectives_of(layout: Layout, both: Race) -> List<Objective> {
+  proved require every team: Team {
+    is_fastest(both.steps, layout.start(team), both.spread(team))
   }
 
-  from = start else return Access {}
-  Access {
-    route: spread.routes.get(end),
-    approaches: if from == end { Approaches {} } else { separate_approaches(steps, from, end) },
-    chokepoints: chokepoints.chokepoints(steps, from, end),
+  claim result.map(it => it.room) == layout.objectives
+  claim every it in result {
+    every team: Team {
+      keeps_the_rules(layout, both, team, it.room, it.access(team))
+    }
   }
+
+  attack = accesses_for(layout, both, :attackers)
+  defense = accesses_for(layout, both, :defenders)
+  List.filled_by(layout.objectives.size, at => Objective {
+    room: layout.objectives[at],
+    attackers: attack[at],
+    defenders: defense[at],
+  })
+}
+
+// The team's figures for each objective, in order.
+fn accesses_for(layout: Layout, both: Race, team: Team) -> List<Access> {
+  proved require is_fastest(both.steps, layout.start(team), both.spread(team))
+  claim result.size == layout.objectives.size
+  claim every at, end in layout.objectives { keeps_the_rules(layout, both, team, end, result[at]) }
+
+  from = layout.start(team) else return layout.objectives.map(_ => Access {})
+  covers = cover.covers(both, layout.sightlines, team, from, layout.objectives)
+  layout.objectives.map(end => Access {
+    approaches: if from == end {
+      Approaches {}
+    } else {
+      separate_approaches(both.steps, from, end)
+    },
+    chokepoints: chokepoints.chokepoints(both.steps, from, end),
+    cover: covers.get(end),
+  })
 }
 
 fn rotations_among(steps: [Step], rooms: [RoomId]) -> List<Rotation> {
@@ -164,8 +180,7 @@ pub proof fn no_route_climbs_a_drop(outlook: Forecast) {
 
   claim every it in outlook.objectives {
     every access in [it.attackers, it.defenders] {
-      (if access.route is some(route) { is_passable(by_id, route.steps) })
-        and every route in access.approaches.routes { is_passable(by_id, route.steps) }
+      every route in access.approaches.routes { is_passable(by_id, route.steps) }
     }
   }
 
@@ -245,12 +260,18 @@ pub fn Forecast.first_sight(self) -> FirstSight? {
   }
 }
 
-// It's none if the team can't get to that objective, or the map has no sightlines.
-pub fn Forecast.cover(self, team: Team, objective: RoomId) -> read Cover? {
-  match team {
-    :attackers => @attackers_cover.get(objective)
-    :defenders => @defenders_cover.get(objective)
+// It's none if the room isn't an objective.
+pub fn Forecast.access(self, team: Team, room: RoomId) -> read Access? {
+  claim (result is none) == not @layout.objectives.has(room)
+  claim if result is some(found) {
+    any it in @objectives { it.room == room and identical(it.access(team), found) }
   }
+
+  (try @objectives.first_where(it => it.room == room)).access(team)
+}
+
+pub fn Forecast.cover(self, team: Team, objective: RoomId) -> read Cover? {
+  (try @access(team, objective)).cover
 }
 
 pub fn Objective.access(self, team: Team) -> read Access {
@@ -259,32 +280,6 @@ pub fn Objective.access(self, team: Team) -> read Access {
   match team {
     :attackers => @attackers
     :defenders => @defenders
-  }
-}
-
-pub type HeadStart = ahead(team: Team, margin: Hundredths) | tied | only(Team) | nobody
-
-// Just one answer fits any pair of routes.
-pub fn Objective.head_start(self) -> HeadStart {
-  claim match result {
-    :ahead(team, margin) => margin > 0
-      and @access(team).route is some(first)
-      and @access(team.other()).route is some(second)
-      and first.time + margin == second.time
-    :tied => @attackers.route is some(attack)
-      and @defenders.route is some(defense)
-      and attack.time == defense.time
-    :only(team) => @access(team).route is not none and @access(team.other()).route is none
-    :nobody => @attackers.route is none and @defenders.route is none
-  }
-
-  match (@attackers.route?.time, @defenders.route?.time) {
-    (none, none) => :nobody
-    (some(_), none) => :only(:attackers)
-    (none, some(_)) => :only(:defenders)
-    (some(attack), some(defense)) if attack < defense => :ahead(:attackers, defense - attack)
-    (some(attack), some(defense)) if defense < attack => :ahead(:defenders, attack - defense)
-    (some(_), some(_)) => :tied
   }
 }
 

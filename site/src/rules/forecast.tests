@@ -8,11 +8,11 @@ test "each objective says who's ahead, and by how much" {
     drop(0, 2, 3), drop(1, 2, 5), drop(0, 3, 4.5), drop(1, 3, 4), drop(0, 4), drop(1, 4),
     drop(0, 5), drop(1, 6),
   ]
-  expect forecast_of(list, objectives: [2, 3, 4, 5, 6, 7]).objectives.map(it => it.head_start())
-    == [
-      :ahead(:attackers, 200), :ahead(:defenders, 50), :tied, :only(:attackers), :only(:defenders),
-      :nobody,
-    ]
+  outlook = forecast_of(list, objectives: [2, 3, 4, 5, 6, 7])
+  expect outlook.objectives.map(it => outlook.race.head_start(it.room)) == [
+    :ahead(:attackers, 200), :ahead(:defenders, 50), :tied, :only(:attackers), :only(:defenders),
+    :nobody,
+  ]
 }
 
 test "a rotation can take longer one way than the other" {
@@ -22,9 +22,10 @@ test "a rotation can take longer one way than the other" {
 }
 
 test "a team that starts on an objective is there at once, and needs no approach" {
-  objective = forecast_of([hall(0, 1, 5)], objectives: [1]).objectives[0]
-  expect objective.defenders == Access { route: Route { steps: [], time: 0 } }
-  expect objective.head_start() == :ahead(:defenders, 500)
+  outlook = forecast_of([hall(0, 1, 5)], objectives: [1])
+  expect outlook.race.route_to(:defenders, 1) == Route { steps: [], time: 0 }
+  expect outlook.objectives[0].defenders == Access {}
+  expect outlook.race.head_start(1) == :ahead(:defenders, 500)
 }
 
 test "a chokepoint names just the teams and the objectives that it cuts off" {

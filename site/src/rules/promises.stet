@@ -2,7 +2,7 @@
 // players could take, and not of the arrival times that the forecast works from. Nothing here runs.
 import ./corridors { Corridor, CorridorId, RoomId, Step, is_legal }
 import ./cover { Threat, is_best_covered, is_covered, is_watched, threat_to }
-import ./forecast { Forecast }
+import ./forecast { Access, Forecast, Objective }
 import ./level { Layout }
 import ./race { Team }
 import ./round_trips { RoundTrip, WayHome, has_a_drop, is_way_home, retraces }
@@ -101,7 +101,16 @@ pub proof fn no_covered_route_is_missed(
   }
 }
 
-// Head starts, approaches and chokepoints are all part of the objectives.
+// All that's said of an objective, apart from its cover.
+pub spec fn without_cover(it: Objective) -> Objective {
+  Objective {
+    ..it,
+    attackers: Access { ..it.attackers, cover: none },
+    defenders: Access { ..it.defenders, cover: none },
+  }
+}
+
+// Head starts are part of the race, and approaches and chokepoints are part of the objectives.
 pub proof fn sightlines_change_no_other_figure(
   layout: Layout,
   others: Map<SightlineId, Sightline>,
@@ -110,7 +119,8 @@ pub proof fn sightlines_change_no_other_figure(
     if Forecast(Layout { ..layout, sightlines: others }) returns after {
       after.race == before.race
         and after.meetings == before.meetings
-        and after.objectives == before.objectives
+        and after.objectives.map(it => without_cover(it))
+          == before.objectives.map(it => without_cover(it))
         and after.rotations == before.rotations
     }
   }

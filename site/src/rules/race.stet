@@ -96,3 +96,29 @@ pub fn Race.first_arrival(self, room: RoomId) -> Arrival? {
     (some(time), some(_)) => Arrival { team: none, time }
   }
 }
+
+pub type HeadStart = ahead(team: Team, margin: Hundredths) | tied | only(Team) | nobody
+
+// Just one answer fits any pair of routes.
+pub fn Race.head_start(self, room: RoomId) -> HeadStart {
+  claim match result {
+    :ahead(team, margin) => margin > 0
+      and @route_to(team, room) is some(first)
+      and @route_to(team.other(), room) is some(second)
+      and first.time + margin == second.time
+    :tied => @route_to(:attackers, room) is some(attack)
+      and @route_to(:defenders, room) is some(defense)
+      and attack.time == defense.time
+    :only(team) => @route_to(team, room) is not none and @route_to(team.other(), room) is none
+    :nobody => @route_to(:attackers, room) is none and @route_to(:defenders, room) is none
+  }
+
+  match (@attackers.time_to(room), @defenders.time_to(room)) {
+    (none, none) => :nobody
+    (some(_), none) => :only(:attackers)
+    (none, some(_)) => :only(:defenders)
+    (some(attack), some(defense)) if attack < defense => :ahead(:attackers, defense - attack)
+    (some(attack), some(defense)) if defense < attack => :ahead(:defenders, attack - defense)
+    (some(_), some(_)) => :tied
+  }
+}

@@ -86,9 +86,8 @@ pub fn to(outlook: Forecast, team: Team, room: RoomId) -> RoundTrip? {
   }
 
   start = try outlook.layout.start(team)
-  if start == room { return none }
-  objective = try outlook.objectives.first_where(it => it.room == room)
-  out = try objective.access(team).route
+  if start == room or not outlook.layout.objectives.has(room) { return none }
+  out = try outlook.race.route_to(team, room)
   RoundTrip { team, objective: room, out, home: way_home(outlook, out, start, room) }
 }
 

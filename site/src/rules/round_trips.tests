@@ -40,14 +40,14 @@ test "the round trips match the model, in order" (sketch: Sketch) {
   (list, layout) = (sketch.list(), sketch.layout())
   outlook = Forecast(layout)
   var expected = List<(RoomId, Team, Int, Int?, Int?, Bool)>()
-  for at, goal in layout.objectives {
+  for goal in layout.objectives {
     for (team, place) in [(Team.attackers, layout.attackers), (Team.defenders, layout.defenders)] {
       start = place else continue
       out = model.least_time(list, start, goal) else continue
       if start == goal { continue }
 
       // Of routes that tie, the one that counts is the one that the objective's card traces.
-      used = corridors_of(outlook.objectives[at].access(team).route else panic("it has a time"))
+      used = corridors_of(outlook.race.route_to(team, goal) else panic("it has a time"))
       home = model.time_home(list, used, start, goal)
       expect home == model.least_time_home(list, start, goal)
       is_same_way = used.all(id => list[id].kind != :drop)

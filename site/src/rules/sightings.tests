@@ -64,5 +64,8 @@ test "sightlines change none of the other figures" (sketch: Sketch) {
   (seen, unseen) =
     (Forecast(sketch.layout()), Forecast(Layout { ..sketch.layout(), sightlines: Map() }))
   expect seen.race == unseen.race and seen.meetings == unseen.meetings
-  expect seen.objectives == unseen.objectives and seen.rotations == unseen.rotations
+  expect seen.rotations == unseen.rotations
+  var objectives = copy seen.objectives
+  for edit it in objectives { (it.attackers.cover, it.defenders.cover) = (none, none) }
+  expect objectives == unseen.objectives
 }

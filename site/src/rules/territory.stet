@@ -41,7 +41,7 @@ fn Advance.end_time(self) -> Hundredths {
 pub fn end_of_spread(outlook: Forecast) -> Hundredths {
   var ends = advances(outlook.race).values().flat_map(list => list.map(it => it.end_time()))
   for objective in outlook.objectives {
-    ends += Team.all.filter_map(team => objective.access(team).route?.time)
+    ends += Team.all.filter_map(team => outlook.race.time_to(team, objective.room))
   }
 
   ends += outlook.sightings.map(it => it.time())

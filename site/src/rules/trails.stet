@@ -1,7 +1,7 @@
 // The routes behind each figure in the report, for the board to trace.
 import ./corridors { Hundredths, RoomId, Step }
 import ./cover { Exposure }
-import ./forecast { Access, Forecast }
+import ./forecast { Forecast }
 import ./meetings { Meeting, is_reverse }
 import ./race { Race, Team }
 import ./round_trips
@@ -24,9 +24,12 @@ pub data Trail { team: Team, steps: List<Step>, time: Hundredths, last_share: F6
 // There are none if an edit has taken the topic away.
 pub fn behind(outlook: Forecast, topic: Topic) -> List<Trail> {
   match topic {
-    :fastest(team, objective) => along(team, access_to(outlook, team, objective).route)
+    :fastest(team, objective) => {
+      if not outlook.layout.objectives.has(objective) { return [] }
+      along(team, outlook.race.route_to(team, objective))
+    }
     :approaches(team, objective) => {
-      found = access_to(outlook, team, objective).approaches
+      found = (outlook.access(team, objective) else return []).approaches
       found.routes.flat_map(route => along(team, route))
     }
     :cover(team, objective) => along(team, (outlook.cover(team, objective) else return []).route())
@@ -41,7 +44,7 @@ pub fn behind(outlook: Forecast, topic: Topic) -> List<Trail> {
     :chokepoint(room) => {
       all = outlook.chokepoints()
       cuts = all.get(room) else return []
-      cuts.flat_map(cut => along(cut.team, access_to(outlook, cut.team, cut.objective).route))
+      cuts.flat_map(cut => along(cut.team, outlook.race.route_to(cut.team, cut.objective)))
     }
     :meeting(index) => to_meeting(outlook.race, outlook.meetings.get(index) else return [])
     :sighting(id) => {
@@ -53,17 +56,12 @@ pub fn behind(outlook: Forecast, topic: Topic) -> List<Trail> {
 
 pub fn gates(outlook: Forecast, topic: Topic) -> List<Step> {
   :approaches(team, objective) = topic else return []
-  access_to(outlook, team, objective).approaches.gates
+  (outlook.access(team, objective) else return []).approaches.gates
 }
 
 pub fn exposure(outlook: Forecast, topic: Topic) -> Exposure? {
   :cover(team, objective) = topic else return none
   (try outlook.cover(team, objective)).exposure()
-}
-
-fn access_to(outlook: Forecast, team: Team, room: RoomId) -> Access {
-  objective = outlook.objectives.first_where(it => it.room == room) else return Access {}
-  objective.access(team)
 }
 
 fn along(team: Team, route: read Route?) -> List<Trail> {

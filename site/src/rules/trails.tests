@@ -55,11 +55,26 @@ test "an objective's trails are its own team's, and take the times that are repo
       access = objective.access(team)
       quickest = behind(outlook, :fastest(team, objective.room))
       separate = behind(outlook, :approaches(team, objective.room))
-      expect quickest.sum(it => it.time) == (access.route?.time else 0)
+      expect quickest.sum(it => it.time) == (outlook.race.time_to(team, objective.room) else 0)
       expect separate.map(it => it.time) == access.approaches.routes.map(it => it.time)
       expect gates(outlook, :approaches(team, objective.room)) == access.approaches.gates
       for trail in quickest + separate {
         expect trail.team == team and follow(trail, start_of(sketch, team)) == objective.room
+      }
+    }
+  }
+
+  // A figure may still be pinned when its room stops being an objective.
+  for room in 0..model.room_count {
+    if outlook.layout.objectives.has(room) { continue }
+    for team in Team.all {
+      for topic in [
+        Topic.fastest(team, room),
+        :approaches(team, room),
+        :cover(team, room),
+        :round_trip(team, room),
+      ] {
+        expect behind(outlook, topic).is_empty()
       }
     }
   }

@@ -40,16 +40,14 @@ pub fn warnings_for(rooms: [RoomId], outlook: Forecast) -> List<Warning> {
 }
 
 fn problems_of(outlook: Forecast, objective: Objective) -> List<Problem> {
-  var problems: List<Problem> = match objective.head_start() {
+  var problems: List<Problem> = match outlook.race.head_start(objective.room) {
     :only(team) => [:out_of_reach(team.other())]
     :ahead(:attackers, _) => [:attackers_first]
     else => []
   }
 
   if objective.attackers.approaches.routes.size == 1 { problems.push(:one_approach) }
-  if outlook.cover(:defenders, objective.room) is some(:uncovered(_)) {
-    problems.push(:defenders_exposed)
-  }
+  if objective.defenders.cover is some(:uncovered(_)) { problems.push(:defenders_exposed) }
 
   problems
 }
