@@ -1,16 +1,13 @@
 // What a designer relies on about sightlines and round trips, said in terms of the paths that
 // players could take, and not of the arrival times that the forecast works from. Nothing here runs.
-import ./corridors { Corridor, CorridorId, RoomId, Step, is_legal }
+import ./corridors { RoomId, Step }
 import ./cover { Threat, is_best_covered, is_covered, is_watched, threat_to }
 import ./forecast { Access, Forecast, Objective }
 import ./level { Layout }
 import ./race { Team }
-import ./round_trips { RoundTrip, WayHome, has_a_drop, is_way_home, retraces }
-import ./routes {
-  Route, Spread, duration, is_consistent, is_passable, is_route, is_unbeaten, leads,
-}
+import ./round_trips { RoundTrip, WayHome, is_way_home }
+import ./routes { Route, duration, is_passable, is_route, leads }
 import ./sightlines { Sightline, SightlineId }
-import ./ties { time_home }
 import ./trails
 
 pub spec fn takes(outlook: Forecast, team: Team, path: [Step], room: RoomId) -> Bool {
@@ -189,69 +186,6 @@ pub proof fn no_tied_route_has_a_quicker_trip(
   require is_way_home(outlook, home, out, start, trip.objective)
   claim if home.route() is some(back) { trip.home.route() is some(own) and own.time <= back.time }
 
-  home_as_weighed(outlook, trip.team, trip.out, trip.home, start, trip.objective)
-  home_as_weighed(outlook, trip.team, out, home, start, trip.objective)
-}
-
-// The time by which a tie is broken is the time that the way home really takes.
-proof fn home_as_weighed(
-  outlook: Forecast,
-  team: Team,
-  out: Route,
-  home: WayHome,
-  start: RoomId,
-  end: RoomId,
-) {
-  require outlook.layout.start(team) == start and is_route(outlook.race.steps, out, start, end)
-  require outlook.race.time_to(team, end) == out.time
-  require is_way_home(outlook, home, out, start, end)
-  claim if home is :same_way(back) {
-    time_home(outlook.layout.corridors, out.steps) == some(back.time)
-  } else {
-    time_home(outlook.layout.corridors, out.steps) is none
-  }
-
-  spec by_id = outlook.layout.corridors
-  never_loops(outlook.race.steps, outlook.race.spread(team), out.steps, start, end)
-  if home is :same_way(back) {
-    uses_only(outlook.race.steps, back.steps, end, start)
-    retraced_in(by_id, out.steps, back.steps)
-  } else {
-    uses_only(outlook.race.steps, out.steps, start, end)
-    not_retraced(by_id, out.steps)
-  }
-}
-
-proof fn uses_only(steps: [Step], path: [Step], start: RoomId, end: RoomId) {
-  require leads(steps, path, start, end)
-  claim every step in path { steps.has(step) }
-
-  if path.last() is some(last) { uses_only(steps, path[..path.size - 1], start, last.from) }
-}
-
-// A fastest path has no step from a room to itself.
-proof fn never_loops(steps: [Step], spread: Spread, path: List<Step>, start: RoomId, end: RoomId) {
-  require is_unbeaten(steps, start, spread) and is_consistent(steps, spread)
-  require leads(steps, path, start, end) and spread.time_to(end) == duration(path)
-  claim every step in path { step.from != step.to }
-
-  if path.last() is some(last) {
-    never_loops(steps, spread, path[..path.size - 1], start, last.from)
-  }
-}
-
-proof fn retraced_in(by_id: Map<CorridorId, Corridor>, path: [Step], back: [Step]) {
-  require retraces(back, path)
-  require every step in back { is_legal(by_id, step) }
-  require every step in path { step.from != step.to }
-  claim time_home(by_id, path) == some(duration(back))
-
-  if path.size > 0 { retraced_in(by_id, path[..path.size - 1], back[1..]) }
-}
-
-proof fn not_retraced(by_id: Map<CorridorId, Corridor>, path: [Step]) {
-  require every step in path { is_legal(by_id, step) }
-  claim if has_a_drop(by_id, path) { time_home(by_id, path) is none }
-
-  if path.size > 0 { not_retraced(by_id, path[..path.size - 1]) }
+  round_trips.home_as_weighed(outlook, trip.team, trip.out, trip.home, start, trip.objective)
+  round_trips.home_as_weighed(outlook, trip.team, out, home, start, trip.objective)
 }

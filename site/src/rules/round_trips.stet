@@ -1,10 +1,10 @@
 // Each team's run out to an objective, and home again. It only reads the forecast, so it can change
 // no other figure.
-import ./corridors { Corridor, CorridorId, Hundredths, RoomId, Step }
+import ./corridors { Hundredths, RoomId }
 import ./forecast { Forecast }
 import ./race { Team }
+import ./retracing { has_a_drop, retraces, time_home }
 import ./routes { Route, is_best, is_reachable, is_route, leads }
-import ./ties
 
 // A team comes home the way it came, unless that would climb a drop.
 pub type WayHome = same_way(Route) | other_way(Route) | no_way
@@ -20,20 +20,6 @@ pub fn WayHome.route(self) -> read Route? {
 
 // It's none if there's no way home.
 pub fn RoundTrip.time(self) -> Hundredths? { @out.time + (try @home.route()).time }
-
-pub spec fn has_a_drop(by_id: Map<CorridorId, Corridor>, path: [Step]) -> Bool {
-  any step in path {
-    by_id.get(step.corridor) is some(used) and used.kind == :drop
-  }
-}
-
-// `back` takes the very corridors of `path`, from the last to the first, each the other way.
-pub spec fn retraces(back: [Step], path: [Step]) -> Bool {
-  back.size == path.size and every at, step in back {
-    there = path[path.size - 1 - at]
-    step.corridor == there.corridor and step.from == there.to and step.to == there.from
-  }
-}
 
 pub spec fn is_way_home(
   outlook: Forecast,
@@ -95,32 +81,41 @@ fn way_home(outlook: Forecast, out: Route, start: RoomId, end: RoomId) -> WayHom
   proved require leads(outlook.race.steps, out.steps, start, end)
   claim is_way_home(outlook, result, out, start, end)
 
-  if retraced(outlook, out.steps, start, end) is some(back) { return :same_way(back) }
-  :other_way(routes.fastest(outlook.race.steps, end, start) else return :no_way)
+  proof routes.uses_only(outlook.race.steps, out.steps, start, end)
+  match retracing.way_back(outlook.layout.corridors, out.steps) {
+    :open(back) => {
+      proof retracing.leads_back(outlook.race.steps, out.steps, back.steps, start, end)
+      :same_way(back)
+    }
+    :up_a_drop => :other_way(routes.fastest(outlook.race.steps, end, start) else return :no_way)
+  }
 }
 
-// It's none if the path goes down a drop.
-fn retraced(outlook: Forecast, path: [Step], start: RoomId, end: RoomId) -> Route? {
-  proved require leads(outlook.race.steps, path, start, end)
-  claim (result is none) == has_a_drop(outlook.layout.corridors, path)
-  claim if result is some(found) {
-    retraces(found.steps, path) and is_route(outlook.race.steps, found, end, start)
+// The time by which a tie is broken is the time that the way home really takes.
+pub proof fn home_as_weighed(
+  outlook: Forecast,
+  team: Team,
+  out: Route,
+  home: WayHome,
+  start: RoomId,
+  end: RoomId,
+) {
+  require outlook.layout.start(team) == start and is_route(outlook.race.steps, out, start, end)
+  require outlook.race.time_to(team, end) == out.time
+  require is_way_home(outlook, home, out, start, end)
+  claim if home is :same_way(back) {
+    time_home(outlook.layout.corridors, out.steps) == :retraced(back.time)
+  } else {
+    time_home(outlook.layout.corridors, out.steps) == :after_a_drop
   }
 
-  var back = Route { steps: [], time: 0 }
-  for step in reverse path {
-    spec left = path.size - back.steps.size
-    spec here = back.steps.last()?.to else end
-
-    invariant leads(outlook.race.steps, path[..left], start, here)
-    invariant is_route(outlook.race.steps, back, end, here)
-    invariant retraces(back.steps, path[left..])
-    invariant not has_a_drop(outlook.layout.corridors, path[left..])
-
-    time = try ties.time_back(outlook.layout.corridors, step)
-    back.steps.push(Step { corridor: step.corridor, from: step.to, to: step.from, time })
-    back.time += time
+  spec by_id = outlook.layout.corridors
+  routes.never_loops(outlook.race.steps, outlook.race.spread(team), out.steps, start, end)
+  if home is :same_way(back) {
+    routes.uses_only(outlook.race.steps, back.steps, end, start)
+    retracing.retraced_in(by_id, out.steps, back.steps)
+  } else {
+    routes.uses_only(outlook.race.steps, out.steps, start, end)
+    retracing.not_retraced(by_id, out.steps)
   }
-
-  back
 }

@@ -1,5 +1,5 @@
 import random
-import ./corridors { Kind }
+import ./corridors { Corridor, CorridorId, Kind }
 import ./forecast_helpers { forecast_of }
 import ./model { Sample, Sketch, drop, hall, ladder }
 

@@ -262,3 +262,27 @@ pub proof fn never_climbs_a_drop(
   require leads(allowed, path, start, end)
   claim is_passable(by_id, path)
 }
+
+pub proof fn uses_only(steps: [Step], path: [Step], start: RoomId, end: RoomId) {
+  require leads(steps, path, start, end)
+  claim every step in path { steps.has(step) }
+
+  if path.last() is some(last) { uses_only(steps, path[..path.size - 1], start, last.from) }
+}
+
+// A fastest path has no step from a room to itself.
+pub proof fn never_loops(
+  steps: [Step],
+  spread: Spread,
+  path: List<Step>,
+  start: RoomId,
+  end: RoomId,
+) {
+  require is_unbeaten(steps, start, spread) and is_consistent(steps, spread)
+  require leads(steps, path, start, end) and spread.time_to(end) == duration(path)
+  claim every step in path { step.from != step.to }
+
+  if path.last() is some(last) {
+    never_loops(steps, spread, path[..path.size - 1], start, last.from)
+  }
+}

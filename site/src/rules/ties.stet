@@ -1,23 +1,15 @@
 // Which route a team takes when several are equally fast: the one that gets it home soonest.
-import ./corridors { Corridor, CorridorId, Hundredths, RoomId, Step }
+import ./corridors { Corridor, CorridorId, RoomId, Step }
+import ./retracing { TimeHome, time_home, way_back }
 import ./routes { Route, Spread, duration, is_consistent, is_unbeaten, is_walkable, leads }
 
-// The time to take a step the other way, or none if it went down a drop.
-pub fn time_back(by_id: Map<CorridorId, Corridor>, step: Step) -> Hundredths? {
-  used = try by_id.get(step.corridor)
-  if step.from == used.from { (try used.time_back()).units } else { used.time.units }
-}
-
-// The time to come home the way that the path went, or none if it went down a drop.
-pub spec fn time_home(by_id: Map<CorridorId, Corridor>, path: [Step]) -> Int? {
-  last = path.last() else return 0
-  (try time_home(by_id, path[..path.size - 1])) + (try time_back(by_id, last))
-}
-
-// A team that went down a drop takes its fastest route home, which no other can beat.
-pub spec fn is_no_slower(one: Int?, other: Int?) -> Bool {
-  time = one else return true
-  other is some(it) and time <= it
+// A team that went down a drop takes its fastest route home. No way home can beat that.
+pub spec fn is_no_slower(one: TimeHome, other: TimeHome) -> Bool {
+  match (one, other) {
+    (:after_a_drop, _) => true
+    (:retraced(_), :after_a_drop) => false
+    (:retraced(time), :retraced(other_time)) => time <= other_time
+  }
 }
 
 // Of all the paths to a room that tie with the spread's route, none gets home sooner.
@@ -76,20 +68,11 @@ pub fn best_spread(by_id: Map<CorridorId, Corridor>, allowed: [Step], start: Roo
 fn is_home_sooner(by_id: Map<CorridorId, Corridor>, path: [Step], other: [Step]) -> Bool {
   claim result == not is_no_slower(time_home(by_id, other), time_home(by_id, path))
 
-  to_beat = time_to_retrace(by_id, other) else return false
-  time = time_to_retrace(by_id, path) else return true
-  time < to_beat
-}
-
-fn time_to_retrace(by_id: Map<CorridorId, Corridor>, path: [Step]) -> Hundredths? {
-  claim result == time_home(by_id, path)
-
-  var time: Hundredths? = 0
-  for step in path {
-    time = if time is some(so_far) { time_back(by_id, step).map(it => so_far + it) } else { none }
-  }
-
-  time
+  // Most steps tie only with the route that they're already part of.
+  if path == other { return false }
+  :open(to_beat) = way_back(by_id, other) else return false
+  :open(back) = way_back(by_id, path) else return true
+  back.time < to_beat.time
 }
 
 // If the step ties with the route to its room, it's no better a way there.
