@@ -1,7 +1,7 @@
 // What first contact means, said without the list of meetings: it's the first moment at which one
 // spot on the map is within reach of both teams. Nothing here runs.
 import ./corridors { RoomId, Step }
-import ./meetings { Fraction, Meeting, arrive_together, covers, has_met_by, has_them_all }
+import ./meetings { Fraction, Meeting, arrive_together, has_met_by, has_met_by_room, has_them_all }
 import ./meetings { is_at_the_front, is_real, is_reverse, marks }
 import ./race { Race, holds }
 import ./routes { Spread, arrives_by }
@@ -65,7 +65,7 @@ pub proof fn a_meeting_is_a_touch(race: Race, meeting: Meeting) {
 pub proof fn no_touch_before_a_meeting(race: Race, found: [Meeting], deadline: Int) {
   require every it in found { is_real(race, it) and is_at_the_front(race, it) }
   require has_them_all(race, found)
-  require every room: RoomId { covers(race, found, room) }
+  require every room: RoomId { has_met_by_room(race, found, room) }
   claim if can_touch_before(race, deadline) { has_met_by(found, deadline - 1) }
 
   prove every attack in race.steps {
@@ -91,7 +91,7 @@ proof fn met_by_then(
 ) {
   require every it in found { is_real(race, it) and is_at_the_front(race, it) }
   require has_them_all(race, found)
-  require covers(race, found, attack.from) and covers(race, found, defense.from)
+  require has_met_by_room(race, found, attack.from) and has_met_by_room(race, found, defense.from)
   require race.steps.has(attack) and race.steps.has(defense)
   require touch_inside(race, attack, defense, share, deadline)
   claim has_met_by(found, deadline - 1)

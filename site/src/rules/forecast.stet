@@ -5,7 +5,7 @@ import ./contact { can_touch_before }
 import ./corridors { Hundredths, RoomId, Step, is_legal }
 import ./cover { Cover, is_cover_to }
 import ./level { Layout }
-import ./meetings { Meeting, covers, has_met_by, has_them_all, is_at_the_front, is_real }
+import ./meetings { Meeting, has_met_by, has_met_by_room, has_them_all, is_at_the_front, is_real }
 import ./race { Race, Team, is_fastest }
 import ./routes { Route, is_best, is_passable, leads }
 import ./sightings { Sighting, are_all_sightings, shows_at }
@@ -52,7 +52,7 @@ pub type Forecast {
   claim every it in @meetings { is_real(@race, it) and is_at_the_front(@race, it) }
   claim has_them_all(@race, @meetings) and @meetings.all_distinct(it => it)
   claim every at in 1..@meetings.size { @meetings[at - 1].time <= @meetings[at].time }
-  claim every room: RoomId { covers(@race, @meetings, room) }
+  claim every room: RoomId { has_met_by_room(@race, @meetings, room) }
   claim are_all_rotations(@race.steps, @layout.objectives, @rotations)
   claim are_all_sightings(@race, @layout.sightlines, @sightings)
 

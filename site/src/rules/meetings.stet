@@ -54,7 +54,7 @@ pub spec fn has_met_by(found: [Meeting], deadline: Int) -> Bool {
 }
 
 // If both teams can get to the room, they've met somewhere by the time that they're both there.
-pub spec fn covers(race: Race, found: [Meeting], room: RoomId) -> Bool {
+pub spec fn has_met_by_room(race: Race, found: [Meeting], room: RoomId) -> Bool {
   if race.attackers.time_to(room) is some(a) and race.defenders.time_to(room) is some(d) {
     has_met_by(found, max(a, d))
   }
@@ -117,15 +117,15 @@ pub fn meetings(race: Race) -> List<Meeting> {
   claim has_them_all(race, result)
   claim result.all_distinct(meeting => meeting)
   claim every at in 1..result.size { result[at - 1].time <= result[at].time }
-  claim every room: RoomId { covers(race, result, room) }
+  claim every room: RoomId { has_met_by_room(race, result, room) }
   claim terminates
 
-  sightings = from_both_sides(race)
-  found = without_repeats(sightings).sorted_by(meeting => meeting.time)
+  with_repeats = from_both_sides(race)
+  found = without_repeats(with_repeats).sorted_by(meeting => meeting.time)
 
-  prove every meeting in sightings { found.has(meeting) }
+  prove every meeting in with_repeats { found.has(meeting) }
 
-  prove every room: RoomId { covers(race, found, room) } by { retrace(race, found, room) }
+  prove every room: RoomId { has_met_by_room(race, found, room) } by { retrace(race, found, room) }
   found
 }
 
@@ -228,7 +228,7 @@ fn head_on(
 // Follows the later team's route backward from a room, until that crosses the front.
 proof fn retrace(race: Race, found: [Meeting], room: RoomId) {
   require has_them_all(race, found)
-  claim covers(race, found, room)
+  claim has_met_by_room(race, found, room)
   decreases max(race.attackers.time_to(room) else 0, race.defenders.time_to(room) else 0)
 
   if race.attackers.routes.get(room) is some(a) and race.defenders.routes.get(room) is some(d) {
