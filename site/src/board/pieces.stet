@@ -9,6 +9,7 @@ import ../state/sketch
 import ../state/spotlight
 import ../state/tools
 import ../wording
+import ./badges { chokepoint_tag_offset, tag_height, tag_width }
 import ./drawing { CorridorShape, RoomShape, SightlineShape, room_height }
 import ./front { Paint, color_class }
 import ./times
@@ -86,22 +87,26 @@ pub view RoomPiece(shape: RoomShape) {
   >
     <Outline class="halo" shape={shape} padding={6.0}/>
     if sketch.chokepoints.has(shape.id) {
-      <Outline class="cordon" shape={shape} padding={6.0}/>
+      <Outline class="cordon" shape={shape} padding={badges.cordon_padding}/>
       // A tied room may have a meeting's mark below it.
-      <Tag color="chokepoint" label="Chokepoint" y={if @color == "both" { -38 } else { 38 }}/>
+      <Tag
+        color="chokepoint"
+        label="Chokepoint"
+        y={if @color == "both" { -chokepoint_tag_offset } else { chokepoint_tag_offset }}
+      />
     }
     <Outline class="walls" shape={shape} padding={0.0}/>
     <text class="name" y="-9">{names.isolated(shape.label)}</text>
     for team in Team.all {
       <ArrivalTime team={team} room={shape.id}/>
-      if sketch.map.start(team) == shape.id { <StartTag team={team}/> }
+      if sketch.map.start(team) == shape.id {
+        <Tag color={team.name} label={team.label} y={badges.start_tag_y(sketch.map, team)}/>
+      }
     }
     if sketch.map.objective_letter(shape.id) is some(letter) {
-      <g
-        class="objective-pin"
-        transform="translate({shape.width / 2.0 - 2.0} {2.0 - room_height / 2.0})"
-      >
-        <circle r="14"/>
+      pin = badges.pin_center(shape)
+      <g class="objective-pin" transform="translate({pin.x} {pin.y})">
+        <circle r={badges.pin_radius}/>
         <text>{letter}</text>
       </g>
     }
@@ -120,16 +125,9 @@ pub view Outline(shape: RoomShape, padding: F64, ...rect) {
   <rect ... x={-width / 2.0} y={-height / 2.0} width={width} height={height} rx={8.0 + padding}/>
 }
 
-// If both teams start in one room, the defenders' tag stands on the attackers'.
-view StartTag(team: Team) {
-  is_stacked = team == :defenders and sketch.map.attackers == sketch.map.defenders
-
-  <Tag color={team.name} label={team.label} y={if is_stacked { -51 } else { -32 }}/>
-}
-
 view Tag(color: Literal, label: Str, y: Int) {
   <g class="tag {color}" transform="translate(0 {y})">
-    <rect x="-42" y="-9" width="84" height="18" rx="4"/>
+    <rect x={-tag_width / 2} y={-tag_height / 2} width={tag_width} height={tag_height} rx="4"/>
     <text>{label}</text>
   </g>
 }

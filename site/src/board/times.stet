@@ -1,13 +1,19 @@
 // Keeps each corridor's time out from behind the rooms, which are drawn over it.
 import ../rules/corridors { RoomId }
 import ../rules/level { Level }
+import ../rules/race { Team }
 import ../wording
+import ./badges
 import ./curves { Curve, Point }
 import ./drawing { CorridorShape, Drawing, RoomShape, room_height }
 
 // How far a time stands from its corridor, and how far it likes to be from a room.
 const gap = 17.0
 const margin = 7.0
+
+// How far the strokes in pieces.css are taken to reach past a room's outline, and past its pin.
+const wall_stroke = 1.0
+const pin_stroke = 2.0
 
 data Area { center: Point, half_width: F64, half_height: F64 }
 
@@ -37,20 +43,28 @@ fn time_area(shape: CorridorShape) -> Area {
 fn room_areas(room: RoomShape, map: Level, is_chokepoint: Bool) -> List<Area> {
   (x, y) = (room.center.x, room.center.y)
   walls = Area { center: room.center, half_width: room.width / 2.0, half_height: room_height / 2.0 }
-  outline = if is_chokepoint { 7.0 } else { 1.0 }
+  outline = wall_stroke + if is_chokepoint { badges.cordon_padding } else { 0.0 }
   var areas: List<Area> = [walls.grown(outline, outline)]
 
   // A chokepoint's tag may change sides as the spread is played.
-  var tags: List<F64> = if is_chokepoint { [-38.0, 38.0] } else { [] }
-  if map.attackers == room.id or map.defenders == room.id { tags.push(-32.0) }
-  if map.attackers == room.id and map.defenders == room.id { tags.push(-51.0) }
+  offset = badges.chokepoint_tag_offset
+  var tags: List<Int> = if is_chokepoint { [-offset, offset] } else { [] }
+  for team in Team.all {
+    if map.start(team) == room.id { tags.push(badges.start_tag_y(map, team)) }
+  }
+
+  (half_width, half_height) = (F64(badges.tag_width) / 2.0, F64(badges.tag_height) / 2.0)
   for down in tags {
-    areas.push(Area { center: Point { x, y: y + down }, half_width: 42.0, half_height: 9.0 })
+    areas.push(Area { center: Point { x, y: y + F64(down) }, half_width, half_height })
   }
 
   if map.objectives.has(room.id) {
-    pin = Point { x: x + walls.half_width - 2.0, y: y - walls.half_height + 2.0 }
-    areas.push(Area { center: pin, half_width: 16.0, half_height: 16.0 })
+    (pin, reach) = (badges.pin_center(room), F64(badges.pin_radius) + pin_stroke)
+    areas.push(Area {
+      center: Point { x: x + pin.x, y: y + pin.y },
+      half_width: reach,
+      half_height: reach,
+    })
   }
 
   areas
