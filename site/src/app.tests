@@ -1,6 +1,7 @@
 import test_tabs { css, open_tab }
 import ./helpers {
-  choose, first_contact, first_sight, open_example, open_map, position, round_trips, walls,
+  choose, enter, first_contact, first_sight, from_menu, open_example, open_map, piece, position,
+  round_trips, walls,
 }
 import ./rules/level { Level, Spot }
 import ./rules/model
@@ -18,6 +19,50 @@ test "the page opens on the foundry, with both teams' arrival times in each room
   expect tab.texts(css("[aria-label=Yard] .tag")) == ["Attackers"]
   expect tab.texts(css("[aria-label=Vault] .objective-pin")) == ["B"]
   expect tab.texts(css(".way-ladder text")) == ["↑7 ↓3 s", "↑6 ↓2.5 s"]
+}
+
+test "README.md's first map gives the figures that it says" {
+  set_time_limit(60s)
+  tab = open_tab("/")
+  from_menu(tab, "New map")
+  for (room, x, y) in [
+    ("West", 150, 150), ("Hall", 400, 150), ("East", 700, 150), ("Vault", 400, 350),
+  ] {
+    tab.point_at(css("#map"), F64(x), F64(y))
+    tab.pointer_down()
+    tab.pointer_up()
+    expect tab.is_focused("Room name")
+    enter(tab, "Room name", room)
+  }
+
+  tab.click("Corridor tool")
+  for (from, to, seconds) in [
+    ("West", "Hall", "4"), ("Hall", "East", "10"), ("Hall", "Vault", "2"),
+  ] {
+    for room in [from, to] { tab.click(piece(room)) }
+    enter(tab, "Seconds", seconds)
+  }
+
+  for (tool, room) in [("Attackers", "West"), ("Defenders", "East")] {
+    tab.click("{tool} tool")
+    tab.click(piece(room))
+  }
+
+  expect first_contact(tab) == "7 s: 30% of the way from Hall to East"
+  tab.click("Objective tool")
+  tab.click(piece("Vault"))
+  expect tab.texts(css(".head-start, .team-row b, .approaches, .chokepoint-name"))
+    == ["Attackers first by 6 s", "6 s", "1 approach", "12 s", "1 approach", "Hall"]
+  expect round_trips(tab) == [
+    "A Vault, attackers: 6 s out, 6 s home: 12 s",
+    "A Vault, defenders: 12 s out, 12 s home: 24 s",
+  ]
+
+  tab.click("Sightline tool")
+  for room in ["Hall", "East"] { tab.click(piece(room)) }
+  expect first_sight(tab) == "4 s: Attackers in Hall, defenders in East"
+  expect tab.texts(css(".cover"))
+    == ["Exposed in Hall at 4 s from East, with no covered route.", "Covered"]
 }
 
 test "the help explains the terms and lists the shortcuts" {
