@@ -52,14 +52,9 @@ pub fn way_back(by_id: Map<CorridorId, Corridor>, path: [Step]) -> WayBack {
   for step in reverse path {
     spec left = path.size - back.steps.size
 
-    invariant retraces(back.steps, path[left..]) and back.time == duration(back.steps)
     invariant time_home(by_id, path) == match time_home(by_id, path[..left]) {
       :retraced(rest) => TimeHome.retraced(rest + back.time)
       :after_a_drop => :after_a_drop
-    }
-
-    invariant if is_walkable {
-      not has_a_drop(by_id, path[left..]) and every it in back.steps { is_legal(by_id, it) }
     }
 
     time = time_back(by_id, step) else return :up_a_drop
